@@ -24,3 +24,12 @@ pub spec fn includes(whole: Choices, some_choices: Choices) -> Bool {
 pub data Range is Json { min: i32, max: i32 } where min <= max, "min is above max"
 
 pub fn Range.has(self, amount: i32) -> Bool { @min <= amount <= @max }
+
+// The build with these choices made, and its other parts as they were.
+pub fn overlay(build: Choices, choices: Choices) -> Choices {
+  claim every part: Text { result.get(part) == (choices.get(part) else build.get(part)) }
+
+  var changed = copy build
+  for part, value in choices { changed[part] = value }
+  changed
+}

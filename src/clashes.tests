@@ -1,0 +1,41 @@
+import json
+import ./samples { choices, hip_room, seat_fits_frame }
+
+fn standing(chosen: Str) -> Standing {
+  start = choices(`{"frame": "standard", "seat": 400, "hips": 380, "wheels": "road"}`)
+  Standing { build: overlay(start, choices(chosen)), chosen: choices(chosen) }
+}
+
+fn clashes_with(chosen: Str, wanted: Str) -> List<Clash> {
+  rules = [seat_fits_frame(), hip_room()]
+  found = standing(chosen).clashes(rules, choices(wanted))
+  expect standing(chosen).fits(rules, choices(wanted)) == found.is_empty()
+  found
+}
+
+test "a narrow frame fits until the seat is widened" {
+  expect clashes_with(`{}`, `{"frame": "narrow"}`).is_empty()
+  expect clashes_with(`{"seat": 440}`, `{"frame": "narrow", "wheels": "sand"}`)
+    == [:breaks(0, choices(`{"frame": "narrow", "seat": 440}`))]
+}
+
+test "a part can be chosen twice only if the values agree" {
+  expect clashes_with(`{"seat": 440}`, `{"seat": 440}`).is_empty()
+  expect clashes_with(`{"seat": 440}`, `{"seat": 420}`) == [:already_chosen("seat")]
+}
+
+test "every broken rule is named, and a seat that no frame takes isn't blamed on the frame" {
+  expect clashes_with(`{"frame": "wide"}`, `{"seat": 600}`)
+    == [:breaks(0, choices(`{"seat": 600}`)), :breaks(1, choices(`{"seat": 600, "hips": 380}`))]
+}
+
+test "a column that makes no difference isn't blamed" {
+  rule = json.decode_strict<Rule>("""
+    \{"type": "table", "name": "wheels", "parts": ["frame", "seat", "wheels"], "rows": [
+      [["standard", "wide"], \{"min": 380, "max": 520}, "road"],
+      ["wide", \{"min": 380, "max": 520}, "sand"]]}
+    """)
+
+  expect standing(`{"seat": 440}`).clashes([rule], choices(`{"wheels": "sand"}`))
+    == [:breaks(0, choices(`{"frame": "standard", "wheels": "sand"}`))]
+}
