@@ -1,0 +1,116 @@
+import ./samples { choices, hip_room, seat_fits_frame }
+
+fn start() -> Choices { choices(`{"frame": "standard", "seat": 400, "hips": 380}`) }
+
+// Each bundle is named by its position.
+fn merged(wishes: [Choices]) -> Outcome {
+  var bundles = List<Bundle>()
+  for at, wanted in wishes {
+    bundles.push(Bundle { name: "{at}", author: "fitter", chair: "A", rank: 0, choices: wanted })
+  }
+
+  merge([seat_fits_frame(), hip_room()], start(), bundles)
+}
+
+fn Outcome.held_names(self) -> List<Text> { @held.map(held => held.bundle.name) }
+
+test "with no bundles, the build is the one that the chair came with" {
+  expect merged([]) == Outcome { build: start(), accepted: [], held: [] }
+}
+
+test "of a wider seat and a narrower frame, the first is accepted" {
+  seat = choices(`{"seat": 440}`)
+  frame = choices(`{"frame": "narrow"}`)
+  expect merged([seat, frame]).build == overlay(start(), seat)
+  expect merged([frame, seat]).build == overlay(start(), frame)
+  expect merged([seat, frame]).held_names() == ["1"] and merged([frame, seat]).held_names() == ["1"]
+}
+
+test "a held bundle's harmless choices are left out too" {
+  outcome = merged([choices(`{"seat": 440}`), choices(`{"hips": 390, "frame": "narrow"}`)])
+  expect outcome.build == choices(`{"frame": "standard", "seat": 440, "hips": 380}`)
+}
+
+test "a bundle waits for a lower one that makes room for it, and then keeps its priority" {
+  outcome = merged([
+    choices(`{"seat": 500, "hips": 450}`),
+    choices(`{"frame": "wide"}`),
+    choices(`{"seat": 420}`),
+  ])
+
+  expect outcome.build == choices(`{"frame": "wide", "seat": 500, "hips": 450}`)
+  expect outcome.held_names() == ["2"]
+}
+
+test "a bundle that confirms a starting value protects it" {
+  outcome = merged([choices(`{"seat": 400}`), choices(`{"seat": 440}`)])
+  expect outcome.build == start() and outcome.held_names() == ["1"]
+}
+
+// A slow model of the same two rules, which shares no code with the merge.
+type Frame = narrow | standard | wide
+type Step = Int where 0 <= it <= 8
+data Wish { frame: Frame?, seat: Step?, hips: Step? }
+data Chair { frame: Frame, seat: Int, hips: Int }
+
+fn millimetres(step: Step) -> Int { 360 + 20 * step }
+
+fn Chair.is_sound(self) -> Bool {
+  (low, high) = match @frame {
+    :narrow => (340, 400)
+    :standard => (380, 460)
+    :wide => (380, 520)
+  }
+
+  low <= @seat <= high and 10 <= @seat - @hips <= 80
+}
+
+fn Chair.after(self, wish: Wish) -> Chair {
+  Chair {
+    frame: wish.frame else @frame,
+    seat: wish.seat.map(millimetres) else @seat,
+    hips: wish.hips.map(millimetres) else @hips,
+  }
+}
+
+fn Wish.choices(self) -> Choices {
+  var wanted: Choices = Map()
+  if @frame is some(frame) { wanted["frame"] = :option(frame.name) }
+  if @seat is some(step) { wanted["seat"] = :amount(i32(millimetres(step))) }
+  if @hips is some(step) { wanted["hips"] = :amount(i32(millimetres(step))) }
+  wanted
+}
+
+test "the merge agrees with a model" (wishes: List<Wish>) {
+  var chair = Chair { frame: :standard, seat: 400, hips: 380 }, taken = List<Wish>()
+  var waiting = List.filled_by(wishes.size, at => at)
+  loop {
+    place = waiting.find_where(at => {
+      next = chair.after(wishes[at])
+      next.is_sound() and taken.all(earlier => next.after(earlier) == next)
+    }) else break
+
+    wish = wishes[waiting.remove(place)]
+    chair = chair.after(wish)
+    taken.push(wish)
+  }
+
+  outcome = merged(wishes.map(wish => wish.choices()))
+  expect outcome.held_names() == waiting.map(at => "{at}")
+  expect outcome.accepted.size == taken.size
+  expect outcome.build
+    == choices("\{\"frame\":\"{chair.frame.name}\",\"seat\":{chair.seat},\"hips\":{chair.hips}}")
+}
+
+test "every choice that a clash names is needed to break its rule" (wishes: List<Wish>) {
+  rules = [seat_fits_frame(), hip_room()]
+  for held in merged(wishes.map(wish => wish.choices())).held {
+    for clash in held.clashes {
+      :breaks(at, blamed) = clash else continue
+      expect blamed.any((part, _) => held.bundle.choices.has(part))
+      for spared, _ in blamed {
+        expect not rules[at].rules_out(blamed.filter((part, _) => part != spared))
+      }
+    }
+  }
+}
