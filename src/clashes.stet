@@ -1,5 +1,5 @@
 // Whether a bundle's choices fit a build, and if they don't, which choices are responsible.
-import ./compatibility { Rule, excludes, satisfies }
+import ./compatibility { Rule, excludes, no_build_has, satisfies }
 import ./parts { Choices, includes, overlay }
 
 pub type Clash =
@@ -12,24 +12,60 @@ pub type Clash =
 // A build, and those of its choices that accepted bundles made.
 pub data Standing { build: Choices, chosen: Choices }
 
-pub fn Standing.fits(self, rules: [Rule], wanted: Choices) -> Bool {
-  if wanted.any((part, value) => @chosen.get(part) is some(other) and other != value) {
-    return false
+// What a clash says about the wanted choices and the build is so.
+pub spec fn is_real(clash: Clash, rules: [Rule], standing: Standing, wanted: Choices) -> Bool {
+  match clash {
+    :breaks(at, choices) => at < rules.size
+      and excludes(choices, rules[at])
+      and every part, value in choices { (wanted.get(part) else standing.build.get(part)) == value }
+    :already_chosen(part) => wanted.has(part)
+      and standing.chosen.has(part)
+      and wanted.get(part) != standing.chosen.get(part)
   }
+}
+
+pub spec fn agree(chosen: Choices, wanted: Choices) -> Bool {
+  every part, value in wanted { not chosen.has(part) or chosen.get(part) == value }
+}
+
+pub fn Standing.fits(self, rules: [Rule], wanted: Choices) -> Bool {
+  claim result
+    == (agree(@chosen, wanted) and every rule in rules { satisfies(overlay(@build, wanted), rule) })
 
   trial = overlay(@build, wanted)
-  rules.all(rule => rule.allows(trial))
+  not wanted.any((part, value) => @chosen.get(part) is some(other) and other != value)
+    and rules.all(rule => rule.allows(trial))
 }
 
 // Lists every reason why the wanted choices don't fit.
 pub fn Standing.clashes(self, rules: [Rule], wanted: Choices) -> List<Clash> {
+  proved require every rule in rules { satisfies(@build, rule) }
+  claim result.is_empty() == @fits(rules, wanted)
+  claim every clash in result { is_real(clash, rules, self, wanted) }
+  claim if includes(@build, wanted) and includes(@build, @chosen) { result.is_empty() } by {
+    prove every clash in result {
+      if includes(@build, wanted) and clash is :breaks(at, choices) {
+        not satisfies(@build, rules[at])
+      }
+    } by {
+      if clash is :breaks(at, choices) { no_build_has(choices, rules[at], @build) }
+    }
+  }
+
   var found = List<Clash>()
   for part, value in wanted {
+    invariant found.is_empty() == every done, its_value in wanted {
+      _rest.has(done) or not @chosen.has(done) or @chosen.get(done) == its_value
+    }
+
     if @chosen.get(part) is some(other) and other != value { found.push(:already_chosen(part)) }
   }
 
   trial = overlay(@build, wanted)
   for at, rule in rules {
+    invariant found.is_empty()
+      == (agree(@chosen, wanted) and every i in 0..at { satisfies(trial, rules[i]) })
+
     if not rule.allows(trial) { found.push(:breaks(at, responsible(rule, trial, wanted))) }
   }
 
@@ -39,6 +75,9 @@ pub fn Standing.clashes(self, rules: [Rule], wanted: Choices) -> List<Clash> {
 // Narrows a build that breaks a rule down to choices that are all needed to break it. Other
 // people's are let off first, so that nobody is blamed for a bundle that breaks the rule alone.
 fn responsible(rule: Rule, trial: Choices, wanted: Choices) -> Choices {
+  proved require excludes(trial, rule)
+  claim excludes(result, rule) and includes(trial, result)
+
   var blamed = copy trial
   for part in trial.keys().sorted_by(part => wanted.has(part)) {
     var fewer = copy blamed

@@ -1,6 +1,6 @@
 // Merges the bundles for one chair into a build.
-import ./clashes { Clash, Standing }
-import ./compatibility { Rule, satisfies }
+import ./clashes { Clash, Standing, agree, is_real }
+import ./compatibility { Rule, excludes, satisfies }
 import ./parts { Choices, includes, overlay }
 
 // Related choices that stand or fall together. A lower `rank` has priority.
@@ -9,15 +9,74 @@ pub data Bundle { name: Text, author: Text, chair: Text, rank: Size, choices: Ch
 pub data Held { bundle: Bundle, clashes: List<Clash> }
 pub data Outcome { build: Choices, accepted: List<Bundle>, held: List<Held> }
 
+spec fn explains(clash: Clash, bundle: Bundle, rules: [Rule], outcome: Outcome) -> Bool {
+  match clash {
+    :breaks(at, choices) => at < rules.size
+      and excludes(choices, rules[at])
+      and every part, value in choices {
+        (bundle.choices.get(part) else outcome.build.get(part)) == value
+      }
+    :already_chosen(part) => bundle.choices.has(part) and any other in outcome.accepted {
+      other.choices.has(part) and other.choices.get(part) != bundle.choices.get(part)
+    }
+  }
+}
+
 // `bundles` is in priority order, and so are the outcome's lists.
 pub fn merge(rules: [Rule], start: Choices, bundles: [Bundle]) -> Outcome {
   require rules.all(rule => rule.allows(start))
 
+  // The build satisfies every rule.
+  claim every rule in rules { satisfies(result.build, rule) }
+
+  // An accepted bundle is in the build whole, and nothing else has changed it.
+  claim every bundle in result.accepted { includes(result.build, bundle.choices) }
+  claim every part: Text {
+    result.build.get(part) == start.get(part)
+      or any bundle in result.accepted { bundle.choices.has(part) }
+  }
+
+  // No bundle is dropped, and none is made up.
+  claim is_permutation(result.accepted + result.held.map(held => held.bundle), bundles)
+
+  // A bundle is held only for clashes with the final build, and it names them.
+  claim every held in result.held {
+    not held.clashes.is_empty()
+      and every clash in held.clashes { explains(clash, held.bundle, rules, result) }
+  }
+
+  // The first bundle never gives way to another.
+  claim if bundles.first() is some(top)
+      and rules.all(rule => rule.allows(overlay(start, top.choices))) {
+    result.accepted.first() == top
+  }
+
   standing = settle(rules, start, bundles)
   var accepted = List<Bundle>(), held = List<Held>()
-  for bundle in bundles {
+  for at, bundle in bundles {
+    invariant is_permutation(accepted + held.map(each => each.bundle), bundles[..at])
+    invariant every taken in accepted { includes(standing.chosen, taken.choices) }
+    invariant every i in 0..at {
+      if includes(standing.chosen, bundles[i].choices) {
+        any taken in accepted { identical(taken, bundles[i]) }
+      }
+    }
+
+    invariant if at > 0 and includes(standing.chosen, bundles[0].choices) {
+      accepted.first() == bundles[0]
+    }
+
+    invariant every each in held {
+      not each.clashes.is_empty()
+        and every clash in each.clashes { is_real(clash, rules, standing, each.bundle.choices) }
+    }
+
     clashes = standing.clashes(rules, bundle.choices)
     if clashes.is_empty() { accepted.push(bundle) } else { held.push(Held { bundle, clashes }) }
+  }
+
+  prove every part, value in standing.chosen {
+    any taken in accepted { taken.choices.get(part) == value }
   }
 
   Outcome { build: standing.build, accepted, held }
@@ -27,12 +86,38 @@ pub fn merge(rules: [Rule], start: Choices, bundles: [Bundle]) -> Outcome {
 // bundle can make room for one above it, as a wider frame does for a wider seat. Every round
 // chooses another part, so there are no more rounds than parts.
 fn settle(rules: [Rule], start: Choices, bundles: [Bundle]) -> Standing {
+  proved require every rule in rules { satisfies(start, rule) }
+  claim every rule in rules { satisfies(result.build, rule) }
+  claim is_made_of(result, start, bundles)
+  claim every bundle in bundles {
+    if result.fits(rules, bundle.choices) { includes(result.chosen, bundle.choices) }
+  }
+
+  claim if bundles.size > 0 and rules.all(rule => rule.allows(overlay(start, bundles[0].choices))) {
+    includes(result.chosen, bundles[0].choices)
+  }
+
   var standing = Standing { build: start, chosen: Map() }
   loop {
+    invariant every rule in rules { satisfies(standing.build, rule) }
+    invariant is_made_of(standing, start, bundles)
+    invariant if bundles.size > 0
+        and rules.all(rule => rule.allows(overlay(start, bundles[0].choices))) {
+      includes(standing.chosen, bundles[0].choices)
+        or (standing.chosen.is_empty() and identical(standing.build, start))
+    }
+
     next = bundles.first_where(bundle => can_add(standing, rules, bundle.choices)) else break
+    spec before = standing.chosen
+    prove agree(before, next.choices)
     standing = Standing {
       build: overlay(standing.build, next.choices),
       chosen: overlay(standing.chosen, next.choices),
+    }
+
+    prove includes(standing.chosen, before) and includes(standing.chosen, next.choices)
+    prove every bundle in bundles {
+      if includes(before, bundle.choices) { includes(standing.chosen, bundle.choices) }
     }
   }
 
@@ -41,4 +126,16 @@ fn settle(rules: [Rule], start: Choices, bundles: [Bundle]) -> Standing {
 
 fn can_add(standing: Standing, rules: [Rule], wanted: Choices) -> Bool {
   wanted.any((part, _) => not standing.chosen.has(part)) and standing.fits(rules, wanted)
+}
+
+// The build is the start with the chosen values, and each of those came with all of its bundle.
+spec fn is_made_of(standing: Standing, start: Choices, bundles: [Bundle]) -> Bool {
+  (every part: Text {
+    standing.build.get(part) == (standing.chosen.get(part) else start.get(part))
+  })
+    and every part, _ in standing.chosen {
+      any bundle in bundles {
+        bundle.choices.has(part) and includes(standing.chosen, bundle.choices)
+      }
+    }
 }
