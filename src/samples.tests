@@ -2,6 +2,7 @@
 import json
 import ./compatibility { Rule }
 import ./parts { Choices }
+import ./workshop { Workshop }
 
 pub fn choices(text: Str) -> Choices { json.decode_strict<Choices>(text) }
 
@@ -19,3 +20,7 @@ pub fn hip_room() -> Rule {
     `{"type":"limit","name":"hip room","add":["seat"],"subtract":["hips"],"min":10,"max":80}`
   )
 }
+
+pub const workshop_file: Str = embed "../examples/workshop.json"
+
+pub fn sample_workshop() -> Workshop { Workshop.read(workshop_file) }

@@ -1,0 +1,57 @@
+import ./samples { sample_workshop, workshop_file }
+
+// What is said of the sample file once some of its text has been replaced.
+fn mistake_after(before: Str, after: Str) -> Text {
+  expect workshop_file.contains(before)
+  _ = Workshop.read(workshop_file.replace(before, after)) catch e { return e.message }
+  "nothing"
+}
+
+test "the sample workshop is read" {
+  workshop = sample_workshop()
+  expect workshop.tablets.size == 3 and workshop.rules.size == 3 and workshop.chairs.size == 2
+  expect workshop.parts.get("seat width") == :measured_in("mm")
+}
+
+test "a chair has to come in with a whole build that satisfies the rules" {
+  expect mistake_after(`"seat width": 360`, `"seat width": 410`)
+    == `chair "Zarqa 4": it breaks the rule "the seat fits the frame" before any edit`
+  expect mistake_after(`"hip width": 330,`, "") == `chair "Zarqa 4": "hip width" is missing`
+  expect mistake_after(`"frame": "narrow"`, `"frame": 3`)
+    == `chair "Zarqa 4": "frame" takes one of its options, not a number`
+  expect mistake_after(`"seat width": 360`, `"seat width": "360"`)
+    == `chair "Zarqa 4": "seat width" takes a whole number of mm`
+}
+
+test "a table can only name what exists" {
+  rule = `rule "the brakes reach the tyres": `
+  expect mistake_after(`["tyres", "brakes"]`, `["tires", "brakes"]`)
+    == rule + `there's no part "tires"`
+  expect mistake_after(`["tyres", "brakes"]`, `["tyres", "tyres"]`)
+    == rule + `the part "tyres" is listed twice`
+  expect mistake_after(`["sand", "extended"]`, `["sand", "long"]`)
+    == rule + `"brakes" has no option "long"`
+  expect mistake_after(`["sand", "extended"]`, `["sand", []]`)
+    == rule + `a cell for "brakes" allows nothing`
+}
+
+test "a limit sums measurements of one unit" {
+  rule = `rule "room at the hips": `
+  expect mistake_after(`["hip width"]`, `["frame"]`) == rule + `"frame" isn't a measurement`
+  expect mistake_after(`"hip width": "mm"`, `"hip width": "cm"`)
+    == rule + `"seat width" and "hip width" have different units`
+  expect mistake_after(`"min": 10`, `"min": 90`) == rule + "min is above max"
+  expect mistake_after(`["seat width"]`, "[]") == rule + `a limit needs a measurement in "add"`
+}
+
+test "a misspelled field is refused, so that no limit goes unnoticed" {
+  expect mistake_after(`"max": 80`, `"maximum": 80`).contains("Did you mean max?")
+}
+
+test "names are distinct and safe to print" {
+  expect mistake_after(`"front desk"`, `"fitter"`) == `the tablet "fitter" is listed twice`
+  expect mistake_after("Zarqa 4", `Zarqa\n4`).contains("must be a name")
+  expect mistake_after("Zarqa 4", "الزرقاء ٤") == "nothing"
+  expect mistake_after(`["fitter", "mechanic", "front desk"]`, "[]")
+    == "there must be at least one tablet"
+}
