@@ -1,0 +1,49 @@
+import ./samples { choices, sample_workshop }
+
+fn bundle(name: Str, rank: Size, wanted: Str, chair: Str = "Irbid 17") -> Edit {
+  :bundle(Bundle { name, author: "someone", chair, rank, choices: choices(wanted) })
+}
+
+fn held_names(logs: [Log]) -> List<Text> {
+  outcomes(sample_workshop(), logs).values().flat_map(each => each.held.map(it => it.bundle.name))
+}
+
+const wider = `{"seat width": 440}`
+const narrower = `{"frame": "narrow"}`
+
+test "bundles go by rank, then by tablet, then oldest first" {
+  logs: List<Log> = [
+    [bundle("d", 1, "\{}"), bundle("a", 0, "\{}"), bundle("e", 1, "\{}")],
+    [bundle("g", 2, "\{}"), bundle("f", 1, "\{}"), bundle("b", 0, "\{}"), bundle("c", 0, "\{}")],
+  ]
+
+  expect in_priority_order(logs).map(each => each.name).join("") == "abcdefg"
+}
+
+test "a better rank beats an earlier tablet" {
+  expect held_names([[bundle("seat", 1, wider)], [bundle("frame", 1, narrower)]]) == ["frame"]
+  expect held_names([[bundle("seat", 1, wider)], [bundle("frame", 0, narrower)]]) == ["seat"]
+}
+
+test "withdrawing a bundle lets in the one that it held back" {
+  logs: List<Log> = [
+    [bundle("seat", 0, wider), :withdrawal("seat")],
+    [bundle("frame", 1, narrower)],
+  ]
+  outcome = outcomes(sample_workshop(), logs)["Irbid 17"]
+  expect outcome.held.is_empty() and outcome.accepted.map(each => each.name) == ["frame"]
+  expect outcome.build.get("seat width") == :amount(400)
+}
+
+test "one tablet can't withdraw another's bundle" {
+  logs: List<Log> = [
+    [bundle("seat", 0, wider)],
+    [bundle("frame", 1, narrower), :withdrawal("seat")],
+  ]
+  expect held_names(logs) == ["frame"]
+}
+
+test "bundles for different chairs don't clash" {
+  logs: List<Log> = [[bundle("seat", 0, wider)], [bundle("frame", 1, narrower, "Zarqa 4")]]
+  expect held_names(logs).is_empty()
+}
