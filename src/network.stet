@@ -1,7 +1,9 @@
 // The tablets and the messages on their way between them. The caller chooses what happens next, so
 // what holds here holds for every order of deliveries, losses and crashes.
-import ./edits { Edit, Log }
-import ./tablet { Excerpt, Tablet }
+import ./compatibility { satisfies }
+import ./edits { Edit, Log, outcomes }
+import ./tablet { Excerpt, Tablet, is_faithful }
+import ./workshop { Workshop }
 
 pub data Message { from: Size, to: Size, body: Body }
 pub type Body = question(counts: List<Size>) | answer(Excerpt)
@@ -10,6 +12,45 @@ pub type Body = question(counts: List<Size>) | answer(Excerpt)
 pub type Fate = delivered | repeated | dropped
 
 pub type Network { pub readonly tablets: List<Tablet>, pub readonly in_flight: List<Message> = [] }
+  claim every id, tablet in @tablets { tablet.id == id and tablet.logs.size == @tablets.size }
+
+  // Every copy of a log, on a tablet or in a message, agrees with the author's own.
+  claim every tablet in @tablets {
+    every author in 0..@tablets.size { tablet.logs[author].is_prefix_of(own_log(@tablets, author)) }
+  }
+  claim every message in @in_flight {
+    if message.body is :answer(excerpt) { is_faithful(excerpt, own_log(@tablets, excerpt.author)) }
+  }
+
+  // An edit that its author has saved is never lost or changed.
+  claim every method {
+    @tablets.size == old @tablets.size and every id in 0..@tablets.size {
+      own_log(old @tablets, id).is_prefix_of(own_log(@tablets, id))
+    }
+  }
+
+spec fn own_log(tablets: [Tablet], id: Size) -> [Edit] {
+  if id < tablets.size and id < tablets[id].logs.size { tablets[id].logs[id] } else { [] }
+}
+
+// Two tablets that have as many edits from each author have the very same edits, and so show the
+// same builds and hold back the same bundles.
+pub proof fn same_edits_same_builds(workshop: Workshop, network: Network, a: Size, b: Size) {
+  require every _, start in workshop.chairs {
+    every rule in workshop.rules { satisfies(start, rule) }
+  }
+
+  require a < network.tablets.size, b < network.tablets.size
+  require every author in 0..network.tablets.size {
+    network.tablets[a].logs[author].size == network.tablets[b].logs[author].size
+  }
+
+  claim identical(network.tablets[a].logs, network.tablets[b].logs)
+  claim identical(
+    outcomes(workshop, network.tablets[a].logs),
+    outcomes(workshop, network.tablets[b].logs),
+  )
+}
 
 pub fn Network.new(tablet_count: Size) -> Network {
   Network { tablets: List.filled_by(tablet_count, id => Tablet(id, tablet_count)) }

@@ -8,6 +8,11 @@ import ./edits { Edit, Log }
 // Part of the log of the tablet `author`, from position `start` on.
 pub data Excerpt { author: Size, start: Size, edits: List<Edit> }
 
+pub spec fn is_faithful(excerpt: Excerpt, log: [Edit]) -> Bool {
+  end = excerpt.start + excerpt.edits.size
+  end <= log.size and identical(log[excerpt.start..end], excerpt.edits)
+}
+
 pub type Tablet {
   pub readonly id: Size,
   pub readonly logs: List<Log>,
@@ -31,12 +36,20 @@ pub fn Tablet.enter(edit self, take change: Edit) { @drafts.push(change) }
 
 // One write to the disk, which happens whole or not at all.
 pub fn Tablet.save(edit self) {
+  claim @id == old @id and @logs.size == old @logs.size and @drafts.is_empty()
+  claim identical(@logs[@id], old @logs[@id] + old @drafts)
+  claim every author, log in @logs { author == @id or identical(log, (old @logs)[author]) }
+  claim every author, log in @logs { @saved[author] == log.size }
+
   @logs[@id].append(replace(edit @drafts, []))
   @saved = @logs.map(log => log.size)
 }
 
 // Forgets all that isn't on the disk.
 pub fn Tablet.crash(edit self) {
+  claim @id == old @id and @logs.size == old @logs.size
+  claim every author, log in @logs { identical(log, (old @logs)[author][..@saved[author]]) }
+
   @drafts.clear()
   for author in 0..@logs.size { @logs[author].truncate(@saved[author]) }
 }
@@ -47,6 +60,9 @@ pub fn Tablet.counts(self) -> List<Size> { @logs.map(log => log.size) }
 // The edits that this tablet has, and a peer with these counts lacks.
 pub fn Tablet.answer(self, counts: [Size]) -> List<Excerpt> {
   require counts.size == @logs.size
+  claim every excerpt in result {
+    excerpt.author < @logs.size and is_faithful(excerpt, @logs[excerpt.author])
+  }
 
   var excerpts = List<Excerpt>()
   for author, log in @logs {
@@ -63,6 +79,17 @@ pub fn Tablet.answer(self, counts: [Size]) -> List<Excerpt> {
 // crash, and is ignored.
 pub fn Tablet.receive(edit self, excerpt: Excerpt) {
   require excerpt.author < @logs.size
+  claim @id == old @id and @logs.size == old @logs.size
+  claim every author, log in @logs {
+    had = (old @logs)[author]
+    if author == excerpt.author
+        and author != @id
+        and excerpt.start <= had.size < excerpt.start + excerpt.edits.size {
+      identical(log, had + excerpt.edits[had.size - excerpt.start..])
+    } else {
+      identical(log, had)
+    }
+  }
 
   known = @logs[excerpt.author].size - excerpt.start
   if excerpt.author != @id and 0 <= known < excerpt.edits.size {
