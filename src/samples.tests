@@ -24,3 +24,5 @@ pub fn hip_room() -> Rule {
 pub const workshop_file: Str = embed "../examples/workshop.json"
 
 pub fn sample_workshop() -> Workshop { Workshop.read(workshop_file) }
+
+pub const day_file: Str = embed "../examples/day.json"

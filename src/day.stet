@@ -1,0 +1,84 @@
+// The script of a working day: who edits what, and when tablets go offline or crash.
+import format
+import json { Json }
+import time
+import ./edits { Edit }
+import ./merge { Bundle }
+import ./parts { Choices, Name }
+import ./workshop { Workshop, refuse }
+
+// Written HH:MM. The simulation may run on past midnight, to 24:00 and beyond.
+pub data Time { minute: Size }
+
+pub Time is Shown {
+  fn text(self) -> Text { "{(@minute / 60).zero_pad(2)}:{(@minute % 60).zero_pad(2)}" }
+}
+
+pub Time is FromText {
+  misfit = "must be a time of day, as HH:MM"
+
+  fn read(text: Str) -> Time? {
+    if text.size != "HH:MM".size { return none }
+    parsed = try time.TimeOfDay.parse(text)
+    Time { minute: Size(parsed.hour) * 60 + parsed.minute }
+  }
+}
+
+// `tablet` is a position in the workshop's list of tablets.
+pub data Event { at: Time, tablet: Size, action: Action }
+pub type Action = make(Edit) | go_offline | go_online | crash
+
+// An event as the file has it.
+data Line is Json { at: Time, tablet: Text, step: format.Flat<Step> }
+type Step = bundle(NewBundle) | withdraw(Withdrawal) | go_offline | go_online | crash
+data NewBundle { name: Name, chair: Text, priority: Text, choices: Choices }
+data Withdrawal { name: Text }
+
+Step is Json { tag = :member("do") }
+
+// Returns the events in order of time. Those at the same time keep the file's order.
+pub fn read_events(workshop: Workshop, source: [u8]) -> List<Event> {
+  lines = json.decode_strict<List<Line>>(source) catch e { refuse("{e}") }
+  var names = BundleNames {}
+  lines.sorted_by(line => line.at.minute).map(line => {
+    event_of(workshop, line, edit names) catch e { refuse("{line.at}, {line.tablet}: {e.message}") }
+  })
+}
+
+// The names of the bundles so far, and the authors of those that haven't been withdrawn.
+data BundleNames { used: Set<Text> = Set(), open: Map<Text, Text> = Map() }
+
+fn event_of(workshop: Workshop, line: Line, edit names: BundleNames) -> Event {
+  tablet =
+    workshop.tablets.find_where(name => name == line.tablet) else refuse("there's no such tablet")
+
+  action: Action = match line.step.value {
+    :bundle(new) => {
+      if not names.used.add(new.name) { refuse("there's already a bundle \"{new.name}\"") }
+      names.open[new.name] = line.tablet
+      :make(:bundle(bundle_of(workshop, line.tablet, new)))
+    }
+    :withdraw(Withdrawal { name }) => {
+      if names.open.swap_remove(name) != line.tablet {
+        refuse("this tablet has no bundle \"{name}\" to withdraw")
+      }
+
+      :make(:withdrawal(name))
+    }
+    :go_offline => :go_offline
+    :go_online => :go_online
+    :crash => :crash
+  }
+
+  Event { at: line.at, tablet, action }
+}
+
+fn bundle_of(workshop: Workshop, author: Str, new: NewBundle) -> Bundle {
+  if not workshop.chairs.has(new.chair) { refuse("there's no chair \"{new.chair}\"") }
+  if new.choices.is_empty() { refuse("a bundle needs at least one choice") }
+  workshop.check_choices(new.choices)
+  rank = workshop.priorities.find_where(name => name == new.priority)
+    else refuse("there's no priority \"{new.priority}\"")
+
+  Bundle { name: new.name, author, chair: new.chair, rank, choices: new.choices }
+}

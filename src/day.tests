@@ -1,0 +1,57 @@
+import ./samples { choices, day_file, sample_workshop }
+
+// What is said of the sample file once some of its text has been replaced.
+fn mistake_after(before: Str, after: Str) -> Text {
+  expect day_file.contains(before)
+  _ = read_events(sample_workshop(), day_file.replace(before, after)) catch e { return e.message }
+  "nothing"
+}
+
+test "the sample day is read" {
+  events = read_events(sample_workshop(), day_file)
+  expect events.size == 8
+  expect events[0] == Event { at: Time { minute: 540 }, tablet: 1, action: :go_offline }
+  expect events[5].action == :make(:bundle(Bundle {
+    name: "desert tyres",
+    author: "mechanic",
+    chair: "Zarqa 4",
+    rank: 1,
+    choices: choices(`{"tyres": "sand"}`),
+  }))
+}
+
+test "events are put in order of time" {
+  events = read_events(sample_workshop(), day_file.replace("11:00", "08:00"))
+  expect events[0].action is :go_online and events.map(event => event.at.minute).is_sorted()
+}
+
+test "a time is HH:MM within one day" {
+  expect mistake_after("11:00", each("24:00", "9:00", "11:00:30", "11:60")).contains("as HH:MM")
+  expect mistake_after("11:00", each("00:00", "23:59")) == "nothing"
+}
+
+test "a bundle can only name what the workshop has" {
+  expect mistake_after(`"fitter"`, `"welder"`) == "09:20, welder: there's no such tablet"
+  expect mistake_after("Irbid 17", "Irbid 71") == `09:10, mechanic: there's no chair "Irbid 71"`
+  expect mistake_after("posture", "urgent") == `09:20, fitter: there's no priority "urgent"`
+  expect mistake_after(`"red"`, `"blue"`) == `09:10, mechanic: "colour" has no option "blue"`
+}
+
+test "a bundle has a name of its own, and chooses each of its parts once" {
+  expect mistake_after("desert tyres", "wider seat")
+    == `09:40, mechanic: there's already a bundle "wider seat"`
+  expect mistake_after(`{"tyres": "sand"}`, `{}`)
+    == "09:40, mechanic: a bundle needs at least one choice"
+  expect mistake_after(`{"tyres": "sand"}`, `{"tyres": "sand", "tyres": "road"}`) != "nothing"
+}
+
+test "a measurement that breaks a limit is left for the merge to hold back" {
+  expect mistake_after("440", "4400") == "nothing"
+}
+
+test "only its author can withdraw a bundle, and only once it's made" {
+  expect mistake_after(`"front desk", "do": "withdraw"`, `"fitter", "do": "withdraw"`)
+    == `13:00, fitter: this tablet has no bundle "lighter brakes" to withdraw`
+  expect mistake_after("13:00", "09:00")
+    == `09:00, front desk: this tablet has no bundle "lighter brakes" to withdraw`
+}
