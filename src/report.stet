@@ -1,0 +1,104 @@
+// Puts a chair's build, and the clashes to resolve, into words.
+import unicode
+import ./clashes { Clash }
+import ./compatibility { Limit }
+import ./merge { Bundle, Held, Outcome }
+import ./parts { Choices, Value }
+import ./workshop { Workshop }
+
+// What the lines about one chair are drawn from.
+data Sheet { workshop: read Workshop, build: read Choices, choosers: Map<Text, List<Text>> }
+
+pub fn describe_chair(workshop: Workshop, chair: Str, outcome: Outcome) -> Text {
+  var choosers = Map<Text, List<Text>>()
+  for bundle in outcome.accepted {
+    for part, _ in bundle.choices { choosers.get_or_insert(part, []).push(label(bundle)) }
+  }
+
+  sheet = Sheet { workshop, build: outcome.build, choosers }
+  rows = sheet.in_order(outcome.build).map(((part, value)) => {
+    sheet.row(part, value, choosers.get(part).map(all => all.join(", ")) else as_it_came)
+  })
+
+  var text = "Chair {chair}\n" + indented(2, rows)
+  for held in outcome.held { text += "\n" + sheet.describe_held(held) }
+  text
+}
+
+const as_it_came = "as it came in"
+
+fn label(bundle: Bundle) -> Text { "\"{bundle.name}\" ({bundle.author})" }
+
+fn indented(width: Size, rows: [List<Text>]) -> Text {
+  unicode.format_table(rows, []).lines().map(line => "{" ".repeat(width)}{line}\n").join("")
+}
+
+fn Sheet.describe_held(self, held: Held) -> Text {
+  wanted = held.bundle.choices
+  listed = @in_order(wanted).map(((part, value)) => "{part} = {@value_text(part, value)}")
+  "  HELD {label(held.bundle)}: {listed.join(", ")}\n"
+    + held.clashes.map(clash => @describe_clash(clash, wanted)).join("")
+}
+
+fn Sheet.describe_clash(self, clash: Clash, wanted: Choices) -> Text {
+  match clash {
+    :already_chosen(part) => "    breaks the rule that a part has one value\n"
+      + indented(6, [@own_row(part, wanted[part]), @standing_row(part)])
+    :breaks(at, blamed) => {
+      rule = @workshop.rules[at]
+      detail = if rule is :limit(limit) { ": {@describe_sum(limit, blamed)}" } else { "" }
+      involved = @in_order(blamed)
+      own = involved.filter(((part, _)) => wanted.has(part))
+      others = involved.filter(((part, _)) => not wanted.has(part))
+      rows = own.map(((part, value)) => @own_row(part, value))
+        + others.map(((part, _)) => @standing_row(part))
+      "    breaks \"{rule.name()}\"{detail}\n" + indented(6, rows)
+    }
+  }
+}
+
+fn Sheet.describe_sum(self, limit: Limit, choices: Choices) -> Text {
+  total = limit.total(choices) else panic("a limit is broken by all of its measurements together")
+  sum = ([limit.add.join(" + ")] + limit.subtract).join(" - ")
+  bound = match (limit.min, limit.max) {
+    (some(low), _) if total < low => "under the minimum of {low}"
+    (_, some(high)) => "over the maximum of {high}"
+    else => panic("a broken limit has a bound that the total is past")
+  }
+
+  "{sum} would be {@amount_text(limit.add[0], total)}, {bound}"
+}
+
+fn Sheet.own_row(self, part: Str, value: Value) -> List<Text> { @row(part, value, "this bundle") }
+
+// The build's own table names all who made a choice, so a clash only names the first.
+fn Sheet.standing_row(self, part: Str) -> List<Text> {
+  source = match @choosers.get(part) {
+    none => as_it_came
+    some([only]) => only
+    some(all) => "{all[0]} and {all.size - 1} more"
+  }
+
+  @row(part, @build[part], source)
+}
+
+fn Sheet.row(self, part: Str, value: Value, source: Str) -> List<Text> {
+  [part, @value_text(part, value), source]
+}
+
+// The choices in the order in which the workshop lists its parts.
+fn Sheet.in_order(self, choices: Choices) -> List<(Text, Value)> {
+  @workshop.parts.filter_map((part, _) => (Text(part), try choices.get(part)))
+}
+
+fn Sheet.value_text(self, part: Str, value: Value) -> Text {
+  match value {
+    :option(option) => option
+    :amount(amount) => @amount_text(part, amount)
+  }
+}
+
+fn Sheet.amount_text(self, part: Str, amount: Int) -> Text {
+  :measured_in(unit) = @workshop.parts[part] else panic("only a measurement is given an amount")
+  "{amount} {unit}"
+}
