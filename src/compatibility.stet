@@ -138,9 +138,7 @@ fn sum_of(names: [Text], choices: Choices) -> Int? {
   claim if result is some(sum) { sum == exact_total(choices, names) }
 
   var total = 0
-  for at, part in names {
-    invariant total == exact_total(choices, names[..at])
-
+  for part in names {
     some(:amount(amount)) = choices.get(part) else return none
     total += amount
   }

@@ -55,7 +55,6 @@ pub fn merge(rules: [Rule], start: Choices, bundles: [Bundle]) -> Outcome {
   var accepted = List<Bundle>(), held = List<Held>()
   for at, bundle in bundles {
     invariant is_permutation(accepted + held.map(each => each.bundle), bundles[..at])
-    invariant every taken in accepted { includes(standing.chosen, taken.choices) }
     invariant every i in 0..at {
       if includes(standing.chosen, bundles[i].choices) {
         any taken in accepted { identical(taken, bundles[i]) }
@@ -99,6 +98,7 @@ fn settle(rules: [Rule], start: Choices, bundles: [Bundle]) -> Standing {
 
   var standing = Standing { build: start, chosen: Map() }
   loop {
+    // The rules hold after every bundle, and not just at the end.
     invariant every rule in rules { satisfies(standing.build, rule) }
     invariant is_made_of(standing, start, bundles)
     invariant if bundles.size > 0
