@@ -15,5 +15,22 @@
 2. All of a bundle's choices are in the build, or the bundle adds nothing to it.
 3. A held bundle names a rule and choices that really clash. Nothing that fits is held.
 4. Tablets with the same edits show the same builds and hold back the same bundles.
-5. Of two bundles that each fit alone but clash together, the one with priority is accepted.
+5. A bundle that fits is never passed over for one of lower priority.
 6. A saved edit is never lost or changed, whatever is dropped and whoever crashes.
+
+## Other rules that a user would notice
+- A bundle that needs a lower one to make room reserves nothing while it waits, so a bundle between
+  the two can take its part.
+- Bundles are taken one at a time, so two that only fit together are both held. Make them one bundle.
+- Acceptance is never final. An edit that arrives late, or a withdrawal, can make an accepted bundle held.
+- Two bundles may choose the same value for a part. Choosing the value that a chair came with protects it.
+- To change an accepted choice, make a new bundle, and withdraw the old one or outrank it. A
+  withdrawn bundle's parts go back to what the chair came with, unless another bundle chose them.
+- If several sets of choices break one table, a clash names one such set, so resolving it may show another.
+- A chair that breaks a rule as it comes in is a mistake in the workshop file. So is a bundle that
+  names an unknown part or option in the day's file. A measurement past a limit is just held.
+- Names are compared exactly. A bundle's name can't be used again that day, even once it's withdrawn.
+- Measurements are whole numbers that fit in 32 bits, and a limit can't mix units.
+- A crashed tablet restarts five minutes later, and its user enters again what it hadn't saved.
+- After the last event the tablets get up to 24 simulated hours to catch up. One that is still
+  offline then is printed by itself.

@@ -42,6 +42,23 @@ test "a bundle waits for a lower one that makes room for it, and then keeps its 
   expect outcome.held_names() == ["2"]
 }
 
+test "a waiting bundle loses its place to a lower one that fits sooner" {
+  outcome = merged([
+    choices(`{"seat": 500, "hips": 450}`),
+    choices(`{"seat": 420}`),
+    choices(`{"frame": "wide"}`),
+  ])
+
+  expect outcome.held_names() == ["0"]
+}
+
+test "two bundles that only fit together are both held" {
+  outcome = merged([choices(`{"seat": 480, "frame": "wide", "hips": 440}`)])
+  expect outcome.held.is_empty()
+  expect merged([choices(`{"seat": 480, "frame": "wide"}`), choices(`{"hips": 440}`)]).held_names()
+    == ["0", "1"]
+}
+
 test "a bundle that confirms a starting value protects it" {
   outcome = merged([choices(`{"seat": 400}`), choices(`{"seat": 440}`)])
   expect outcome.build == start() and outcome.held_names() == ["1"]
