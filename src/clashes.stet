@@ -28,9 +28,15 @@ pub spec fn agree(chosen: Choices, wanted: Choices) -> Bool {
   every part, value in wanted { not chosen.has(part) or chosen.get(part) == value }
 }
 
+// What it means to fit. An overlay returns unless its Map fills up, at 2^32 parts.
+pub spec fn would_fit(wanted: Choices, rules: [Rule], standing: Standing) -> Bool {
+  agree(standing.chosen, wanted)
+    and (overlay(standing.build, wanted) returns _)
+    and every rule in rules { satisfies(overlay(standing.build, wanted), rule) }
+}
+
 pub fn Standing.fits(self, rules: [Rule], wanted: Choices) -> Bool {
-  claim result
-    == (agree(@chosen, wanted) and every rule in rules { satisfies(overlay(@build, wanted), rule) })
+  claim result == would_fit(wanted, rules, self)
 
   trial = overlay(@build, wanted)
   not wanted.any((part, value) => @chosen.get(part) is some(other) and other != value)
@@ -40,7 +46,7 @@ pub fn Standing.fits(self, rules: [Rule], wanted: Choices) -> Bool {
 // Lists every reason why the wanted choices don't fit.
 pub fn Standing.clashes(self, rules: [Rule], wanted: Choices) -> List<Clash> {
   proved require every rule in rules { satisfies(@build, rule) }
-  claim result.is_empty() == @fits(rules, wanted)
+  claim result.is_empty() == would_fit(wanted, rules, self)
   claim every clash in result { is_real(clash, rules, self, wanted) }
   claim if includes(@build, wanted) and includes(@build, @chosen) { result.is_empty() } by {
     prove every clash in result {

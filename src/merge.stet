@@ -2,6 +2,7 @@
 import ./clashes { Clash, Standing, agree, is_real }
 import ./compatibility { Rule, excludes, satisfies }
 import ./parts { Choices, includes, overlay }
+import ./turns { after_turn, after_turns, count_taken, in_the_end, is_ready }
 
 // Related choices that stand or fall together. A lower `rank` has priority.
 pub data Bundle { name: Text, author: Text, chair: Text, rank: Size, choices: Choices }
@@ -45,6 +46,19 @@ pub fn merge(rules: [Rule], start: Choices, bundles: [Bundle]) -> Outcome {
       and every clash in held.clashes { explains(clash, held.bundle, rules, result) }
   }
 
+  // The build is what comes of giving each turn to the first bundle that fits. The accepted bundles
+  // are those whose choices were all made, and both lists keep the priority order.
+  spec expected = in_the_end(rules, start, bundles)
+  claim identical(result.build, expected.build)
+  claim identical(
+    result.accepted,
+    bundles.filter(bundle => includes(expected.chosen, bundle.choices)),
+  )
+  claim identical(
+    result.held.map(held => held.bundle),
+    bundles.filter(bundle => not includes(expected.chosen, bundle.choices)),
+  )
+
   // The first bundle never gives way to another.
   claim if bundles.first() is some(top)
       and rules.all(rule => rule.allows(overlay(start, top.choices))) {
@@ -55,6 +69,14 @@ pub fn merge(rules: [Rule], start: Choices, bundles: [Bundle]) -> Outcome {
   var accepted = List<Bundle>(), held = List<Held>()
   for at, bundle in bundles {
     invariant is_permutation(accepted + held.map(each => each.bundle), bundles[..at])
+    invariant identical(
+      accepted,
+      bundles[..at].filter(each => includes(expected.chosen, each.choices)),
+    )
+    invariant identical(
+      held.map(each => each.bundle),
+      bundles[..at].filter(each => not includes(expected.chosen, each.choices)),
+    )
     invariant every i in 0..at {
       if includes(standing.chosen, bundles[i].choices) {
         any taken in accepted { identical(taken, bundles[i]) }
@@ -71,6 +93,7 @@ pub fn merge(rules: [Rule], start: Choices, bundles: [Bundle]) -> Outcome {
     }
 
     clashes = standing.clashes(rules, bundle.choices)
+    prove clashes.is_empty() == includes(expected.chosen, bundle.choices)
     if clashes.is_empty() { accepted.push(bundle) } else { held.push(Held { bundle, clashes }) }
   }
 
@@ -88,16 +111,19 @@ fn settle(rules: [Rule], start: Choices, bundles: [Bundle]) -> Standing {
   proved require every rule in rules { satisfies(start, rule) }
   claim every rule in rules { satisfies(result.build, rule) }
   claim is_made_of(result, start, bundles)
-  claim every bundle in bundles {
-    if result.fits(rules, bundle.choices) { includes(result.chosen, bundle.choices) }
-  }
+  claim identical(result, in_the_end(rules, start, bundles))
+  claim every bundle in bundles { not is_ready(bundle.choices, rules, result) }
 
   claim if bundles.size > 0 and rules.all(rule => rule.allows(overlay(start, bundles[0].choices))) {
     includes(result.chosen, bundles[0].choices)
   }
 
   var standing = Standing { build: start, chosen: Map() }
+  spec var turn = 0
   loop {
+    invariant 0 <= turn <= count_taken(standing.chosen, bundles)
+    invariant identical(standing, after_turns(rules, start, bundles, turn))
+
     // The rules hold after every bundle, and not just at the end.
     invariant every rule in rules { satisfies(standing.build, rule) }
     invariant is_made_of(standing, start, bundles)
@@ -109,6 +135,7 @@ fn settle(rules: [Rule], start: Choices, bundles: [Bundle]) -> Standing {
 
     next = bundles.first_where(bundle => can_add(standing, rules, bundle.choices)) else break
     spec before = standing.chosen
+    spec earlier = standing
     prove agree(before, next.choices)
     standing = Standing {
       build: overlay(standing.build, next.choices),
@@ -119,12 +146,19 @@ fn settle(rules: [Rule], start: Choices, bundles: [Bundle]) -> Standing {
     prove every bundle in bundles {
       if includes(before, bundle.choices) { includes(standing.chosen, bundle.choices) }
     }
+
+    prove identical(standing, after_turn(rules, earlier, bundles))
+    proof turns.more_are_taken(before, standing.chosen, bundles)
+    spec turn += 1
   }
 
+  proof turns.stays_settled(rules, start, bundles, turn, bundles.size)
   standing
 }
 
 fn can_add(standing: Standing, rules: [Rule], wanted: Choices) -> Bool {
+  claim result == is_ready(wanted, rules, standing)
+
   wanted.any((part, _) => not standing.chosen.has(part)) and standing.fits(rules, wanted)
 }
 
