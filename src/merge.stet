@@ -104,6 +104,22 @@ pub fn merge(rules: [Rule], start: Choices, bundles: [Bundle]) -> Outcome {
   Outcome { build: standing.build, accepted, held }
 }
 
+// Whatever the first `count` bundles would get by themselves, no lower bundle takes from them.
+pub proof fn lower_never_displaces(rules: [Rule], start: Choices, bundles: [Bundle], count: Size) {
+  require count <= bundles.size, rules.all(rule => rule.allows(start))
+  claim if merge(rules, start, bundles[..count]) returns alone
+      and merge(rules, start, bundles) returns together {
+    every bundle in alone.accepted { together.accepted.has(bundle) }
+  }
+
+  turns.higher_go_first(rules, start, bundles, count, count)
+  turns.nothing_is_undone(rules, start, bundles, count, bundles.size)
+  spec chosen = in_the_end(rules, start, bundles).chosen
+  spec fewer = in_the_end(rules, start, bundles[..count]).chosen
+  prove includes(chosen, fewer)
+  turns.still_accepted(fewer, chosen, bundles, count)
+}
+
 // Takes the first bundle that fits, again and again. Each search starts from the top, because a
 // bundle can make room for one above it, as a wider frame does for a wider seat. Every round
 // chooses another part, so there are no more rounds than parts.

@@ -60,3 +60,45 @@ pub proof fn stays_settled(rules: [Rule], start: Choices, bundles: [Bundle], now
 
   if now < later { stays_settled(rules, start, bundles, now, later - 1) }
 }
+
+pub proof fn nothing_is_undone(
+  rules: [Rule],
+  start: Choices,
+  bundles: [Bundle],
+  now: Int,
+  later: Int,
+) {
+  require 0 <= now <= later
+  claim includes(
+    after_turns(rules, start, bundles, later).chosen,
+    after_turns(rules, start, bundles, now).chosen,
+  )
+
+  if now < later { nothing_is_undone(rules, start, bundles, now, later - 1) }
+}
+
+// The first `count` bundles get every turn until they have no use for one.
+pub proof fn higher_go_first(
+  rules: [Rule],
+  start: Choices,
+  bundles: [Bundle],
+  count: Int,
+  turn: Int,
+) {
+  require 0 <= count <= bundles.size, 0 <= turn
+
+  spec alone = after_turns(rules, start, bundles[..count], turn)
+  spec together = after_turns(rules, start, bundles, turn)
+  claim includes(together.chosen, alone.chosen)
+  claim identical(together, alone)
+    or every bundle in bundles[..count] { not is_ready(bundle.choices, rules, alone) }
+
+  if turn > 0 { higher_go_first(rules, start, bundles, count, turn - 1) }
+}
+
+pub proof fn still_accepted(before: Choices, after: Choices, bundles: [Bundle], count: Int) {
+  require 0 <= count <= bundles.size, includes(after, before)
+  claim every bundle in bundles[..count].filter(each => includes(before, each.choices)) {
+    bundles.filter(each => includes(after, each.choices)).has(bundle)
+  }
+}
