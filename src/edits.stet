@@ -10,14 +10,69 @@ pub type Edit = bundle(Bundle) | withdrawal(name: Text)
 // of tablets, so nothing in it depends on the order in which the edits arrived.
 pub type Log = List<Edit>
 
+spec fn withdraws(log: [Edit], name: Text) -> Bool {
+  any change in log { change is :withdrawal(named) and named == name }
+}
+
+// The bundle that an edit makes, unless the log withdraws it.
+spec fn if_open(change: Edit, log: [Edit]) -> Bundle? {
+  :bundle(bundle) = change else return none
+  if withdraws(log, bundle.name) { none } else { bundle }
+}
+
+// The bundles that haven't been withdrawn: by tablet, and then oldest first.
+pub spec fn all_open(logs: [Log]) -> [Bundle] {
+  // Nobody's bundle goes missing unless they withdrew it themselves, and none comes back.
+  claim every log in logs {
+    every change in log {
+      if change is :bundle(bundle) and not log.has(:withdrawal(bundle.name)) { result.has(bundle) }
+    }
+  }
+
+  claim every bundle in result {
+    any log in logs {
+      log.has(:bundle(bundle)) and not log.has(:withdrawal(bundle.name))
+    }
+  }
+
+  logs.flat_map(log => log.filter_map(change => if_open(change, log)))
+}
+
+spec fn for_chair(bundles: [Bundle], chair: Text) -> [Bundle] {
+  bundles.filter(bundle => bundle.chair == chair)
+}
+
+// The queue has each of the chair's open bundles once, and no others. It goes by rank, and bundles
+// of one rank go by tablet and then oldest first.
+pub spec fn is_queue_for(queue: [Bundle], chair: Text, logs: [Log]) -> Bool {
+  is_permutation(queue, for_chair(all_open(logs), chair)) and is_in_order(queue, all_open(logs))
+}
+
+spec fn is_in_order(queue: [Bundle], open: [Bundle]) -> Bool {
+  every j in 0..queue.size {
+    every i in 0..j { goes_before(queue[i], queue[j], open) }
+  }
+}
+
+spec fn goes_before(a: Bundle, b: Bundle, open: [Bundle]) -> Bool {
+  a.rank < b.rank or (a.rank == b.rank and appears_before(open, a, b))
+}
+
 // The bundles that haven't been withdrawn: by rank, then by tablet, then oldest first.
 fn in_priority_order(logs: [Log]) -> List<Bundle> {
+  claim is_permutation(result, all_open(logs))
+  claim is_in_order(result, all_open(logs))
+
   logs.flat_map(log => open_bundles(log)).sorted_by(bundle => bundle.rank)
 }
 
 fn open_bundles(log: Log) -> List<Bundle> {
+  claim identical(result, log.filter_map(change => if_open(change, log)))
+
   var withdrawn = Set<Text>()
-  for change in log {
+  for at, change in log {
+    invariant every name: Text { withdrawn.has(name) == withdraws(log[..at], name) }
+
     if change is :withdrawal(name) { withdrawn.add(name) }
   }
 
@@ -34,11 +89,45 @@ pub fn outcomes(workshop: Workshop, logs: [Log]) -> Map<Text, Outcome> {
     every rule in workshop.rules { satisfies(outcome.build, rule) }
   }
 
-  by_chair = in_priority_order(logs).group_by(bundle => bundle.chair)
+  // Each outcome is the merge of that chair's own queue, so all of `merge`'s claims hold of it.
+  claim every chair, outcome in result { is_outcome_for(outcome, chair, workshop, logs) }
+
+  // Each open bundle is accepted or held, once and for its own chair, and no other bundle is.
+  claim every chair, outcome in result {
+    is_permutation(
+      outcome.accepted + outcome.held.map(held => held.bundle),
+      for_chair(all_open(logs), chair),
+    )
+  }
+
+  ordered = in_priority_order(logs)
+  by_chair = ordered.group_by(bundle => bundle.chair)
   var merged = Map<Text, Outcome>()
   for chair, start in workshop.chairs {
-    merged[chair] = merge(workshop.rules, start, by_chair.get(chair) else [])
+    queue = by_chair.get(chair) else []
+    prove identical(queue, for_chair(ordered, chair))
+    proof chair_keeps_order(ordered, all_open(logs), chair)
+    prove is_queue_for(queue, chair, logs)
+    outcome = merge(workshop.rules, start, queue)
+    prove is_outcome_for(outcome, chair, workshop, logs)
+    merged[chair] = outcome
   }
 
   merged
+}
+
+pub spec fn is_outcome_for(outcome: Outcome, chair: Text, workshop: Workshop, logs: [Log]) -> Bool {
+  start = workshop.chairs.get(chair) else return false
+  workshop.rules.all(rule => rule.allows(start)) and any queue: List<Bundle> {
+    is_queue_for(queue, chair, logs)
+      and (merge(workshop.rules, start, queue) returns _)
+      and identical(outcome, merge(workshop.rules, start, queue))
+  }
+}
+
+proof fn chair_keeps_order(ordered: [Bundle], open: [Bundle], chair: Text) {
+  require is_in_order(ordered, open)
+  claim is_in_order(for_chair(ordered, chair), open)
+
+  if ordered.size > 0 { chair_keeps_order(ordered[..ordered.size - 1], open, chair) }
 }
