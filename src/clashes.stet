@@ -24,6 +24,22 @@ pub spec fn is_real(clash: Clash, rules: [Rule], standing: Standing, wanted: Cho
   }
 }
 
+// Every rule that the wanted choices would break is named, and every part that they'd overwrite.
+pub spec fn is_complete(
+  found: [Clash],
+  rules: [Rule],
+  standing: Standing,
+  wanted: Choices,
+) -> Bool {
+  (every at, rule in rules {
+    satisfies(overlay(standing.build, wanted), rule)
+      or any clash in found { clash is :breaks(named, _) and named == at }
+  })
+    and every part, value in wanted {
+      (standing.chosen.get(part) else value) == value or found.has(:already_chosen(part))
+    }
+}
+
 pub spec fn agree(chosen: Choices, wanted: Choices) -> Bool {
   every part, value in wanted { not chosen.has(part) or chosen.get(part) == value }
 }
@@ -48,6 +64,7 @@ pub fn Standing.clashes(self, rules: [Rule], wanted: Choices) -> List<Clash> {
   proved require every rule in rules { satisfies(@build, rule) }
   claim result.is_empty() == would_fit(wanted, rules, self)
   claim every clash in result { is_real(clash, rules, self, wanted) }
+  claim is_complete(result, rules, self, wanted)
   claim if includes(@build, wanted) and includes(@build, @chosen) { result.is_empty() } by {
     prove every clash in result {
       if includes(@build, wanted) and clash is :breaks(at, choices) {

@@ -1,5 +1,5 @@
 // Merges the bundles for one chair into a build.
-import ./clashes { Clash, Standing, agree, is_real }
+import ./clashes { Clash, Standing, agree, is_complete, is_real }
 import ./compatibility { Rule, excludes, satisfies }
 import ./parts { Choices, includes, overlay }
 import ./turns { after_turn, after_turns, count_taken, in_the_end, is_ready }
@@ -59,6 +59,11 @@ pub fn merge(rules: [Rule], start: Choices, bundles: [Bundle]) -> Outcome {
     bundles.filter(bundle => not includes(expected.chosen, bundle.choices)),
   )
 
+  // No reason for holding a bundle is left out.
+  claim every held in result.held {
+    is_complete(held.clashes, rules, expected, held.bundle.choices)
+  }
+
   // The first bundle never gives way to another.
   claim if bundles.first() is some(top)
       and rules.all(rule => rule.allows(overlay(start, top.choices))) {
@@ -90,6 +95,10 @@ pub fn merge(rules: [Rule], start: Choices, bundles: [Bundle]) -> Outcome {
     invariant every each in held {
       not each.clashes.is_empty()
         and every clash in each.clashes { is_real(clash, rules, standing, each.bundle.choices) }
+    }
+
+    invariant every each in held {
+      is_complete(each.clashes, rules, expected, each.bundle.choices)
     }
 
     clashes = standing.clashes(rules, bundle.choices)
