@@ -36,19 +36,47 @@ data Withdrawal { name: Text }
 
 Step is Json { tag = :member("do") }
 
+pub spec fn is_in_time_order(events: [Event]) -> Bool {
+  events.sorted((a, b) => a.at.minute < b.at.minute)
+}
+
+spec fn is_for_known_chair(event: Event, workshop: Workshop) -> Bool {
+  if event.action is :make(:bundle(bundle)) { workshop.chairs.has(bundle.chair) } else { true }
+}
+
 // Returns the events in order of time. Those at the same time keep the file's order.
 pub fn read_events(workshop: Workshop, source: [u8]) -> List<Event> {
+  claim if succeeds { is_in_time_order(result) }
+
+  // A bundle for any other chair would be in no build and no report.
+  claim if succeeds {
+    every event in result { is_for_known_chair(event, workshop) }
+  }
+
   lines = json.decode_strict<List<Line>>(source) catch e { refuse("{e}") }
-  var names = BundleNames {}
-  lines.sorted_by(line => line.at.minute).map(line => {
-    event_of(workshop, line, edit names) catch e { refuse("{line.at}, {line.tablet}: {e.message}") }
-  })
+  ordered = lines.sorted_by(line => line.at.minute)
+  var names = BundleNames {}, events = List<Event>()
+  for done, line in ordered {
+    invariant events.size == done and every i in 0..done { events[i].at == ordered[i].at }
+
+    event = event_of(workshop, line, edit names) catch e {
+      refuse("{line.at}, {line.tablet}: {e.message}")
+    }
+
+    events.push(event)
+  }
+
+  events
 }
 
 // The names of the bundles so far, and the authors of those that haven't been withdrawn.
 data BundleNames { used: Set<Text> = Set(), open: Map<Text, Text> = Map() }
 
 fn event_of(workshop: Workshop, line: Line, edit names: BundleNames) -> Event {
+  claim if succeeds {
+    result.at == line.at and is_for_known_chair(result, workshop)
+  }
+
   tablet =
     workshop.tablets.find_where(name => name == line.tablet) else refuse("there's no such tablet")
 

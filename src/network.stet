@@ -68,6 +68,12 @@ pub fn Network.ask(edit self, from: Size, to: Size) {
 
 // Settles the message at this position. The messages before it keep theirs.
 pub fn Network.carry(edit self, at: Size, fate: Fate) {
+  // No message changes what a tablet made itself.
+  claim every id, tablet in @tablets {
+    had = (old @tablets)[id]
+    identical(tablet.logs[id], had.logs[id]) and identical(tablet.drafts, had.drafts)
+  }
+
   Message { from, to, body } = if fate is :repeated {
     copy @in_flight[at]
   } else {

@@ -1,6 +1,6 @@
 // Plays a day a minute at a time, and leaves the faults to seeded chance.
 import random
-import ./day { Event, Time }
+import ./day { Event, Time, is_in_time_order }
 import ./edits { Edit, Log }
 import ./network { Fate, Network }
 
@@ -38,6 +38,37 @@ pub type Simulation {
   faults: Faults,
   rng: random.Rng,
 }
+  claim @devices.size == @network.tablets.size
+
+  // A tablet's own edits are the ones that its user asked for, each once and in order, however
+  // often a crash had them entered again.
+  claim every id, tablet in @network.tablets {
+    (tablet.logs[id] + tablet.drafts).is_prefix_of(@devices[id].asked)
+  }
+
+  // A tablet that is down has no drafts.
+  claim every id, tablet in @network.tablets {
+    @now >= @devices[id].restarts_at or tablet.drafts.is_empty()
+  }
+
+spec fn has_no_drafts(network: Network) -> Bool {
+  every tablet in network.tablets { tablet.drafts.is_empty() }
+}
+
+spec fn is_due(event: Event, until: Time?) -> Bool {
+  if until is some(end) { event.at.minute <= end.minute } else { true }
+}
+
+// The edits that the day has this tablet make by the time `until`.
+pub spec fn edits_by(id: Size, events: [Event], until: Time?) -> [Edit] {
+  events.filter_map(event => {
+    if event.tablet == id and is_due(event, until) and event.action is :make(change) {
+      change
+    } else {
+      none
+    }
+  })
+}
 
 // Plays the events, which are in order of time. It ends after the minute `until` if there is one,
 // and in any case once the tablets that are online have nothing more to save or exchange.
@@ -47,6 +78,10 @@ pub fn play(
   faults: Faults,
   until: Time? = none,
 ) -> Simulation {
+  proved require is_in_time_order(events)
+  claim result.devices.size == tablet_count
+  claim every id, device in result.devices { identical(device.asked, edits_by(id, events, until)) }
+
   var simulation = Simulation {
     network: Network(tablet_count),
     devices: List.filled(tablet_count, Device {}),
@@ -58,9 +93,23 @@ pub fn play(
   first = events.first() else return simulation
   last_minute = until?.minute else (events[events.size - 1].at.minute + minutes_to_catch_up)
   var played = 0
-  for minute in first.at.minute..=last_minute {
+  for minute in first.at.minute..last_minute + 1 {
+    invariant has_no_drafts(simulation.network) and simulation.devices.size == tablet_count
+    invariant 0 <= played <= events.size
+      and every event in events[played..] { minute <= event.at.minute }
+    invariant every id, device in simulation.devices {
+      identical(device.asked, edits_by(id, events[..played], until))
+    }
+
     simulation.now = minute
     while events.get(played) is some(event) and event.at.minute == minute {
+      invariant has_no_drafts(simulation.network) and simulation.devices.size == tablet_count
+      invariant 0 <= played <= events.size
+        and every event in events[played..] { minute <= event.at.minute }
+      invariant every id, device in simulation.devices {
+        identical(device.asked, edits_by(id, events[..played], until))
+      }
+
       simulation.apply(event)
       played += 1
     }
@@ -71,7 +120,17 @@ pub fn play(
     if played == events.size and simulation.has_caught_up() { break }
   }
 
+  proof later_add_nothing(events, played, until)
   simulation
+}
+
+proof fn later_add_nothing(events: [Event], played: Int, until: Time?) {
+  require 0 <= played <= events.size, every event in events[played..] { not is_due(event, until) }
+  claim every id: Size {
+    identical(edits_by(id, events, until), edits_by(id, events[..played], until))
+  }
+
+  if played < events.size { later_add_nothing(events[..events.size - 1], played, until) }
 }
 
 fn Simulation.apply(edit self, event: Event) {
@@ -98,17 +157,46 @@ fn Simulation.happens(edit self, percent: Percent) -> Bool { @rng.below(100) < p
 // Each running tablet takes its user's edits, and asks one peer for news. The peers take turns by
 // the clock, so a tablet that keeps restarting still gets round to all of them.
 fn Simulation.work(edit self) {
+  proved require has_no_drafts(@network)
+  claim identical(@devices, old @devices)
+
   count = @devices.size
   for id in 0..count {
+    invariant every later in id..count { @network.tablets[later].drafts.is_empty() }
+
     if not @is_running(id) { continue }
 
-    for change in copy @unsaved(id) { @network.enter(id, change) }
+    @enter_unsaved(id)
     if @is_reachable(id) and count > 1 { @network.ask(id, (id + 1 + @now % (count - 1)) % count) }
+  }
+}
+
+fn Simulation.enter_unsaved(edit self, id: Size) {
+  proved require id < @devices.size and @now >= @devices[id].restarts_at
+  proved require @network.tablets[id].drafts.is_empty()
+  claim identical(@devices, old @devices) and @now == old @now
+  claim every other, tablet in @network.tablets {
+    other == id or identical(tablet, (old @network).tablets[other])
+  }
+
+  unsaved = copy @unsaved(id)
+  for at, change in unsaved {
+    invariant @network.tablets.size == @devices.size
+    invariant every other, tablet in @network.tablets {
+      other == id or identical(tablet, (old @network).tablets[other])
+    }
+
+    invariant identical(@network.tablets[id].logs, (old @network).tablets[id].logs)
+    invariant identical(@network.tablets[id].drafts, unsaved[..at])
+
+    @network.enter(id, change)
   }
 }
 
 // This goes backward, so that the answers that it adds wait for the next minute.
 fn Simulation.carry_messages(edit self) {
+  claim identical(@devices, old @devices)
+
   for at in reverse 0..@network.in_flight.size {
     if @happens(delay_percent) { continue }
 
@@ -130,7 +218,12 @@ fn Simulation.carry_messages(edit self) {
 
 // A crash comes just before the save, where it loses the most.
 fn Simulation.save_or_crash(edit self) {
+  claim has_no_drafts(@network) and @devices.size == old @devices.size
+  claim every id, device in @devices { identical(device.asked, (old @devices)[id].asked) }
+
   for id in 0..@devices.size {
+    invariant every done in 0..id { @network.tablets[done].drafts.is_empty() }
+
     must_crash = replace(edit @devices[id].must_crash, false)
     if not @is_running(id) { continue }
 

@@ -33,6 +33,11 @@ test "a day may have no events, or one tablet" {
   expect play(1, sample_events().filter(event => event.tablet == 0), calm).counts() == [[1]]
 }
 
+test "a day that's stopped before its first event has no edits" {
+  stopped = play(3, sample_events(), calm, Time { minute: each(0, 9 * 60 - 1) })
+  expect stopped.tally == Tally {} and stopped.counts() == List.filled(3, [0, 0, 0])
+}
+
 type Id = Size where it < 3
 type Rank = Size where it < 3
 type Wish = narrow | wide | wider_seat | widest_seat | sand | push_brakes
