@@ -40,6 +40,17 @@ fn run(options: Options) -> summary.Summary {
 }
 
 fn main() -> u8 {
+  // Once a day is played, 0 and 1 say whether it's settled, and that the whole summary was printed.
+  claim every run(_) returned summary {
+    if io.write_stdout returned _ {
+      io.printed() == summary.text and result == if summary.is_settled { 0 } else { 1 }
+    } else {
+      result == 3
+    }
+  }
+
+  claim if run failed _ { result == 2 and io.write_stdout never called }
+
   options = cli.read<Options>("wheelchairs") catch e { return cli.report(e) }
   summary = run(options) catch e {
     return io.report(2, "wheelchairs: {system.unquoted_line(e.message)}")

@@ -56,6 +56,64 @@ pub fn Network.new(tablet_count: Size) -> Network {
   Network { tablets: List.filled_by(tablet_count, id => Tablet(id, tablet_count)) }
 }
 
+pub spec fn all_agree(tablets: [Tablet]) -> Bool {
+  every a in tablets {
+    every b in tablets { identical(a.logs, b.logs) }
+  }
+}
+
+// Puts together the tablets that have the same edits.
+pub fn Network.groups(self) -> List<List<Tablet>> {
+  claim every group in result { group.size > 0 and all_agree(group) }
+  claim every tablet in @tablets {
+    any group in result {
+      any each in group { identical(each, tablet) }
+    }
+  }
+
+  claim every group in result {
+    every each in group {
+      any tablet in @tablets { identical(each, tablet) }
+    }
+  }
+
+  claim (result.size <= 1) == all_agree(@tablets)
+
+  by_counts = @tablets.group_by(tablet => tablet.counts())
+  prove every a in @tablets { a.counts() returns _ }
+  prove every a in 0..@tablets.size {
+    every b in 0..@tablets.size {
+      (@tablets[a].counts() == @tablets[b].counts())
+        == identical(@tablets[a].logs, @tablets[b].logs)
+    }
+  } by {
+    counts_tell_edits(self, a, b)
+  }
+
+  prove every counts, group in by_counts {
+    every each in group {
+      each.counts() == counts and any tablet in @tablets { identical(each, tablet) }
+    }
+  }
+
+  prove every _, group in by_counts { all_agree(group) }
+  spec entries = by_counts.entry_list()
+  prove if entries.size > 1 { entries[0].value[0].counts() != entries[1].value[0].counts() }
+  by_counts.values()
+}
+
+proof fn counts_tell_edits(network: Network, a: Size, b: Size) {
+  require a < network.tablets.size, b < network.tablets.size
+
+  spec first = network.tablets[a]
+  spec second = network.tablets[b]
+  claim (first.counts() == second.counts()) == identical(first.logs, second.logs)
+
+  prove if first.counts() == second.counts() {
+    every author in 0..network.tablets.size { identical(first.logs[author], second.logs[author]) }
+  }
+}
+
 pub fn Network.enter(edit self, id: Size, take change: Edit) { @tablets[id].enter(change) }
 
 pub fn Network.save(edit self, id: Size) { @tablets[id].save() }

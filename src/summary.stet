@@ -1,35 +1,59 @@
 // What the tablets show when a simulation stops.
 import ./edits { Edit, outcomes }
+import ./merge { Outcome }
+import ./network { all_agree }
 import ./report { describe_chair }
 import ./simulation { Simulation }
+import ./tablet { Tablet }
 import ./workshop { Workshop }
 
 // All is settled if every edit is saved, every tablet has it, and no bundle is held.
 pub data Summary { text: Text, is_settled: Bool }
 
-pub fn summarize(workshop: Workshop, simulation: Simulation) -> Summary {
-  var sections = List<Text>(), is_settled = true
+// The tablet has every edit that any tablet's user has asked for, and holds no bundle back.
+spec fn is_settled_on(tablet: Tablet, workshop: Workshop, simulation: Simulation) -> Bool {
+  identical(tablet.logs, simulation.devices.map(device => device.asked))
+    and holds_nothing(outcomes(workshop, tablet.logs))
+}
 
-  // Tablets with equal counts have the same edits, as `network.same_edits_same_builds` proves.
-  groups = simulation.network.tablets.group_by(tablet => tablet.counts())
-  for counts, tablets in groups {
-    names = tablets.map(tablet => label(workshop, simulation, tablet.id)).join(", ")
-    chairs = outcomes(workshop, tablets[0].logs)
-    held = chairs.map((_, outcome) => outcome.held.size).sum()
-    edit_count = counts.sum().with_noun("edit", "edits")
-    sections.push("== {names}: {edit_count}, {held.with_noun("bundle", "bundles")} held\n")
-    for chair, outcome in chairs { sections.push(describe_chair(workshop, chair, outcome)) }
-    if held > 0 { is_settled = false }
+spec fn holds_nothing(chairs: Map<Text, Outcome>) -> Bool {
+  every _, outcome in chairs { outcome.held.is_empty() }
+}
+
+pub fn summarize(workshop: Workshop, simulation: Simulation) -> Summary {
+  proved require 0 < workshop.tablets.size and workshop.tablets.size == simulation.devices.size
+  claim result.is_settled
+    == every tablet in simulation.network.tablets { is_settled_on(tablet, workshop, simulation) }
+
+  var sections = List<Text>(), is_settled = true
+  groups = simulation.network.groups()
+  for at, tablets in groups {
+    invariant is_settled == every group in groups[..at] {
+      every tablet in group { holds_nothing(outcomes(workshop, tablet.logs)) }
+    }
+
+    shown = summarize_group(workshop, simulation, tablets)
+    sections.push(shown.text)
+    if not shown.is_settled { is_settled = false }
   }
+
+  spec nothing_held = is_settled
+  prove nothing_held
+    == every tablet in simulation.network.tablets { holds_nothing(outcomes(workshop, tablet.logs)) }
 
   var closing = ""
   for id, name in workshop.tablets {
-    for change in simulation.unsaved(id) {
+    invariant is_settled == (nothing_held and every done in 0..id { is_saved(simulation, done) })
+
+    unsaved = simulation.unsaved(id)
+    for change in unsaved {
       closing += "Not saved yet on {name}: {describe_edit(change)}.\n"
-      is_settled = false
     }
+
+    if not unsaved.is_empty() { is_settled = false }
   }
 
+  proof saved_and_shared(simulation)
   closing += if groups.size == 1 {
     "All tablets have the same edits.\n"
   } else {
@@ -41,6 +65,53 @@ pub fn summarize(workshop: Workshop, simulation: Simulation) -> Summary {
     + "{tally.dropped.with_commas()} dropped, and {tally.crashes.with_noun("crash", "crashes")}.\n"
 
   Summary { text: (sections + [closing]).join("\n"), is_settled: is_settled and groups.size == 1 }
+}
+
+// Tablets are only shown together if they have the very same edits.
+fn summarize_group(workshop: Workshop, simulation: Simulation, tablets: [Tablet]) -> Summary {
+  proved require tablets.size > 0
+    and every tablet in tablets { identical(tablet.logs, tablets[0].logs) }
+  claim every tablet in tablets {
+    result.is_settled == holds_nothing(outcomes(workshop, tablet.logs))
+  }
+
+  // A build that's shown under a tablet's name is the one that its own edits give.
+  claim before describe_chair(_, chair, outcome) {
+    every tablet in tablets {
+      identical(outcomes(workshop, tablet.logs).get(chair), outcome)
+    }
+  }
+
+  names = tablets.map(tablet => label(workshop, simulation, tablet.id)).join(", ")
+  chairs = outcomes(workshop, tablets[0].logs)
+  held = count_held(chairs)
+  edit_count = tablets[0].counts().sum().with_noun("edit", "edits")
+  var text = "== {names}: {edit_count}, {held.with_noun("bundle", "bundles")} held\n"
+  for chair, outcome in chairs { text += "\n" + describe_chair(workshop, chair, outcome) }
+  Summary { text, is_settled: held == 0 }
+}
+
+fn count_held(chairs: Map<Text, Outcome>) -> Int {
+  claim (result == 0) == holds_nothing(chairs)
+
+  chairs.map((_, outcome) => outcome.held.size).sum()
+}
+
+spec fn is_saved(simulation: Simulation, id: Int) -> Bool {
+  0 <= id < simulation.devices.size
+    and simulation.network.tablets[id].logs[id].size == simulation.devices[id].asked.size
+}
+
+// Every tablet has every edit just when each has saved its own, and all have the same.
+proof fn saved_and_shared(simulation: Simulation) {
+  spec tablets = simulation.network.tablets
+  spec asked = simulation.devices.map(device => device.asked)
+  claim (every tablet in tablets { identical(tablet.logs, asked) })
+    == (all_agree(tablets) and every id in 0..tablets.size { is_saved(simulation, id) })
+
+  prove every id in 0..tablets.size {
+    is_saved(simulation, id) == identical(tablets[id].logs[id], asked[id])
+  }
 }
 
 fn label(workshop: Workshop, simulation: Simulation, id: Size) -> Text {
