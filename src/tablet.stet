@@ -64,6 +64,15 @@ pub fn Tablet.answer(self, counts: [Size]) -> List<Excerpt> {
     excerpt.author < @logs.size and is_faithful(excerpt, @logs[excerpt.author])
   }
 
+  // Nothing that the peer lacks is left out.
+  claim every author, log in @logs {
+    counts[author] >= log.size or any excerpt in result {
+      excerpt.author == author
+        and excerpt.start == counts[author]
+        and excerpt.start + excerpt.edits.size == log.size
+    }
+  }
+
   var excerpts = List<Excerpt>()
   for author, log in @logs {
     start = counts[author]
