@@ -1,4 +1,7 @@
+import ./day
+import ./model { World }
 import ./samples { choices, sample_workshop }
+import ./worlds
 
 fn bundle(name: Str, rank: Size, wanted: Str, chair: Str = "Irbid 17") -> Edit {
   :bundle(Bundle { name, author: "someone", chair, rank, choices: choices(wanted) })
@@ -46,4 +49,21 @@ test "one tablet can't withdraw another's bundle" {
 test "bundles for different chairs don't clash" {
   logs: List<Log> = [[bundle("seat", 0, wider)], [bundle("frame", 1, narrower, "Zarqa 4")]]
   expect held_names(logs).is_empty()
+}
+
+// The logs of a tablet that was told each of the day's edits directly.
+fn all_logs(workshop: Workshop, world: World) -> List<Log> {
+  var logs = List.filled(world.tablets.size, Log())
+  for event in day.read_events(workshop, worlds.day_json(world)) {
+    if event.action is :make(change) { logs[event.tablet].push(change) }
+  }
+
+  logs
+}
+
+test "for any workshop and day, each chair's outcome is the model's" (seed: Int) {
+  for world in worlds.drawn(seed, 20) {
+    workshop = Workshop.read(worlds.workshop_json(world))
+    worlds.expect_final(world, outcomes(workshop, all_logs(workshop, world)))
+  }
 }

@@ -1,0 +1,84 @@
+// A slow, plain model of a workshop and its day. It shares no code or types with the program.
+
+// Everything is known by its position in a list, and every part is set to a level from 0 to 3.
+pub const level_count = 4
+
+// A part with no unit has options.
+pub data Part { name: Text, unit: Text? }
+pub data Span { low: Int, high: Int }
+pub data Sum { add: List<Int>, subtract: List<Int>, min: Int? = none, max: Int? = none }
+pub type Rule = table(parts: List<Int>, rows: List<List<Span>>) | limit(Sum)
+
+// A level for each of some parts.
+pub type Levels = Map<Int, Int>
+
+// Bundles are numbered in the order in which they're made.
+pub data Bundle { number: Int, tablet: Int, chair: Int, rank: Int, levels: Levels }
+pub type Step = propose(Bundle) | withdraw(Bundle) | go_offline | go_online | crash
+pub data Event { minute: Int, tablet: Int, step: Step }
+
+pub data World {
+  tablets: List<Text>,
+  parts: List<Part>,
+  rules: List<Rule>,
+  chairs: List<Levels>,
+  events: List<Event>,
+}
+
+pub fn Bundle.name(self) -> Text { "bundle {@number}" }
+
+// Neighboring amounts, so that a bound that's off by one matters. The lowest is negative.
+pub fn amount(level: Int) -> Int { level - 1 }
+
+pub fn Part.option(self, level: Int) -> Text { "{@name} no. {level}" }
+
+pub fn Sum.total(self, levels: Levels) -> Int {
+  @add.sum(part => amount(levels[part])) - @subtract.sum(part => amount(levels[part]))
+}
+
+pub fn Rule.holds(self, build: Levels) -> Bool {
+  match self {
+    :table(parts, rows) => rows.any(row => {
+      every i, part in parts { row[i].low <= build[part] <= row[i].high }
+    })
+    :limit(sum) => {
+      total = sum.total(build)
+      (sum.min else total) <= total <= (sum.max else total)
+    }
+  }
+}
+
+pub fn changed(build: Levels, levels: Levels) -> Levels {
+  Map.of_pairs(build.map((part, level) => (part, levels.get(part) else level)))
+}
+
+// The bundles and withdrawals of one tablet, up to and including a minute.
+pub fn World.edits(self, tablet: Int, until: Int = 24 * 60) -> List<Step> {
+  own = @events.filter(event => event.tablet == tablet and event.minute <= until)
+  own.map(event => event.step).filter(step => step is :propose(_) | :withdraw(_))
+}
+
+pub data Verdict { build: Levels, accepted: List<Bundle>, held: List<Bundle> }
+
+// What a tablet that knows of these edits makes of a chair.
+pub fn World.verdict(self, chair: Int, edits: [Step]) -> Verdict {
+  var open = List<Bundle>()
+  for step in edits {
+    :propose(bundle) = step else continue
+    if bundle.chair == chair and not edits.has(:withdraw(bundle)) { open.push(bundle) }
+  }
+
+  open.sort_by(bundle => (bundle.rank, bundle.tablet, bundle.number))
+  var build = copy @chairs[chair], taken = List<Bundle>(), held = copy open
+  loop {
+    place = held.find_where(bundle => {
+      next = changed(build, bundle.levels)
+      @rules.all(rule => rule.holds(next)) and taken.all(each => changed(next, each.levels) == next)
+    }) else break
+
+    build = changed(build, held[place].levels)
+    taken.push(held.remove(place))
+  }
+
+  Verdict { build, accepted: open.filter(bundle => taken.has(bundle)), held }
+}
