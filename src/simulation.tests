@@ -3,6 +3,8 @@ import ./edits { outcomes }
 import ./merge { Bundle }
 import ./parts { Choices }
 import ./samples { day_file, sample_workshop }
+import ./workshop { Workshop }
+import ./worlds
 
 const calm = Faults { seed: 1, drop_percent: 0, crash_percent: 0 }
 
@@ -102,13 +104,25 @@ test "under heavy faults, every tablet ends up as if it had been told each edit 
     if event.action is :make(change) { told[event.tablet].push(change) }
   }
 
-  workshop = sample_workshop()
   for tablet in play(3, events, Faults {
     seed,
     drop_percent: 50,
     crash_percent: 5,
   }).network.tablets {
     expect tablet.logs == told
-    expect outcomes(workshop, tablet.logs) == outcomes(workshop, told)
+  }
+}
+
+test "under heavy faults, every tablet ends up with the model's builds" (seed: Int) {
+  for world in worlds.drawn(seed, 3) {
+    workshop = Workshop.read(worlds.workshop_json(world))
+    count = world.tablets.size
+    events = day.read_events(workshop, worlds.day_json(world))
+    at = events.last()?.at else Time { minute: 0 }
+    returning = List.filled_by(count, tablet => Event { at, tablet, action: :go_online })
+    ended = play(count, events + returning, Faults { seed, drop_percent: 50, crash_percent: 5 })
+    for tablet in ended.network.tablets {
+      worlds.expect_final(world, outcomes(workshop, tablet.logs))
+    }
   }
 }
