@@ -1,6 +1,10 @@
 // These tests run the real main on a simulated machine.
+import random
 import server/scenarios { CommandResult, run_command, write_file }
+import ./model { World }
+import ./printout
 import ./samples { day_file, workshop_file }
+import ./worlds
 
 fn with_tool(scene: fn()) {
   files = [("workshop.json", workshop_file), ("day.json", day_file)]
@@ -95,4 +99,41 @@ test "a mistake in a file or an option is named, and nothing is printed" with sc
     write_file("day.json", day_file.replace("red", "blue"))
     expect run_day("") == refusal(`day.json: 09:10, mechanic: "colour" has no option "blue"`)
   })
+}
+
+// Runs the command on a drawn day, and checks all that it prints and its exit code.
+fn check_day(world: World, faults: Faults, until: Time?) {
+  files = (worlds.workshop_json(world), worlds.day_json(world))
+  write_file("workshop.json", files.0)
+  write_file("day.json", files.1)
+  stop = if until is some(end) { "--until {worlds.clock(end.minute)}" } else { "" }
+  ended = run_day(
+    "--drop {faults.drop_percent} --crash {faults.crash_percent} --seed {faults.seed} {stop}"
+  )
+
+  // The model has no network, so the same faults are played again to learn which edits arrived.
+  again = play(world.tablets.size, read_events(Workshop.read(files.0), files.1), faults, until)
+  counts = again.network.tablets.map(tablet => tablet.logs.map(log => log.size))
+  last_minute = until?.minute else (24 * 60)
+  expect ended.exit_code == printout.check(without_tally(ended.stdout), world, last_minute, counts)
+  expect ended.stderr == ""
+}
+
+test "for any day, faults and stop, the report and the exit code are the model's" (seed: Int)
+    with scenarios {
+  var rng = random.stream(seed, 1)
+  percents: List<Percent> = [0, 0, 5, 20, 60, 100]
+  with_tool(
+    () => for world in worlds.drawn(seed, 5) {
+      faults = Faults {
+        seed,
+        drop_percent: percents[rng.below(6)],
+        crash_percent: percents[rng.below(6)],
+      }
+
+      until = Time { minute: worlds.first_minute - 2 + rng.below(50) }
+      check_day(world, faults, until)
+      check_day(world, faults, none)
+    }
+  )
 }
