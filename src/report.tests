@@ -1,8 +1,8 @@
-import ./samples { choices, sample_workshop }
+import ./samples { choices, workshop_file }
 
 // The fitter's bundles are named by their positions.
-fn described(wishes: [Str]) -> Text {
-  workshop = sample_workshop()
+fn described(wishes: [Str], file: Str = workshop_file) -> Text {
+  workshop = Workshop.read(file)
   bundles = List.filled_by(wishes.size, at => {
     Bundle {
       name: "{at}",
@@ -54,6 +54,16 @@ test "a clash with a limit gives the sum and the bound that it's past" {
 
     """
   expect held_part([`{"hip width": 395}`]).contains("would be 5 mm, under the minimum of 10\n")
+}
+
+test "a total below zero can still be over the maximum" {
+  file = workshop_file
+    .replace(`"add": ["seat width"]`, `"add": ["hip width"]`)
+    .replace(`"subtract": ["hip width"]`, `"subtract": ["seat width"]`)
+    .replace(`"min": 10`, `"min": -80`)
+    .replace(`"max": 80`, `"max": -10`)
+
+  expect described([`{"hip width": 395}`], file).contains("be -5 mm, over the maximum of -10\n")
 }
 
 test "a part that's already chosen shows both values" {

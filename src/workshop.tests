@@ -55,3 +55,14 @@ test "names are distinct and safe to print" {
   expect mistake_after(`["fitter", "mechanic", "front desk"]`, "[]")
     == "there must be at least one tablet"
 }
+
+test "a rule that could hold nothing back is refused, and so is a workshop with no priorities" {
+  expect mistake_after(`"rules": [`, `"rules": [{"type":"limit","name":"r","add":["hip width"]},`)
+    == `rule "r": a limit needs a min or a max`
+  expect mistake_after(
+    `"rules": [`,
+    `"rules": [{"type":"table","name":"r","parts":[],"rows":[[]]},`,
+  ) == `rule "r": a table needs parts and rows`
+  expect mistake_after(`["posture", "mechanics", "preference"]`, "[]")
+    == "there must be at least one priority"
+}

@@ -53,3 +53,12 @@ grep -q '^All tablets have the same edits' calm
 held=$(grep -c '^  HELD ' calm)
 accepted=$(grep '^  m[0-9]' calm | grep -o '"b[0-9]*"' | wc -l)
 [ $((held + accepted)) = 20000 ] || { echo "$held held and $accepted accepted"; exit 1; }
+
+# A day with no events is settled, but 0 mustn't say so if the report couldn't be written.
+echo '[]' > day.json
+"$PROGRAM" workshop.json day.json > out
+if [ -w /dev/full ]; then
+  code=0
+  "$PROGRAM" workshop.json day.json > /dev/full 2> out || code=$?
+  [ "$code" = 3 ] || { echo "expected exit code 3 for lost output, but got $code"; exit 1; }
+fi
