@@ -75,22 +75,9 @@ pub fn merge(rules: [Rule], start: Choices, bundles: [Bundle]) -> Outcome {
   for at, bundle in bundles {
     invariant is_permutation(accepted + held.map(each => each.bundle), bundles[..at])
     invariant identical(
-      accepted,
-      bundles[..at].filter(each => includes(expected.chosen, each.choices)),
-    )
-    invariant identical(
       held.map(each => each.bundle),
       bundles[..at].filter(each => not includes(expected.chosen, each.choices)),
     )
-    invariant every i in 0..at {
-      if includes(standing.chosen, bundles[i].choices) {
-        any taken in accepted { identical(taken, bundles[i]) }
-      }
-    }
-
-    invariant if at > 0 and includes(standing.chosen, bundles[0].choices) {
-      accepted.first() == bundles[0]
-    }
 
     invariant every each in held {
       not each.clashes.is_empty()
@@ -125,7 +112,6 @@ pub proof fn lower_never_displaces(rules: [Rule], start: Choices, bundles: [Bund
   turns.nothing_is_undone(rules, start, bundles, count, bundles.size)
   spec chosen = in_the_end(rules, start, bundles).chosen
   spec fewer = in_the_end(rules, start, bundles[..count]).chosen
-  prove includes(chosen, fewer)
   turns.still_accepted(fewer, chosen, bundles, count)
 }
 

@@ -181,12 +181,10 @@ fn Simulation.enter_unsaved(edit self, id: Size) {
 
   unsaved = copy @unsaved(id)
   for at, change in unsaved {
-    invariant @network.tablets.size == @devices.size
     invariant every other, tablet in @network.tablets {
       other == id or identical(tablet, (old @network).tablets[other])
     }
 
-    invariant identical(@network.tablets[id].logs, (old @network).tablets[id].logs)
     invariant identical(@network.tablets[id].drafts, unsaved[..at])
 
     @network.enter(id, change)

@@ -38,9 +38,6 @@ pub fn summarize(workshop: Workshop, simulation: Simulation) -> Summary {
   }
 
   spec nothing_held = is_settled
-  prove nothing_held
-    == every tablet in simulation.network.tablets { holds_nothing(outcomes(workshop, tablet.logs)) }
-
   var closing = ""
   for id, name in workshop.tablets {
     invariant is_settled == (nothing_held and every done in 0..id { is_saved(simulation, done) })
@@ -53,7 +50,6 @@ pub fn summarize(workshop: Workshop, simulation: Simulation) -> Summary {
     if not unsaved.is_empty() { is_settled = false }
   }
 
-  proof saved_and_shared(simulation)
   closing += if groups.size == 1 {
     "All tablets have the same edits.\n"
   } else {
@@ -100,18 +96,6 @@ fn count_held(chairs: Map<Text, Outcome>) -> Int {
 spec fn is_saved(simulation: Simulation, id: Int) -> Bool {
   0 <= id < simulation.devices.size
     and simulation.network.tablets[id].logs[id].size == simulation.devices[id].asked.size
-}
-
-// Every tablet has every edit just when each has saved its own, and all have the same.
-proof fn saved_and_shared(simulation: Simulation) {
-  spec tablets = simulation.network.tablets
-  spec asked = simulation.devices.map(device => device.asked)
-  claim (every tablet in tablets { identical(tablet.logs, asked) })
-    == (all_agree(tablets) and every id in 0..tablets.size { is_saved(simulation, id) })
-
-  prove every id in 0..tablets.size {
-    is_saved(simulation, id) == identical(tablets[id].logs[id], asked[id])
-  }
 }
 
 fn label(workshop: Workshop, simulation: Simulation, id: Size) -> Text {

@@ -30,6 +30,7 @@ pub spec fn in_the_end(rules: [Rule], start: Choices, bundles: [Bundle]) -> Stan
   after_turns(rules, start, bundles, bundles.size)
 }
 
+// The rest are steps for the proofs in merge.stet.
 pub spec fn count_taken(chosen: Choices, bundles: [Bundle]) -> Int {
   bundles.count(bundle => includes(chosen, bundle.choices))
 }
