@@ -1,6 +1,11 @@
 # Notes
 
 ## Open questions about the spec
+- **Should a bundle that waits for a lower one keep its place?** Here it doesn't: in rule 5, "fits"
+  means fits the build so far. Say that a posture bundle's 500 mm seat needs a preference bundle's
+  wide frame. Both are accepted, until a mechanics bundle asks for a 420 mm seat. That fits sooner,
+  so the posture bundle is held, and the clash is printed. Keeping its place would take a search
+  through sets of bundles.
 - **What is the agreed priority order?** The spec doesn't say. Here the workshop ranks kinds of
   reason (say posture, mechanics, comfort), and each bundle gives one. Ties go by the workshop's
   list of tablets, and then to the older bundle. No clock is trusted.
@@ -19,8 +24,6 @@
 6. A saved edit is never lost or changed, whatever is dropped and whoever crashes.
 
 ## Other rules that a user would notice
-- A bundle that needs a lower one to make room reserves nothing while it waits, so a bundle between
-  the two can take its part.
 - Bundles are taken one at a time, so two that only fit together are both held. Make them one bundle.
 - Acceptance is never final. An edit that arrives late, or a withdrawal, can make an accepted bundle held.
 - Two bundles may choose the same value for a part. Choosing the value that a chair came with protects it.
@@ -34,3 +37,4 @@
 - A crashed tablet restarts five minutes later, and its user enters again what it hadn't saved.
 - After the last event the tablets get up to 24 simulated hours to catch up. One that is still
   offline then is printed by itself.
+- With `--until`, later events don't count, so the exit code is 0 if all is settled at that minute.

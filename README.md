@@ -55,6 +55,8 @@ fits if it breaks no rule and changes no choice of an accepted bundle. NOTES.md 
 
 ## What's proved and what's tested
 
+The proofs are about runs that finish. That the command never panics or hangs is only tested.
+
 Proved of the merge, for any rules and bundles:
 - The build satisfies every supplied rule. That the chair came in satisfying them is checked when
   the file is read, and again on every merge.
@@ -62,19 +64,41 @@ Proved of the merge, for any rules and bundles:
   a part that no accepted bundle chose is as it came in.
 - Each held bundle names at least one clash, and each clash is real. It is either a rule with
   choices, from the bundle and the final build, that no valid build can have, or a part for which an
-  accepted bundle chose another value.
-- The first bundle in the order is accepted if it fits the chair as it came in.
+  accepted bundle chose another value. Every rule that it would break is named, and every such part.
+- Each turn goes to the first bundle in the order that fits at that point (src/turns.stet).
+- A bundle that is accepted without help from those below it is never displaced by them. One that
+  needs a lower bundle to make room can be: see the top of NOTES.md.
+
+Proved of what goes into the merge, for any logs:
+- Each bundle for one of the workshop's chairs is merged once, for that chair alone, unless the
+  tablet that made it has withdrawn it. A withdrawn bundle is neither accepted nor held.
+- A chair's bundles go by priority, then by tablet, then oldest first.
 
 Proved of the tablets, for any order of deliveries, repeats, drops and crashes, taking it that a
 save happens whole or not at all:
 - An edit that its author has saved is never lost or changed.
 - Tablets that have as many edits from each author have the very same edits, and so work out the
   same builds and hold back the same bundles.
+- A tablet's answer has every edit in its logs that the peer said it lacks.
 
-Only tested:
-- Putting each chair's bundles in priority order and leaving out the withdrawn ones, and that the
-  rest of that order is followed (against a separate model).
-- That a clash names every broken rule, and no choice that isn't needed to break it.
+Proved of the command's steps, starting from the events as they were read:
+- The events are in order of time, and each bundle is for one of the workshop's chairs.
+- Every edit up to `--until` is given to its tablet. A tablet saves its edits in that order, and
+  skips or repeats none, even when a crash has them entered again.
+- Every tablet is in a group, a group's tablets have the very same edits, and each outcome that is
+  put into words for a group is the one that those edits give.
+- A played day exits with 0 just when every tablet has every edit up to `--until`, none holds a
+  bundle back, and the report was written. Otherwise it exits with 1, or 3 if the write failed.
+
+Only tested, against a separate model on drawn workshops, days and faults (src/model.tests):
+- That the files and options mean what this page says, including which priority a bundle has, and
+  that the command hands each step's result to the next.
+- The report's words: the tablets in each heading, each build and who chose its parts, and each held
+  bundle's rules, sums, values and choosers. Every line is checked but the count of faults.
+- That a clash with a table names no choice that isn't needed to break it. One with a limit names
+  all of the limit's measurements.
 - That every edit reaches every tablet once messages get through.
-- Reading the files, the simulation's faults, and the printed report, including who it says made
-  each choice. test/run.sh plays 20,000 bundles on 20 tablets, which takes about half a second.
+
+Only tested by examples: refusing mistakes in the files, the report's layout, and the simulation's
+faults and their count. test/run.sh plays 20,000 bundles on 20 tablets, which takes about half a
+second.
