@@ -97,7 +97,16 @@ pub fn Network.groups(self) -> List<List<Tablet>> {
 
   spec entries = by_counts.entry_list()
   prove if entries.size > 1 { entries[0].value[0].counts() != entries[1].value[0].counts() }
-  by_counts.values()
+
+  // This moves the groups, where `values` would copy every log again.
+  var groups = List<List<Tablet>>()
+  for at, (_, group) in take by_counts.into_list() {
+    invariant identical(groups, entries[..at].map(entry => entry.value))
+
+    groups.push(group)
+  }
+
+  groups
 }
 
 pub fn Network.enter(edit self, id: Size, take change: Edit) { @tablets[id].enter(change) }
