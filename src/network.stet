@@ -96,6 +96,8 @@ pub fn Network.groups(self) -> List<List<Tablet>> {
   }
 
   spec entries = by_counts.entry_list()
+
+  // If there are two groups, their first tablets are two that disagree.
   prove if entries.size > 1 { entries[0].value[0].counts() != entries[1].value[0].counts() }
 
   // This moves the groups, where `values` would copy every log again.
