@@ -39,3 +39,22 @@ test "a column that makes no difference isn't blamed" {
   expect standing(`{"seat": 440}`).clashes([rule], choices(`{"wheels": "sand"}`))
     == [:breaks(0, choices(`{"frame": "standard", "wheels": "sand"}`))]
 }
+
+test "an accepted bundle isn't blamed for one that wouldn't fit the chair as it came in" {
+  rule = json.decode_strict<Rule>("""
+    \{"type": "table", "name": "sand tyres", "parts": ["frame", "seat", "wheels"], "rows": [
+      [["standard", "wide"], \{"min": 340, "max": 520}, "road"],
+      ["wide", \{"min": 340, "max": 420}, "sand"]]}
+    """)
+
+  build = choices(
+    each(
+      `{"frame": "standard", "seat": 440, "wheels": "road"}`,
+      `{"seat": 440, "frame": "standard", "wheels": "road"}`,
+    )
+  )
+
+  widened = Standing { build, chosen: choices(`{"seat": 440}`) }
+  expect widened.clashes([rule], choices(`{"wheels": "sand"}`))
+    == [:breaks(0, choices(`{"frame": "standard", "wheels": "sand"}`))]
+}
