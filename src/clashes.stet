@@ -40,6 +40,32 @@ pub spec fn is_complete(
     }
 }
 
+// An accepted bundle's choice is named only if it makes the difference. Without it, the wanted
+// choices, the parts that nobody chose and the other named choices wouldn't break the rule.
+pub spec fn is_fair(clash: Clash, rules: [Rule], standing: Standing, wanted: Choices) -> Bool {
+  :breaks(at, blamed) = clash else return true
+  at < rules.size
+    and blames_fairly(blamed, rules[at], overlay(standing.build, wanted), wanted, standing.chosen)
+}
+
+spec fn blames_fairly(
+  blamed: Choices,
+  rule: Rule,
+  trial: Choices,
+  wanted: Choices,
+  chosen: Choices,
+) -> Bool {
+  every part, _ in blamed {
+    wanted.has(part) or not chosen.has(part) or every rest: Choices {
+      if includes(trial, rest) and not rest.has(part) and every other, _ in rest {
+        wanted.has(other) or blamed.has(other) or not chosen.has(other)
+      } {
+        not excludes(rest, rule)
+      }
+    }
+  }
+}
+
 pub spec fn agree(chosen: Choices, wanted: Choices) -> Bool {
   every part, value in wanted { not chosen.has(part) or chosen.get(part) == value }
 }
@@ -65,6 +91,7 @@ pub fn Standing.clashes(self, rules: [Rule], wanted: Choices) -> List<Clash> {
   claim result.is_empty() == would_fit(wanted, rules, self)
   claim every clash in result { is_real(clash, rules, self, wanted) }
   claim is_complete(result, rules, self, wanted)
+  claim every clash in result { is_fair(clash, rules, self, wanted) }
   claim if includes(@build, wanted) and includes(@build, @chosen) { result.is_empty() } by {
     prove every clash in result {
       if includes(@build, wanted) and clash is :breaks(at, choices) {

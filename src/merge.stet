@@ -1,5 +1,5 @@
 // Merges the bundles for one chair into a build.
-import ./clashes { Clash, Standing, agree, is_complete, is_real }
+import ./clashes { Clash, Standing, agree, is_complete, is_fair, is_real }
 import ./compatibility { Rule, excludes, satisfies }
 import ./parts { Choices, includes, overlay }
 import ./turns { after_turn, after_turns, count_taken, in_the_end, is_ready }
@@ -64,6 +64,11 @@ pub fn merge(rules: [Rule], start: Choices, bundles: [Bundle]) -> Outcome {
     is_complete(held.clashes, rules, expected, held.bundle.choices)
   }
 
+  // No accepted bundle is blamed for a clash that would be there without its choice.
+  claim every held in result.held {
+    every clash in held.clashes { is_fair(clash, rules, expected, held.bundle.choices) }
+  }
+
   // The first bundle never gives way to another.
   claim if bundles.first() is some(top)
       and rules.all(rule => rule.allows(overlay(start, top.choices))) {
@@ -86,6 +91,10 @@ pub fn merge(rules: [Rule], start: Choices, bundles: [Bundle]) -> Outcome {
 
     invariant every each in held {
       is_complete(each.clashes, rules, expected, each.bundle.choices)
+    }
+
+    invariant every each in held {
+      every clash in each.clashes { is_fair(clash, rules, expected, each.bundle.choices) }
     }
 
     clashes = standing.clashes(rules, bundle.choices)

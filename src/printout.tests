@@ -95,7 +95,9 @@ fn Printout.check_held(edit self, world: World, verdict: Verdict, bundle: Bundle
 
     detail = if rule is :limit(sum) { ": {sum_in_words(world, sum, trial)}" } else { "" }
     @expect_line("breaks \"rule {at}\"{detail}")
-    check_blame(rule, @read_blame(world, verdict, bundle), bundle)
+    blamed = @read_blame(world, verdict, bundle)
+    check_blame(rule, blamed, bundle)
+    check_others_blamed(rule, blamed, bundle, verdict)
   }
 }
 
@@ -130,6 +132,22 @@ fn check_blame(rule: Rule, blamed: Levels, bundle: Bundle) {
       // Nobody else is blamed for a bundle that breaks the table by itself.
       expect can_be_mended(rule, parts, bundle.levels)
         or blamed.all((part, _) => bundle.levels.has(part))
+    }
+  }
+}
+
+// Each choice that's blamed on another bundle makes the difference, even if the held bundle's
+// choices and the parts that nobody chose have to stay as they are.
+fn check_others_blamed(rule: Rule, blamed: Levels, bundle: Bundle, verdict: Verdict) {
+  :table(parts, _) = rule else return
+  others = verdict.accepted
+    .flat_map(each => each.levels.keys())
+    .filter(part => not bundle.levels.has(part))
+  kept = changed(verdict.build, bundle.levels)
+    .filter((part, _) => blamed.has(part) or not others.has(part))
+  for spared, _ in blamed {
+    if others.has(spared) {
+      expect can_be_mended(rule, parts, kept.filter((part, _) => part != spared))
     }
   }
 }
