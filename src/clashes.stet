@@ -1,5 +1,5 @@
 // Whether a bundle's choices fit a build, and if they don't, which choices are responsible.
-import ./compatibility { Rule, excludes, no_build_has, satisfies }
+import ./compatibility { Rule, excludes, no_build_has, satisfies, still_excluded }
 import ./parts { Choices, includes, overlay }
 
 pub type Clash =
@@ -116,24 +116,66 @@ pub fn Standing.clashes(self, rules: [Rule], wanted: Choices) -> List<Clash> {
     invariant found.is_empty()
       == (agree(@chosen, wanted) and every i in 0..at { satisfies(trial, rules[i]) })
 
-    if not rule.allows(trial) { found.push(:breaks(at, responsible(rule, trial, wanted))) }
+    if not rule.allows(trial) {
+      found.push(:breaks(at, responsible(rule, trial, wanted, @chosen)))
+    }
   }
 
   found
 }
 
-// Narrows a build that breaks a rule down to choices that are all needed to break it. Other
-// people's are let off first, so that nobody is blamed for a bundle that breaks the rule alone.
-fn responsible(rule: Rule, trial: Choices, wanted: Choices) -> Choices {
+// Narrows a build that breaks a rule down to choices that are all needed to break it. Accepted
+// bundles are let off first, so that nobody is blamed for a bundle that would break the rule
+// anyway. The parts that nobody chose come next, and the bundle's own choices last.
+fn responsible(rule: Rule, trial: Choices, wanted: Choices, chosen: Choices) -> Choices {
   proved require excludes(trial, rule)
   claim excludes(result, rule) and includes(trial, result)
+  claim blames_fairly(result, rule, trial, wanted, chosen)
 
+  names = trial.keys()
+  prove every part, _ in trial { names.has(part) }
   var blamed = copy trial
-  for part in trial.keys().sorted_by(part => wanted.has(part)) {
-    var fewer = copy blamed
-    fewer.swap_remove(part)
-    if rule.rules_out(fewer) { blamed = fewer }
+  let_off(edit blamed, rule, names.filter(part => not wanted.has(part) and chosen.has(part)))
+  spec narrowed = blamed
+  let_off(edit blamed, rule, names.filter(part => not wanted.has(part) and not chosen.has(part)))
+  let_off(edit blamed, rule, names.filter(part => wanted.has(part)))
+  prove every part, _ in blamed {
+    wanted.has(part) or not chosen.has(part) or is_needed(part, narrowed, rule)
+  }
+
+  prove every part, value in trial {
+    narrowed.get(part) == value
+      or (chosen.has(part) and not wanted.has(part) and not blamed.has(part))
   }
 
   blamed
+}
+
+// Drops each suspect in turn, if the rule is still broken without it.
+fn let_off(edit blamed: Choices, rule: Rule, suspects: [Text]) {
+  proved require excludes(blamed, rule)
+  claim excludes(blamed, rule) and includes(old blamed, blamed)
+  claim every part, _ in old blamed { suspects.has(part) or blamed.has(part) }
+  claim every part in suspects { not blamed.has(part) or is_needed(part, blamed, rule) }
+
+  for at, part in suspects {
+    invariant every done in suspects[..at] { not blamed.has(done) or is_needed(done, blamed, rule) }
+
+    var fewer = copy blamed
+    fewer.swap_remove(part)
+    prove every rest: Choices {
+      if includes(fewer, rest) and excludes(rest, rule) { excludes(fewer, rule) }
+    } by {
+      still_excluded(rest, fewer, rule)
+    }
+
+    if rule.rules_out(fewer) { blamed = fewer }
+  }
+}
+
+// None of these choices break the rule without this part.
+spec fn is_needed(part: Text, choices: Choices, rule: Rule) -> Bool {
+  every rest: Choices {
+    if includes(choices, rest) and not rest.has(part) { not excludes(rest, rule) }
+  }
 }

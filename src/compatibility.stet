@@ -58,6 +58,11 @@ pub proof fn no_build_has(choices: Choices, rule: Rule, build: Choices) {
   claim if excludes(choices, rule) and includes(build, choices) { not satisfies(build, rule) }
 }
 
+// Choices stay excluded when others are added.
+pub proof fn still_excluded(before: Choices, after: Choices, rule: Rule) {
+  claim if excludes(before, rule) and includes(after, before) { excludes(after, rule) }
+}
+
 spec fn is_in(value: Value, cell: Cell) -> Bool {
   match cell {
     :only(option) => value is :option(chosen) and chosen == option
