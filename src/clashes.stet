@@ -132,6 +132,9 @@ fn responsible(rule: Rule, trial: Choices, wanted: Choices, chosen: Choices) -> 
   claim excludes(result, rule) and includes(trial, result)
   claim blames_fairly(result, rule, trial, wanted, chosen)
 
+  // A table can be long, so it's searched at most once for each of its own parts.
+  claim Rule.rules_out.calls.size <= rule.parts().size
+
   names = trial.keys()
   prove every part, _ in trial { names.has(part) }
   var blamed = copy trial
@@ -157,6 +160,7 @@ fn let_off(edit blamed: Choices, rule: Rule, suspects: [Text]) {
   claim excludes(blamed, rule) and includes(old blamed, blamed)
   claim every part, _ in old blamed { suspects.has(part) or blamed.has(part) }
   claim every part in suspects { not blamed.has(part) or is_needed(part, blamed, rule) }
+  claim Rule.rules_out.calls.size <= suspects.size
 
   for at, part in suspects {
     invariant every done in suspects[..at] { not blamed.has(done) or is_needed(done, blamed, rule) }
