@@ -135,23 +135,25 @@ fn responsible(rule: Rule, trial: Choices, wanted: Choices, chosen: Choices) -> 
   // A table can be long, so it's searched at most once for each of its own parts.
   claim Rule.rules_out.calls.size <= rule.parts().size
 
-  names = trial.keys()
-  prove every part, _ in trial { names.has(part) }
+  names = rule.parts()
   var blamed = copy trial
   let_off(edit blamed, rule, names.filter(part => not wanted.has(part) and chosen.has(part)))
   spec narrowed = blamed
   let_off(edit blamed, rule, names.filter(part => not wanted.has(part) and not chosen.has(part)))
   let_off(edit blamed, rule, names.filter(part => wanted.has(part)))
-  prove every part, _ in blamed {
+
+  named = blamed.filter((part, _) => names.has(part))
+  proof still_excluded(blamed, named, rule)
+  prove every part, _ in named {
     wanted.has(part) or not chosen.has(part) or is_needed(part, narrowed, rule)
   }
 
   prove every part, value in trial {
     narrowed.get(part) == value
-      or (chosen.has(part) and not wanted.has(part) and not blamed.has(part))
+      or (chosen.has(part) and not wanted.has(part) and not named.has(part))
   }
 
-  blamed
+  named
 }
 
 // Drops each suspect in turn, if the rule is still broken without it.

@@ -58,9 +58,20 @@ pub proof fn no_build_has(choices: Choices, rule: Rule, build: Choices) {
   claim if excludes(choices, rule) and includes(build, choices) { not satisfies(build, rule) }
 }
 
-// Choices stay excluded when others are added.
+pub spec fn reads(rule: Rule, part: Text) -> Bool {
+  match rule {
+    :table(table) => table.parts.has(part)
+    :limit(limit) => limit.add.has(part) or limit.subtract.has(part)
+  }
+}
+
+// Choices stay excluded when others are added, or when parts that the rule doesn't read are
+// dropped.
 pub proof fn still_excluded(before: Choices, after: Choices, rule: Rule) {
-  claim if excludes(before, rule) and includes(after, before) { excludes(after, rule) }
+  claim if excludes(before, rule)
+      and every part, value in before { not reads(rule, part) or after.get(part) == value } {
+    excludes(after, rule)
+  }
 }
 
 spec fn is_in(value: Value, cell: Cell) -> Bool {
@@ -84,6 +95,8 @@ pub fn Rule.name(self) -> Str {
 
 // The parts that the rule reads.
 pub fn Rule.parts(self) -> List<Text> {
+  claim every part: Text { result.has(part) == reads(self, part) }
+
   match self {
     :table(table) => table.parts
     :limit(limit) => limit.add + limit.subtract
