@@ -1,5 +1,5 @@
 // Whether a bundle's choices fit a build, and if they don't, which choices are responsible.
-import ./compatibility { Rule, excludes, no_build_has, satisfies, still_excluded }
+import ./compatibility { Rule, excludes, no_build_has, reads, satisfies, still_excluded }
 import ./parts { Choices, includes, overlay }
 
 pub type Clash =
@@ -80,6 +80,11 @@ pub spec fn would_fit(wanted: Choices, rules: [Rule], standing: Standing) -> Boo
 pub fn Standing.fits(self, rules: [Rule], wanted: Choices) -> Bool {
   claim result == would_fit(wanted, rules, self)
 
+  // A table can be long, so it's only searched for a bundle that sets one of its parts.
+  claim before Rule.allows(rule, _) {
+    any part, _ in wanted { reads(rule, part) }
+  }
+
   trial = overlay(@build, wanted)
   not wanted.any((part, value) => @chosen.get(part) is some(other) and other != value)
     and rules.all(rule => rule.allows(trial))
@@ -92,6 +97,10 @@ pub fn Standing.clashes(self, rules: [Rule], wanted: Choices) -> List<Clash> {
   claim every clash in result { is_real(clash, rules, self, wanted) }
   claim is_complete(result, rules, self, wanted)
   claim every clash in result { is_fair(clash, rules, self, wanted) }
+  claim before Rule.allows(rule, _) {
+    any part, _ in wanted { reads(rule, part) }
+  }
+
   claim if includes(@build, wanted) and includes(@build, @chosen) { result.is_empty() } by {
     prove every clash in result {
       if includes(@build, wanted) and clash is :breaks(at, choices) {
