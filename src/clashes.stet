@@ -78,6 +78,7 @@ pub spec fn would_fit(wanted: Choices, rules: [Rule], standing: Standing) -> Boo
 }
 
 pub fn Standing.fits(self, rules: [Rule], wanted: Choices) -> Bool {
+  proved require every rule in rules { satisfies(@build, rule) }
   claim result == would_fit(wanted, rules, self)
 
   // A table can be long, so it's only searched for a bundle that sets one of its parts.
@@ -87,7 +88,7 @@ pub fn Standing.fits(self, rules: [Rule], wanted: Choices) -> Bool {
 
   trial = overlay(@build, wanted)
   not wanted.any((part, value) => @chosen.get(part) is some(other) and other != value)
-    and rules.all(rule => rule.allows(trial))
+    and rules.all(rule => rule.still_allows(@build, trial))
 }
 
 // Lists every reason why the wanted choices don't fit.
@@ -125,7 +126,7 @@ pub fn Standing.clashes(self, rules: [Rule], wanted: Choices) -> List<Clash> {
     invariant found.is_empty()
       == (agree(@chosen, wanted) and every i in 0..at { satisfies(trial, rules[i]) })
 
-    if not rule.allows(trial) {
+    if not rule.still_allows(@build, trial) {
       found.push(:breaks(at, responsible(rule, trial, wanted, @chosen)))
     }
   }

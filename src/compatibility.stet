@@ -109,6 +109,14 @@ pub fn Rule.allows(self, build: Choices) -> Bool {
   @parts().all(part => build.has(part)) and not @rules_out(build)
 }
 
+// Whether a build is allowed, given that an earlier one was.
+pub fn Rule.still_allows(self, earlier: Choices, build: Choices) -> Bool {
+  proved require satisfies(earlier, self)
+  claim result == satisfies(build, self)
+
+  @parts().all(part => build.get(part) == earlier.get(part)) or @allows(build)
+}
+
 // True if these choices break the rule, whatever is chosen for the parts that they leave out.
 pub fn Rule.rules_out(self, choices: Choices) -> Bool {
   claim result == excludes(choices, self)

@@ -177,6 +177,7 @@ fn settle(rules: [Rule], start: Choices, bundles: [Bundle]) -> Standing {
 }
 
 fn can_add(standing: Standing, rules: [Rule], wanted: Choices) -> Bool {
+  proved require every rule in rules { satisfies(standing.build, rule) }
   claim result == is_ready(wanted, rules, standing)
 
   wanted.any((part, _) => not standing.chosen.has(part)) and standing.fits(rules, wanted)
