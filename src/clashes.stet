@@ -102,7 +102,9 @@ pub fn Standing.clashes(self, rules: [Rule], wanted: Choices) -> List<Clash> {
     any part, _ in wanted { reads(rule, part) }
   }
 
+  // Choices that are already made can't clash, since the build has them and satisfies every rule.
   claim if includes(@build, wanted) and includes(@build, @chosen) { result.is_empty() } by {
+    // A clash would name choices that no valid build has.
     prove every clash in result {
       if includes(@build, wanted) and clash is :breaks(at, choices) {
         not satisfies(@build, rules[at])
@@ -154,6 +156,8 @@ fn responsible(rule: Rule, trial: Choices, wanted: Choices, chosen: Choices) -> 
 
   named = blamed.filter((part, _) => names.has(part))
   proof still_excluded(blamed, named, rule)
+
+  // An accepted bundle's choice that's left was needed while all the other kinds were still there.
   prove every part, _ in named {
     wanted.has(part) or not chosen.has(part) or is_needed(part, narrowed, rule)
   }

@@ -35,7 +35,7 @@ awk 'BEGIN {
   print "]"
 }' > day.json
 
-# It needs under a second. The limit is on processor time, which a busy machine doesn't use up.
+# It needs about a second. The limit is on processor time, which a busy machine doesn't use up.
 code=0
 (ulimit -t 8 && exec "$PROGRAM" workshop.json day.json > out) || code=$?
 [ "$code" = 1 ] || { echo "expected exit code 1 within 8 seconds, but got $code"; exit 1; }
