@@ -4,8 +4,15 @@
 - **Should a bundle that waits for a lower one keep its place?** Here it doesn't: in rule 5, "fits"
   means fits the build so far. Say that a posture bundle's 500 mm seat needs a preference bundle's
   wide frame. Both are accepted, until a mechanics bundle asks for a 420 mm seat. That fits sooner,
-  so the posture bundle is held, and the clash is printed. Keeping its place would take a search
-  through sets of bundles.
+  so the posture bundle is held, and the clash is printed. Even a preference bundle can do that, if
+  it comes before the wide frame. Keeping its place would take a search through sets of bundles.
+- **Should two bundles that only fit together be accepted?** Here both are held, since bundles are
+  taken one at a time. A wide frame and the seat that needs it each clash with the chair as it came
+  in, and neither names the other. They have to be made one bundle.
+- **Should a clash say all that it would take to let the bundle in?** Here it names one set of
+  choices for each broken rule, so resolving it may show another. Withdrawing a bundle that it names
+  may not help, as when the chair's own frame doesn't suit either. The report could list every set,
+  or mark the bundles that would be held even with no others.
 - **What is the agreed priority order?** The spec doesn't say. Here the workshop ranks kinds of
   reason (say posture, mechanics, comfort), and each bundle gives one. Ties go by the workshop's
   list of tablets, and then to the older bundle. No clock is trusted.
@@ -14,27 +21,34 @@
 - **How is a clash resolved?** The spec only asks to print it. Here a tablet can withdraw its own
   bundles, and no others. A bundle from a tablet that is lost for good can only be outranked.
 - **Can the rules change while tablets are apart?** Here they can't: all have the same workshop file.
+- **May a name hold a direction mark?** Arabic names work, but one with an invisible mark such as
+  U+200F, which pasted text often has, is refused as having a control character. The marks could be
+  dropped instead.
+- **May two bundles have the same name?** Here the day's file is refused, even if they're for other
+  chairs and from tablets that are apart. Names would only have to differ on each tablet.
 
 ## Rules that must always hold
 1. The build that a tablet shows satisfies every rule that the workshop supplied.
 2. All of a bundle's choices are in the build, or the bundle adds nothing to it.
-3. A held bundle names a rule and choices that really clash. Nothing that fits is held.
+3. A held bundle names a rule and choices that really clash, and a clash with a table blames no
+   accepted bundle that it could leave out. Nothing that fits is held.
 4. Tablets with the same edits show the same builds and hold back the same bundles.
 5. A bundle that fits is never passed over for one of lower priority.
 6. A saved edit is never lost or changed, whatever is dropped and whoever crashes.
 
 ## Other rules that a user would notice
-- Bundles are taken one at a time, so two that only fit together are both held. Make them one bundle.
 - Acceptance is never final. An edit that arrives late, or a withdrawal, can make an accepted bundle held.
 - Two bundles may choose the same value for a part. Choosing the value that a chair came with protects it.
 - To change an accepted choice, make a new bundle, and withdraw the old one or outrank it. A
   withdrawn bundle's parts go back to what the chair came with, unless another bundle chose them.
-- If several sets of choices break one table, a clash names one such set, so resolving it may show another.
+- If several sets of choices break one table, a clash names the parts as they came in rather than an
+  accepted bundle's choices. Past that, it keeps the table's later columns.
 - A chair that breaks a rule as it comes in is a mistake in the workshop file. So is a bundle that
   names an unknown part or option in the day's file. A measurement past a limit is just held.
 - Names are compared exactly. A bundle's name can't be used again that day, even once it's withdrawn.
 - Measurements are whole numbers that fit in 32 bits, and a limit can't mix units.
 - A crashed tablet restarts five minutes later, and its user enters again what it hadn't saved.
-- After the last event the tablets get up to 24 simulated hours to catch up. One that is still
-  offline then is printed by itself.
+  Another crash in those minutes does nothing.
+- After the last event the tablets get up to 24 simulated hours to catch up. Those with the same
+  edits are printed together, and one that is still offline is marked.
 - With `--until`, later events don't count, so the exit code is 0 if all is settled at that minute.

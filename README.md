@@ -65,6 +65,9 @@ Proved of the merge, for any rules and bundles:
 - Each held bundle names at least one clash, and each clash is real. It is either a rule with
   choices, from the bundle and the final build, that no valid build can have, or a part for which an
   accepted bundle chose another value. Every rule that it would break is named, and every such part.
+- A clash with a table names an accepted bundle's choice only if it's needed. Without it, the held
+  bundle, the parts that nobody chose and the other named choices wouldn't break the table.
+  Withdrawing that bundle may still not be enough: see the top of NOTES.md.
 - Each turn goes to the first bundle in the order that fits at that point (src/turns.stet).
 - A bundle that is accepted without help from those below it is never displaced by them. One that
   needs a lower bundle to make room can be: see the top of NOTES.md.
@@ -83,8 +86,8 @@ save happens whole or not at all:
 
 Proved of the command's steps, starting from the events as they were read:
 - The events are in order of time, and each bundle is for one of the workshop's chairs.
-- Every edit up to `--until` is given to its tablet. A tablet saves its edits in that order, and
-  skips or repeats none, even when a crash has them entered again.
+- What a tablet has saved of its own is its edits up to `--until`, or the first of them. None is
+  skipped, repeated or out of order, even when a crash has them entered again.
 - Every tablet is in a group, a group's tablets have the very same edits, and each outcome that is
   put into words for a group is the one that those edits give.
 - A played day exits with 0 just when every tablet has every edit up to `--until`, none holds a
@@ -95,10 +98,10 @@ Only tested, against a separate model on drawn workshops, days and faults (src/m
   that the command hands each step's result to the next.
 - The report's words: the tablets in each heading, each build and who chose its parts, and each held
   bundle's rules, sums, values and choosers. Every line is checked but the count of faults.
-- That a clash with a table names no choice that isn't needed to break it. One with a limit names
-  all of the limit's measurements.
-- That every edit reaches every tablet once messages get through.
+- That a clash with a table names none of the held bundle's choices, and no part as it came in, that
+  isn't needed to break it. One with a limit names all of the limit's measurements.
+- That every edit gets saved in the end, and reaches every tablet once messages get through.
 
 Only tested by examples: refusing mistakes in the files, the report's layout, and the simulation's
-faults and their count. test/run.sh plays 20,000 bundles on 20 tablets, which takes about half a
-second.
+faults and their count. test/run.sh plays 20,000 bundles on 20 tablets, and test/tables.sh plays
+2,000 against 60 tables of 4,000 rows. Each day takes about a second or less.
