@@ -101,6 +101,68 @@ test "a mistake in a file or an option is named, and nothing is printed" with sc
   })
 }
 
+// Events for the sample's first chair. Each tablet gives the priority that suits its user.
+fn bundle(at: Str, tablet: Str, name: Str, choices: Str) -> Text {
+  priority = match tablet {
+    "fitter" => "posture"
+    "mechanic" => "mechanics"
+    else => "preference"
+  }
+
+  """
+    \{"at": "{at}", "tablet": "{tablet}", "do": "bundle", "name": "{name}",
+      "chair": "Irbid 17", "priority": "{priority}", "choices": {choices}}
+    """
+}
+
+fn withdrawal(at: Str, tablet: Str, name: Str) -> Text {
+  "\{\"at\": \"{at}\", \"tablet\": \"{tablet}\", \"do\": \"withdraw\", \"name\": \"{name}\"}"
+}
+
+// Plays the events with no faults, in the sample workshop less its second chair.
+fn run_events(events: [Text]) -> CommandResult {
+  write_file("workshop.json", workshop_file.cut_text(",\n    \"Zarqa 4\"").0 + "}}")
+  write_file("day.json", "[{events.join(", ")}]")
+  run_day("--drop 0 --crash 0")
+}
+
+const wide_seat = `{"seat width": 480, "hip width": 450}`
+const wide_frame = `{"frame": "wide"}`
+
+test "two tablets can use one name, and each withdraws only its own" with scenarios {
+  with_tool(() => {
+    ended = run_events([
+      bundle("09:00", "fitter", "refit", wide_seat),
+      bundle("09:10", "mechanic", "refit", wide_frame),
+      withdrawal("10:00", "mechanic", "refit"),
+    ])
+
+    expect ended == CommandResult {
+      exit_code: 1,
+      stdout: """
+        == fitter, mechanic, front desk: 3 edits, 1 bundle held
+
+        Chair Irbid 17
+          frame       standard  as it came in
+          seat width  400 mm    as it came in
+          hip width   380 mm    as it came in
+          tyres       road      as it came in
+          brakes      push      as it came in
+          colour      black     as it came in
+
+          HELD "refit" (fitter): seat width = 480 mm, hip width = 450 mm
+            breaks "the seat fits the frame"
+              seat width  480 mm    this bundle
+              frame       standard  as it came in
+
+        All tablets have the same edits.
+        Simulated 214 messages, 0 dropped, and 0 crashes.
+
+        """,
+    }
+  })
+}
+
 // Runs the command on a drawn day, and checks all that it prints and its exit code.
 fn check_day(world: World, faults: Faults, until: Time?) {
   files = (worlds.workshop_json(world), worlds.day_json(world))
