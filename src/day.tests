@@ -1,4 +1,6 @@
+import random
 import ./samples { choices, day_file, sample_workshop }
+import ./workshop { Mistake }
 
 // What is said of the sample file once some of its text has been replaced.
 fn mistake_after(before: Str, after: Str) -> Text {
@@ -54,4 +56,40 @@ test "only its author can withdraw a bundle, and only once it's made" {
     == `13:00, fitter: this tablet has no bundle "lighter brakes" to withdraw`
   expect mistake_after("13:00", "09:00")
     == `09:00, front desk: this tablet has no bundle "lighter brakes" to withdraw`
+}
+
+data Naming { tablet: Text, name: Int, chair: Text, is_withdrawal: Bool }
+
+fn Naming.line(self) -> Text {
+  step = if @is_withdrawal {
+    `"do": "withdraw"`
+  } else {
+    `"do": "bundle", "priority": "posture", "choices": {"colour": "red"}, `
+      + "\"chair\": \"{@chair}\""
+  }
+
+  "\{\"at\": \"09:00\", \"tablet\": \"{@tablet}\", \"name\": \"{@name}\", {step}}"
+}
+
+test "a name is refused only for what the same tablet has done with it" (seed: Int) {
+  workshop = sample_workshop()
+  var rng = random.new(seed), so_far = List<Naming>()
+  for _ in 0..20 {
+    next = Naming {
+      tablet: workshop.tablets[rng.below(3)],
+      name: rng.below(2),
+      chair: workshop.chairs.key_at(rng.below(2)),
+      is_withdrawal: rng.chance(0.5),
+    }
+
+    // A tablet's first use of a name makes a bundle, its second withdraws it, and there's no third.
+    earlier_uses = so_far.count(each => each.tablet == next.tablet and each.name == next.name)
+    file = "[{(so_far + [next]).map(each => each.line()).join(", ")}]"
+    if earlier_uses == (if next.is_withdrawal { 1 } else { 0 }) {
+      so_far.push(next)
+      expect read_events(workshop, file).size == so_far.size
+    } else {
+      expect read_events(workshop, file) fails Mistake { .. }
+    }
+  }
 }

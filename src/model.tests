@@ -12,7 +12,7 @@ pub type Rule = table(parts: List<Int>, rows: List<List<Span>>) | limit(Sum)
 // A level for each of some parts.
 pub type Levels = Map<Int, Int>
 
-// Bundles are numbered in the order in which they're made.
+// Each tablet numbers its bundles in the order in which it makes them, so tablets share names.
 pub data Bundle { number: Int, tablet: Int, chair: Int, rank: Int, levels: Levels }
 pub type Step = propose(Bundle) | withdraw(Bundle) | go_offline | go_online | crash
 pub data Event { minute: Int, tablet: Int, step: Step }

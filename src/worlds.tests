@@ -23,8 +23,10 @@ pub fn expect_final(world: World, outcomes: Map<Text, Outcome>) {
   for chair in 0..world.chairs.size {
     outcome = outcomes["chair {chair}"]
     verdict = world.verdict(chair, world.events.map(event => event.step))
-    expect outcome.accepted.map(each => each.name) == verdict.accepted.map(each => each.name())
-    expect outcome.held.map(each => each.bundle.name) == verdict.held.map(each => each.name())
+    expect outcome.accepted.map(each => (each.author, each.name))
+      == verdict.accepted.map(each => (world.tablets[each.tablet], each.name()))
+    expect outcome.held.map(each => (each.bundle.author, each.bundle.name))
+      == verdict.held.map(each => (world.tablets[each.tablet], each.name()))
     expect outcome.build == choices(levels_json(world, verdict.build))
   }
 }
@@ -76,7 +78,8 @@ fn draw_table(edit rng: Rng, part_count: Int, chairs: [Levels]) -> Rule {
 
 fn draw_events(edit rng: Rng, world: World) -> List<Event> {
   var events = List<Event>(), open = List<Bundle>(), minute = first_minute
-  for number in 0..rng.below(30) {
+  var made = List.filled(world.tablets.size, 0)
+  for _ in 0..rng.below(30) {
     if rng.chance(0.5) { minute += rng.below(8) }
     var tablet = rng.below(world.tablets.size)
     step: Step = match rng.below(12) {
@@ -92,6 +95,8 @@ fn draw_events(edit rng: Rng, world: World) -> List<Event> {
         size = min(world.parts.size, [1, 1, 2, 3][rng.below(4)])
         levels = draw_levels(edit rng, world.parts.size, size)
         chair = rng.below(world.chairs.size)
+        number = made[tablet]
+        made[tablet] += 1
         bundle = Bundle { number, tablet, chair, rank: rng.below(priorities.size), levels }
         open.push(bundle)
         :propose(bundle)
