@@ -24,8 +24,6 @@
 - **May a name hold a direction mark?** Arabic names work, but one with an invisible mark such as
   U+200F, which pasted text often has, is refused as having a control character. The marks could be
   dropped instead.
-- **May two bundles have the same name?** Here the day's file is refused, even if they're for other
-  chairs and from tablets that are apart. Names would only have to differ on each tablet.
 
 ## Rules that must always hold
 1. The build that a tablet shows satisfies every rule that the workshop supplied.
@@ -35,6 +33,7 @@
 4. Tablets with the same edits show the same builds and hold back the same bundles.
 5. A bundle that fits is never passed over for one of lower priority.
 6. A saved edit is never lost or changed, whatever is dropped and whoever crashes.
+7. No tablet's withdrawal takes back another tablet's bundle.
 
 ## Other rules that a user would notice
 - Acceptance is never final. An edit that arrives late, or a withdrawal, can make an accepted bundle held.
@@ -45,7 +44,9 @@
   accepted bundle's choices. Past that, it keeps the table's later columns.
 - A chair that breaks a rule as it comes in is a mistake in the workshop file. So is a bundle that
   names an unknown part or option in the day's file. A measurement past a limit is just held.
-- Names are compared exactly. A bundle's name can't be used again that day, even once it's withdrawn.
+- Names are compared exactly.
+- Two tablets may give bundles the same name. One tablet can't use a name again that day, even once
+  it's withdrawn, or for another chair.
 - Measurements are whole numbers that fit in 32 bits, and a limit can't mix units.
 - A crashed tablet restarts five minutes later, and its user enters again what it hadn't saved.
   Another crash in those minutes does nothing.

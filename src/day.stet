@@ -69,8 +69,9 @@ pub fn read_events(workshop: Workshop, source: [u8]) -> List<Event> {
   events
 }
 
-// The names of the bundles so far, and the authors of those that haven't been withdrawn.
-data BundleNames { used: Set<Text> = Set(), open: Map<Text, Text> = Map() }
+// The bundles so far, and those that haven't been withdrawn, each by its tablet and its name.
+// Tablets that are apart can't know each other's names.
+data BundleNames { used: Set<(Text, Text)> = Set(), open: Set<(Text, Text)> = Set() }
 
 fn event_of(workshop: Workshop, line: Line, edit names: BundleNames) -> Event {
   claim if succeeds {
@@ -82,12 +83,15 @@ fn event_of(workshop: Workshop, line: Line, edit names: BundleNames) -> Event {
 
   action: Action = match line.step.value {
     :bundle(new) => {
-      if not names.used.add(new.name) { refuse("there's already a bundle \"{new.name}\"") }
-      names.open[new.name] = line.tablet
+      if not names.used.add((line.tablet, new.name)) {
+        refuse("there's already a bundle \"{new.name}\"")
+      }
+
+      names.open.add((line.tablet, new.name))
       :make(:bundle(bundle_of(workshop, line.tablet, new)))
     }
     :withdraw(Withdrawal { name }) => {
-      if names.open.swap_remove(name) != line.tablet {
+      if not names.open.swap_remove((line.tablet, name)) {
         refuse("this tablet has no bundle \"{name}\" to withdraw")
       }
 

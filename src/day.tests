@@ -39,9 +39,10 @@ test "a bundle can only name what the workshop has" {
   expect mistake_after(`"red"`, `"blue"`) == `09:10, mechanic: "colour" has no option "blue"`
 }
 
-test "a bundle has a name of its own, and chooses each of its parts once" {
-  expect mistake_after("desert tyres", "wider seat")
-    == `09:40, mechanic: there's already a bundle "wider seat"`
+test "a bundle has a new name on its tablet, and chooses each of its parts once" {
+  expect mistake_after("desert tyres", "wider seat") == "nothing"
+  expect mistake_after("desert tyres", "narrow frame")
+    == `09:40, mechanic: there's already a bundle "narrow frame"`
   expect mistake_after(`{"tyres": "sand"}`, `{}`)
     == "09:40, mechanic: a bundle needs at least one choice"
   expect mistake_after(`{"tyres": "sand"}`, `{"tyres": "sand", "tyres": "road"}`) != "nothing"
