@@ -120,8 +120,9 @@ fn withdrawal(at: Str, tablet: Str, name: Str) -> Text {
 }
 
 // Plays the events with no faults, in the sample workshop less its second chair.
-fn run_events(events: [Text]) -> CommandResult {
-  write_file("workshop.json", workshop_file.cut_text(",\n    \"Zarqa 4\"").0 + "}}")
+fn run_events(events: [Text], chair: Str = "Irbid 17") -> CommandResult {
+  one_chair = workshop_file.cut_text(",\n    \"Zarqa 4\"").0 + "}}"
+  write_file("workshop.json", one_chair.replace("Irbid 17", chair))
   write_file("day.json", "[{events.join(", ")}]")
   run_day("--drop 0 --crash 0")
 }
@@ -160,6 +161,50 @@ test "two tablets can use one name, and each withdraws only its own" with scenar
 
         """,
     }
+  })
+}
+
+test "pasted Arabic names are read without their direction marks" with scenarios {
+  events = [
+    bundle("09:00", "fitter", `\u202bمقعد أوسع\u202c`, `{"seat width\u200e": 420}`)
+      .replace("Irbid 17", "إربد"),
+    bundle("09:10", "mechanic", "طلاء", `{"colour": "\u2066red\u2069"}`)
+      .replace("Irbid 17", `إربد\u061c`),
+    withdrawal("09:20", "mechanic", `طلاء\u200f`),
+  ]
+
+  with_tool(() => {
+    ended = run_events(events, chair: each(`\u200fإربد`, "\u{200f}إربد"))
+    expect ended == CommandResult {
+      exit_code: 0,
+      stdout: """
+        == fitter, mechanic, front desk: 3 edits, 0 bundles held
+
+        Chair إربد
+          frame       standard  as it came in
+          seat width  420 mm    "مقعد أوسع" (fitter)
+          hip width   380 mm    as it came in
+          tyres       road      as it came in
+          brakes      push      as it came in
+          colour      black     as it came in
+
+        All tablets have the same edits.
+        Simulated 95 messages, 0 dropped, and 0 crashes.
+
+        """,
+    }
+  })
+}
+
+test "a direction mark doesn't make a withdrawn bundle's name new" with scenarios {
+  with_tool(() => {
+    ended = run_events([
+      bundle("09:00", "fitter", "refit", wide_seat),
+      withdrawal("09:30", "fitter", "refit"),
+      bundle("10:00", "fitter", `refit\u200f`, wide_seat),
+    ])
+
+    expect ended == refusal(`day.json: 10:00, fitter: there's already a bundle "refit"`)
   })
 }
 
