@@ -21,9 +21,6 @@
 - **How is a clash resolved?** The spec only asks to print it. Here a tablet can withdraw its own
   bundles, and no others. A bundle from a tablet that is lost for good can only be outranked.
 - **Can the rules change while tablets are apart?** Here they can't: all have the same workshop file.
-- **May a name hold a direction mark?** Arabic names work, but one with an invisible mark such as
-  U+200F, which pasted text often has, is refused as having a control character. The marks could be
-  dropped instead.
 
 ## Rules that must always hold
 1. The build that a tablet shows satisfies every rule that the workshop supplied.
@@ -44,7 +41,9 @@
   accepted bundle's choices. Past that, it keeps the table's later columns.
 - A chair that breaks a rule as it comes in is a mistake in the workshop file. So is a bundle that
   names an unknown part or option in the day's file. A measurement past a limit is just held.
-- Names are compared exactly.
+- Direction marks (U+061C, U+200E, U+200F, U+202A to U+202E and U+2066 to U+2069) are dropped from
+  every name and unit, and then names are compared exactly. A mark anywhere else, as in a time or a
+  field such as `tablet`, is refused. A column in a message doesn't count the dropped marks.
 - Two tablets may give bundles the same name. One tablet can't use a name again that day, even once
   it's withdrawn, or for another chair.
 - Measurements are whole numbers that fit in 32 bits, and a limit can't mix units.

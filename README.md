@@ -46,6 +46,9 @@ mistake in a file or an option, and 3 if the output was lost.
 | `withdraw` | It takes back its own bundle of that `name`, which is how a clash is resolved. |
 | `go_offline`, `go_online`, `crash` | It loses the network, gets it back, or loses all that it hasn't saved. |
 
+A bundle's name only has to be new on its own tablet. Names can be pasted in: the invisible direction
+marks that come with Arabic text are ignored.
+
 ## How it works
 
 Each tablet appends its own edits to a log, shares them only once they're saved, and asks its peers

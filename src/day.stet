@@ -3,6 +3,7 @@ import format
 import json { Json }
 import time
 import ./edits { Edit }
+import ./marks { without_marks }
 import ./merge { Bundle }
 import ./parts { Choices, Name }
 import ./workshop { Workshop, refuse }
@@ -53,7 +54,7 @@ pub fn read_events(workshop: Workshop, source: [u8]) -> List<Event> {
     every event in result { is_for_known_chair(event, workshop) }
   }
 
-  lines = json.decode_strict<List<Line>>(source) catch e { refuse("{e}") }
+  lines = json.decode_strict<List<Line>>(without_marks(source)) catch e { refuse("{e}") }
   ordered = lines.sorted_by(line => line.at.minute)
   var names = BundleNames {}, events = List<Event>()
   for done, line in ordered {

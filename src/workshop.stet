@@ -2,6 +2,7 @@
 // in, and the agreed order.
 import json { Json }
 import ./compatibility { Cell, Limit, Rule, Table, satisfies }
+import ./marks { without_marks }
 import ./parts { Choices, Name, Value }
 
 pub data Workshop is Json {
@@ -28,7 +29,7 @@ pub fn Workshop.read(source: [u8]) -> Workshop {
     }
   }
 
-  workshop = json.decode_strict<Workshop>(source) catch e { refuse("{e}") }
+  workshop = json.decode_strict<Workshop>(without_marks(source)) catch e { refuse("{e}") }
   if workshop.tablets.is_empty() { refuse("there must be at least one tablet") }
   if workshop.priorities.is_empty() { refuse("there must be at least one priority") }
   check_distinct("tablet", workshop.tablets)
