@@ -23,6 +23,23 @@ spec fn explains(clash: Clash, bundle: Bundle, rules: [Rule], outcome: Outcome) 
   }
 }
 
+// No two of the set choose different values for a part, `build` is the chair with all of their
+// choices made, and it satisfies every rule.
+spec fn is_workable(set: [Bundle], build: Choices, rules: [Rule], start: Choices) -> Bool {
+  (every bundle in set { includes(build, bundle.choices) })
+    and (every part: Text {
+      build.get(part) == start.get(part) or any bundle in set { bundle.choices.has(part) }
+    })
+    and every rule in rules { satisfies(build, rule) }
+}
+
+// The set has the bundle at this position, and each accepted bundle above it.
+spec fn lets_in(set: [Bundle], at: Int, bundles: [Bundle], accepted: [Bundle]) -> Bool {
+  0 <= at < bundles.size
+    and set.has(bundles[at])
+    and every above in bundles[..at] { not accepted.has(above) or set.has(above) }
+}
+
 // `bundles` is in priority order, and so are the outcome's lists.
 pub fn merge(rules: [Rule], start: Choices, bundles: [Bundle]) -> Outcome {
   require rules.all(rule => rule.allows(start))
@@ -39,6 +56,19 @@ pub fn merge(rules: [Rule], start: Choices, bundles: [Bundle]) -> Outcome {
 
   // No bundle is dropped, and none is made up.
   claim is_permutation(result.accepted + result.held.map(held => held.bundle), bundles)
+
+  // A bundle is held only if no workable set has both it and all the accepted bundles above it.
+  claim every at, bundle in bundles {
+    every set: List<Bundle> {
+      every build: Choices {
+        if (every member in set { bundles.has(member) })
+            and is_workable(set, build, rules, start)
+            and lets_in(set, at, bundles, result.accepted) {
+          result.accepted.has(bundle)
+        }
+      }
+    }
+  }
 
   // A bundle is held only for clashes with the final build, and it names them.
   claim every held in result.held {

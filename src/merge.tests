@@ -90,6 +90,8 @@ fn Chair.after(self, wish: Wish) -> Chair {
   }
 }
 
+fn Chair.grants(self, wish: Wish) -> Bool { @after(wish) == self }
+
 fn Wish.choices(self) -> Choices {
   var wanted: Choices = Map()
   if @frame is some(frame) { wanted["frame"] = :option(frame.name) }
@@ -98,23 +100,33 @@ fn Wish.choices(self) -> Choices {
   wanted
 }
 
-test "the merge agrees with a model" (wishes: List<Wish>) {
-  var chair = Chair { frame: :standard, seat: 400, hips: 380 }, taken = List<Wish>()
-  var waiting = List.filled_by(wishes.size, at => at)
-  loop {
-    place = waiting.find_where(at => {
-      next = chair.after(wishes[at])
-      next.is_sound() and taken.all(earlier => next.after(earlier) == next)
-    }) else break
+// Tries every chair that the wishes could lead to, with all the wishes that it grants.
+fn best_chair(wishes: [Wish]) -> Chair {
+  came_in = Chair { frame: :standard, seat: 400, hips: 380 }
+  var workable = List<Chair>()
+  for frame in Frame.all {
+    for seat in 0..=8 {
+      for hips in 0..=8 {
+        goal = came_in.after(Wish { frame, seat, hips })
+        var chair = came_in
+        for wish in wishes {
+          if goal.grants(wish) { chair = chair.after(wish) }
+        }
 
-    wish = wishes[waiting.remove(place)]
-    chair = chair.after(wish)
-    taken.push(wish)
+        if chair == goal and chair.is_sound() { workable.push(chair) }
+      }
+    }
   }
 
+  workable.max_by(chair => wishes.map(wish => chair.grants(wish))) else panic("it came in sound")
+}
+
+test "the merge agrees with a model" (wishes: List<Wish>) {
+  chair = best_chair(wishes)
+  held = List.filled_by(wishes.size, at => at).filter(at => not chair.grants(wishes[at]))
   outcome = merged(wishes.map(wish => wish.choices()))
-  expect outcome.held_names() == waiting.map(at => "{at}")
-  expect outcome.accepted.size == taken.size
+  expect outcome.held_names() == held.map(at => "{at}")
+  expect outcome.accepted.size == wishes.size - held.size
   expect outcome.build
     == choices("\{\"frame\":\"{chair.frame.name}\",\"seat\":{chair.seat},\"hips\":{chair.hips}}")
 }

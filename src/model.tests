@@ -69,16 +69,23 @@ pub fn World.verdict(self, chair: Int, edits: [Step]) -> Verdict {
   }
 
   open.sort_by(bundle => (bundle.rank, bundle.tablet, bundle.number))
-  var build = copy @chairs[chair], taken = List<Bundle>(), held = copy open
-  loop {
-    place = held.find_where(bundle => {
-      next = changed(build, bundle.levels)
-      @rules.all(rule => rule.holds(next)) and taken.all(each => changed(next, each.levels) == next)
-    }) else break
+  accepted = @best_set(chair, [], open) else panic("the empty set is workable")
+  held = open.filter(bundle => not accepted.has(bundle))
+  Verdict { build: @build_with(chair, accepted), accepted, held }
+}
 
-    build = changed(build, held[place].levels)
-    taken.push(held.remove(place))
-  }
+// The best workable set that adds some of `rest` to `taken`. Any set that has the first of them is
+// better than any that hasn't.
+fn World.best_set(self, chair: Int, taken: [Bundle], rest: [Bundle]) -> List<Bundle>? {
+  build = @build_with(chair, taken)
+  if taken.any(bundle => changed(build, bundle.levels) != build) { return none }  // Two disagree.
 
-  Verdict { build, accepted: open.filter(bundle => taken.has(bundle)), held }
+  next = rest.first() else return if @rules.all(rule => rule.holds(build)) { taken } else { none }
+  @best_set(chair, taken + [next], rest[1..]) else @best_set(chair, taken, rest[1..])
+}
+
+fn World.build_with(self, chair: Int, bundles: [Bundle]) -> Levels {
+  var build = copy @chairs[chair]
+  for bundle in bundles { build = changed(build, bundle.levels) }
+  build
 }
