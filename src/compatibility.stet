@@ -135,7 +135,7 @@ fn row_admits(row: [Cell], names: [Text], choices: Choices) -> Bool {
   true
 }
 
-fn Cell.admits(self, value: Value) -> Bool {
+pub fn Cell.admits(self, value: Value) -> Bool {
   match (self, value) {
     (:only(option), :option(chosen)) => chosen == option
     (:one_of(options), :option(chosen)) => options.has(chosen)
