@@ -53,8 +53,13 @@ marks that come with Arabic text are ignored.
 
 Each tablet appends its own edits to a log, shares them only once they're saved, and asks its peers
 for the parts of any log that it lacks (src/tablet.stet). From the logs it works out each build
-afresh: it takes the first bundle in the order that fits, until no more do (src/merge.stet). A bundle
-fits if it breaks no rule and changes no choice of an accepted bundle. NOTES.md has the finer points.
+afresh (src/merge.stet).
+
+A set of a chair's bundles is *workable* if no two choose different values for a part, and the chair
+with all their choices made satisfies every rule. Of two workable sets, the better one has the first
+bundle in the agreed order that only one of them has. The best set is accepted, and every other
+bundle is held. So a wide seat and the wide frame that it needs get in together, and a low bundle can
+displace a middle one, but only if a high one has no other way in. NOTES.md has the finer points.
 
 ## What's proved and what's tested
 

@@ -77,20 +77,6 @@ pub spec fn would_fit(wanted: Choices, rules: [Rule], standing: Standing) -> Boo
     and every rule in rules { satisfies(overlay(standing.build, wanted), rule) }
 }
 
-pub fn Standing.fits(self, rules: [Rule], wanted: Choices) -> Bool {
-  proved require every rule in rules { satisfies(@build, rule) }
-  claim result == would_fit(wanted, rules, self)
-
-  // A table can be long, so it's only searched for a bundle that sets one of its parts.
-  claim before Rule.allows(rule, _) {
-    any part, _ in wanted { reads(rule, part) }
-  }
-
-  trial = overlay(@build, wanted)
-  not wanted.any((part, value) => @chosen.get(part) is some(other) and other != value)
-    and rules.all(rule => rule.still_allows(@build, trial))
-}
-
 // Lists every reason why the wanted choices don't fit.
 pub fn Standing.clashes(self, rules: [Rule], wanted: Choices) -> List<Clash> {
   proved require every rule in rules { satisfies(@build, rule) }
@@ -98,6 +84,8 @@ pub fn Standing.clashes(self, rules: [Rule], wanted: Choices) -> List<Clash> {
   claim every clash in result { is_real(clash, rules, self, wanted) }
   claim is_complete(result, rules, self, wanted)
   claim every clash in result { is_fair(clash, rules, self, wanted) }
+
+  // A table can be long, so it's only searched for a bundle that sets one of its parts.
   claim before Rule.allows(rule, _) {
     any part, _ in wanted { reads(rule, part) }
   }

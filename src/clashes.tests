@@ -7,10 +7,7 @@ fn standing(chosen: Str) -> Standing {
 }
 
 fn clashes_with(chosen: Str, wanted: Str) -> List<Clash> {
-  rules = [seat_fits_frame(), hip_room()]
-  found = standing(chosen).clashes(rules, choices(wanted))
-  expect standing(chosen).fits(rules, choices(wanted)) == found.is_empty()
-  found
+  standing(chosen).clashes([seat_fits_frame(), hip_room()], choices(wanted))
 }
 
 test "a narrow frame fits until the seat is widened" {

@@ -7,11 +7,27 @@ import ./parts { Choices, Range, Value }
 pub data Domains { values: Map<Text, Set<Value?>>, changed: Set<Text> }
 
 pub spec fn is_within(build: Choices, domains: Domains) -> Bool {
-  every part, values in domains.values { values.has(build.get(part)) }
+  (every part, _ in build { domains.values.has(part) })
+    and every part, values in domains.values { values.has(build.get(part)) }
 }
 
 pub fn Domains.can_have(self, choices: Choices) -> Bool {
   choices.all((part, value) => @values[part].has(value))
+}
+
+// A build within the domains, with the known one's values where they're still open.
+pub fn Domains.nearest(self, known: Choices) -> Choices {
+  var build: Choices = Map()
+  for part, values in @values {
+    nearest = if values.has(known.get(part)) { known.get(part) } else { values.key_at(0) }
+    if nearest is some(value) { build[part] = value }
+  }
+
+  build
+}
+
+pub fn Domains.fix(edit self, choices: Choices) {
+  for part, value in choices { _ = @keep(part, each => each == value) }
 }
 
 // Drops a part's other values. Like the methods below, it returns false if a part has none left.

@@ -2,7 +2,7 @@
 import ./clashes { Clash, Standing, agree, is_complete, is_fair, is_real }
 import ./compatibility { Rule, excludes, satisfies }
 import ./parts { Choices, includes, overlay }
-import ./turns { after_turn, after_turns, count_taken, in_the_end, is_ready }
+import ./search { settle }
 
 // Related choices that stand or fall together. A lower `rank` has priority.
 pub data Bundle { name: Text, author: Text, chair: Text, rank: Size, choices: Choices }
@@ -76,9 +76,9 @@ pub fn merge(rules: [Rule], start: Choices, bundles: [Bundle]) -> Outcome {
       and every clash in held.clashes { explains(clash, held.bundle, rules, result) }
   }
 
-  // The build is what comes of giving each turn to the first bundle that fits. The accepted bundles
-  // are those whose choices were all made, and both lists keep the priority order.
-  spec expected = in_the_end(rules, start, bundles)
+  // The accepted bundles are those whose choices were all made, and both lists keep the priority
+  // order.
+  spec expected = settle(rules, start, bundles)
   claim identical(result.build, expected.build)
   claim identical(
     result.accepted,
@@ -137,90 +137,4 @@ pub fn merge(rules: [Rule], start: Choices, bundles: [Bundle]) -> Outcome {
   }
 
   Outcome { build: standing.build, accepted, held }
-}
-
-// Whatever the first `count` bundles would get by themselves, no lower bundle takes from them.
-pub proof fn lower_never_displaces(rules: [Rule], start: Choices, bundles: [Bundle], count: Size) {
-  require count <= bundles.size, rules.all(rule => rule.allows(start))
-  claim if merge(rules, start, bundles[..count]) returns alone
-      and merge(rules, start, bundles) returns together {
-    every bundle in alone.accepted { together.accepted.has(bundle) }
-  }
-
-  turns.higher_go_first(rules, start, bundles, count, count)
-  turns.nothing_is_undone(rules, start, bundles, count, bundles.size)
-  spec chosen = in_the_end(rules, start, bundles).chosen
-  spec fewer = in_the_end(rules, start, bundles[..count]).chosen
-  turns.still_accepted(fewer, chosen, bundles, count)
-}
-
-// Takes the first bundle that fits, again and again. Each search starts from the top, because a
-// bundle can make room for one above it, as a wider frame does for a wider seat. Every round
-// chooses another part, so there are no more rounds than parts.
-fn settle(rules: [Rule], start: Choices, bundles: [Bundle]) -> Standing {
-  proved require every rule in rules { satisfies(start, rule) }
-  claim every rule in rules { satisfies(result.build, rule) }
-  claim is_made_of(result, start, bundles)
-  claim identical(result, in_the_end(rules, start, bundles))
-  claim every bundle in bundles { not is_ready(bundle.choices, rules, result) }
-
-  claim if bundles.size > 0 and rules.all(rule => rule.allows(overlay(start, bundles[0].choices))) {
-    includes(result.chosen, bundles[0].choices)
-  }
-
-  var standing = Standing { build: start, chosen: Map() }
-  spec var turn = 0
-  loop {
-    invariant 0 <= turn <= count_taken(standing.chosen, bundles)
-    invariant identical(standing, after_turns(rules, start, bundles, turn))
-
-    // The rules hold after every bundle, and not just at the end.
-    invariant every rule in rules { satisfies(standing.build, rule) }
-    invariant is_made_of(standing, start, bundles)
-    invariant if bundles.size > 0
-        and rules.all(rule => rule.allows(overlay(start, bundles[0].choices))) {
-      includes(standing.chosen, bundles[0].choices)
-        or (standing.chosen.is_empty() and identical(standing.build, start))
-    }
-
-    next = bundles.first_where(bundle => can_add(standing, rules, bundle.choices)) else break
-    spec before = standing.chosen
-    spec earlier = standing
-    prove agree(before, next.choices)
-    standing = Standing {
-      build: overlay(standing.build, next.choices),
-      chosen: overlay(standing.chosen, next.choices),
-    }
-
-    prove includes(standing.chosen, before) and includes(standing.chosen, next.choices)
-    prove every bundle in bundles {
-      if includes(before, bundle.choices) { includes(standing.chosen, bundle.choices) }
-    }
-
-    prove identical(standing, after_turn(rules, earlier, bundles))
-    proof turns.more_are_taken(before, standing.chosen, bundles)
-    spec turn += 1
-  }
-
-  proof turns.stays_settled(rules, start, bundles, turn, bundles.size)
-  standing
-}
-
-fn can_add(standing: Standing, rules: [Rule], wanted: Choices) -> Bool {
-  proved require every rule in rules { satisfies(standing.build, rule) }
-  claim result == is_ready(wanted, rules, standing)
-
-  wanted.any((part, _) => not standing.chosen.has(part)) and standing.fits(rules, wanted)
-}
-
-// The build is the start with the chosen values, and each of those came with all of its bundle.
-spec fn is_made_of(standing: Standing, start: Choices, bundles: [Bundle]) -> Bool {
-  (every part: Text {
-    standing.build.get(part) == (standing.chosen.get(part) else start.get(part))
-  })
-    and every part, _ in standing.chosen {
-      any bundle in bundles {
-        bundle.choices.has(part) and includes(standing.chosen, bundle.choices)
-      }
-    }
 }

@@ -42,21 +42,21 @@ test "a bundle waits for a lower one that makes room for it, and then keeps its 
   expect outcome.held_names() == ["2"]
 }
 
-test "a waiting bundle loses its place to a lower one that fits sooner" {
+test "a bundle that needs a lower one keeps its place against one that fits by itself" {
   outcome = merged([
     choices(`{"seat": 500, "hips": 450}`),
     choices(`{"seat": 420}`),
     choices(`{"frame": "wide"}`),
   ])
 
-  expect outcome.held_names() == ["0"]
+  expect outcome.held_names() == ["1"]
 }
 
-test "two bundles that only fit together are both held" {
+test "two bundles that only fit together are both accepted" {
   outcome = merged([choices(`{"seat": 480, "frame": "wide", "hips": 440}`)])
   expect outcome.held.is_empty()
-  expect merged([choices(`{"seat": 480, "frame": "wide"}`), choices(`{"hips": 440}`)]).held_names()
-    == ["0", "1"]
+  apart = merged([choices(`{"seat": 480, "frame": "wide"}`), choices(`{"hips": 440}`)])
+  expect apart.held.is_empty() and apart.build == outcome.build
 }
 
 test "a bundle that confirms a starting value protects it" {

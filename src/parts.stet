@@ -20,6 +20,12 @@ pub spec fn includes(whole: Choices, some_choices: Choices) -> Bool {
   every part, value in some_choices { whole.get(part) == value }
 }
 
+pub fn has_all(whole: Choices, wanted: Choices) -> Bool {
+  claim result == includes(whole, wanted)
+
+  wanted.all((part, value) => whole.get(part) == value)
+}
+
 // Both ends are included.
 pub data Range is Json { min: i32, max: i32 } where min <= max, "min is above max"
 
