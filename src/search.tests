@@ -1,0 +1,38 @@
+import json
+import ./samples { choices }
+
+fn settled(rules: Str, start: Str, wishes: [Str]) -> Choices {
+  bundles = wishes.map(wish => {
+    Bundle { name: wish, author: "fitter", chair: "A", rank: 0, choices: choices(wish) }
+  })
+
+  settle(json.decode_strict<List<Rule>>(rules), choices(start), bundles).build
+}
+
+test "a total with no slack is met if some combination makes it" {
+  rules = `[{"type": "limit", "name": "level", "add": ["a", "b", "c", "d"], "min": 0, "max": 0}]`
+  start = `{"a": 0, "b": 0, "c": 0, "d": 0}`
+  (first, expected) =
+    each((`{"a": -26}`, `{"a": -26, "b": 0, "c": 12, "d": 14}`), (`{"a": -17}`, start))
+
+  wishes = [first, `{"b": 2}`, `{"b": 10}`, `{"c": 4}`, `{"c": 12}`, `{"d": 6}`, `{"d": 14}`]
+  expect settled(rules, start, wishes) == choices(expected)
+}
+
+test "a measurement may be in a limit more than once" {
+  rules = `[{"type": "limit", "name": "r", "add": ["a", "a", "b"], "subtract": ["a"], "max": 0}]`
+  expect settled(rules, `{"a": 0, "b": 0}`, [`{"a": 6}`, `{"a": 5}`, `{"b": -4}`, `{"b": -5}`])
+    == choices(`{"a": 5, "b": -5}`)
+}
+
+test "a bundle can't lean on half of another" {
+  rules = `[{"type": "limit", "name": "r", "add": ["a", "b", "c"], "max": 0}]`
+  start = `{"a": 0, "b": 0, "c": 0}`
+  expect settled(rules, start, [`{"a": 2}`, `{"b": -2, "c": 1}`, `{"b": 1, "c": -2}`])
+    == choices(`{"a": 0, "b": -2, "c": 1}`)
+}
+
+test "a part that the chair lacks is added only by an accepted bundle" {
+  expect settled("[]", `{"a": 0}`, [`{"a": 1, "b": 1}`, `{"a": 2, "c": 1}`])
+    == choices(`{"a": 1, "b": 1}`)
+}
