@@ -74,7 +74,7 @@ pub proof fn still_excluded(before: Choices, after: Choices, rule: Rule) {
   }
 }
 
-spec fn is_in(value: Value, cell: Cell) -> Bool {
+pub spec fn is_in(value: Value, cell: Cell) -> Bool {
   match cell {
     :only(option) => value is :option(chosen) and chosen == option
     :one_of(options) => value is :option(chosen) and options.has(chosen)
@@ -82,7 +82,7 @@ spec fn is_in(value: Value, cell: Cell) -> Bool {
   }
 }
 
-spec fn exact_total(build: Choices, names: [Text]) -> Int {
+pub spec fn exact_total(build: Choices, names: [Text]) -> Int {
   names.sum(part => if build.get(part) is some(:amount(amount)) { Int(amount) } else { 0 })
 }
 
@@ -136,6 +136,8 @@ fn row_admits(row: [Cell], names: [Text], choices: Choices) -> Bool {
 }
 
 pub fn Cell.admits(self, value: Value) -> Bool {
+  claim result == is_in(value, self)
+
   match (self, value) {
     (:only(option), :option(chosen)) => chosen == option
     (:one_of(options), :option(chosen)) => options.has(chosen)

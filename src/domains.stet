@@ -1,6 +1,6 @@
 // The values that each part could still have, in a search for a build.
-import ./compatibility { Limit, Rule, Table, satisfies }
-import ./parts { Choices, Range, Value }
+import ./compatibility { Limit, Rule, Table, exact_total, is_in, satisfies }
+import ./parts { Choices, Range, Value, includes }
 
 // A value of none stands for a build without the part. `changed` has the parts that have lost a
 // value, until someone works out what follows from that.
@@ -11,12 +11,28 @@ pub spec fn is_within(build: Choices, domains: Domains) -> Bool {
     and every part, values in domains.values { values.has(build.get(part)) }
 }
 
+// No build was gained, and none that satisfies the rule was lost.
+spec fn narrows(before: Domains, after: Domains, is_left: Bool, rule: Rule) -> Bool {
+  (every build: Choices {
+    if is_within(build, after) { is_within(build, before) }
+  })
+    and every build: Choices {
+      if is_within(build, before) and satisfies(build, rule) { is_left and is_within(build, after) }
+    }
+}
+
 pub fn Domains.can_have(self, choices: Choices) -> Bool {
+  claim every build: Choices {
+    if is_within(build, self) and includes(build, choices) { result }
+  }
+
   choices.all((part, value) => @values[part].has(value))
 }
 
 // A build within the domains, with the known one's values where they're still open.
 pub fn Domains.nearest(self, known: Choices) -> Choices {
+  claim is_within(result, self)
+
   var build: Choices = Map()
   for part, values in @values {
     nearest = if values.has(known.get(part)) { known.get(part) } else { values.key_at(0) }
@@ -27,11 +43,21 @@ pub fn Domains.nearest(self, known: Choices) -> Choices {
 }
 
 pub fn Domains.fix(edit self, choices: Choices) {
+  claim every build: Choices {
+    is_within(build, self) == (is_within(build, old self) and includes(build, choices))
+  }
+
   for part, value in choices { _ = @keep(part, each => each == value) }
 }
 
 // Drops a part's other values. Like the methods below, it returns false if a part has none left.
 pub fn Domains.keep(edit self, part: Text, is_kept: fn(Value?) -> Bool) -> Bool {
+  claim every build: Choices {
+    is_within(build, self) == (is_within(build, old self) and is_kept(build.get(part)))
+  }
+
+  claim result or every build: Choices { not is_within(build, self) }
+
   edit values = @values[part]
   size = values.size
   values.retain(value => is_kept(value))
@@ -41,6 +67,8 @@ pub fn Domains.keep(edit self, part: Text, is_kept: fn(Value?) -> Bool) -> Bool 
 
 // Drops values that can't satisfy the rule, whatever the other parts get.
 pub fn Domains.narrow(edit self, rule: Rule) -> Bool {
+  claim narrows(old self, self, result, rule)
+
   match rule {
     :table(table) => @narrow_to_rows(table)
     :limit(limit) => @narrow_to_limit(limit)
@@ -48,51 +76,165 @@ pub fn Domains.narrow(edit self, rule: Rule) -> Bool {
 }
 
 fn Domains.narrow_to_rows(edit self, table: Table) -> Bool {
+  claim narrows(old self, self, result, :table(table))
+
+  rows = @open_rows(table)
+  for i, part in table.parts {
+    invariant narrows(old self, self, true, :table(table))
+
+    prove every build: Choices {
+      if is_within(build, old self) and satisfies(build, :table(table)) {
+        build.get(part) is some(value) and any at in rows { is_in(value, table.rows[at][i]) }
+      }
+    }
+
+    is_left = @keep(part, each => {
+      each is some(value) and rows.any(at => table.rows[at][i].admits(value))
+    })
+
+    if not is_left { return false }
+  }
+
+  true
+}
+
+// The positions of the rows that have an open value in every cell.
+fn Domains.open_rows(self, table: Table) -> List<Int> {
+  claim every at in result { 0 <= at < table.rows.size }
+  claim keeps_rows(result, table, self)
+
   // A part with few values is quick to try, and tends to rule out most of a long table.
   columns = List.filled_by(table.parts.size, i => i).sorted_by(i => @values[table.parts[i]].size)
   var rows = List.filled_by(table.rows.size, at => at)
+  prove every at in 0..table.rows.size { rows[at] == at }
   for i in columns {
+    invariant every at in rows { 0 <= at < table.rows.size }
+    invariant keeps_rows(rows, table, self)
+
     values = @values[table.parts[i]]
-    rows.retain(at => values.any(value => value is some(set) and table.rows[at][i].admits(set)))
+    rows.retain(at => values.any(each => each is some(value) and table.rows[at][i].admits(value)))
   }
 
-  for i, part in table.parts {
-    is_left = @keep(part, value => {
-      value is some(set) and rows.any(at => table.rows[at][i].admits(set))
-    })
+  rows
+}
 
-    if not is_left { return false }
+spec fn keeps_rows(rows: [Int], table: Table, domains: Domains) -> Bool {
+  every build: Choices {
+    every at, row in table.rows {
+      if is_within(build, domains) and every i, part in table.parts {
+        build.get(part) is some(value) and is_in(value, row[i])
+      } {
+        rows.has(at)
+      }
+    }
   }
-
-  true
 }
 
 fn Domains.narrow_to_limit(edit self, limit: Limit) -> Bool {
-  var ranges = Map<Text, Range>()
-  for part in limit.add + limit.subtract { ranges[part] = @range(part) else return false }
+  claim narrows(old self, self, result, :limit(limit))
 
-  lowest =
-    limit.add.sum(part => Int(ranges[part].min)) - limit.subtract.sum(part => Int(ranges[part].max))
-  highest =
-    limit.add.sum(part => Int(ranges[part].max)) - limit.subtract.sum(part => Int(ranges[part].min))
+  names = limit.add + limit.subtract
+  ranges = @ranges(names) else return false
+  (added, subtracted) = (bounds(ranges, limit.add), bounds(ranges, limit.subtract))
+  (lowest, highest) = (added.0 - subtracted.1, added.1 - subtracted.0)
+  for part in names {
+    invariant narrows(old self, self, true, :limit(limit))
 
-  for part, range in ranges {
-    is_left = @keep(part, value => {
-      some(:amount(amount)) = value else return false
-      (above, below) = (Int(amount) - range.min, Int(range.max) - amount)
-      (up, down) = if limit.add.has(part) { (above, below) } else { (below, above) }
-      (limit.max is not some(high) or lowest + up <= high)
-        and (limit.min is not some(low) or low <= highest - down)
-    })
+    // The amounts that the limit would take, if all the other parts did their best to help.
+    (least, most) = (Int(ranges[part].min), Int(ranges[part].max))
+    rise = i128(limit.max else highest) - lowest
+    fall = i128(highest) - (limit.min else lowest)
+    (low, high) = if limit.add.has(part) {
+      (most - fall, least + rise)
+    } else {
+      (most - rise, least + fall)
+    }
 
-    if not is_left { return false }
+    prove every build: Choices {
+      if is_within(build, old self) and satisfies(build, :limit(limit)) {
+        build.get(part) is some(:amount(amount)) and low <= amount <= high
+      }
+    } by {
+      prove is_in_ranges(build, ranges, limit.add) and is_in_ranges(build, ranges, limit.subtract)
+      total_is_in_bounds(build, ranges, limit.add)
+      total_is_in_bounds(build, ranges, limit.subtract)
+    }
+
+    if not @keep(part, value => value is some(:amount(amount)) and low <= amount <= high) {
+      return false
+    }
   }
 
   true
 }
 
-// From the least amount that the part could have to the greatest.
+// For each part, from the least amount that it could have to the greatest.
+fn Domains.ranges(self, names: [Text]) -> Map<Text, Range>? {
+  claim every build: Choices {
+    if is_within(build, self) and every part in names { build.get(part) is some(:amount(_)) } {
+      result is some(ranges) and is_in_ranges(build, ranges, names)
+    }
+  }
+
+  var ranges = Map<Text, Range>()
+  for part in names { ranges[part] = try @range(part) }
+  ranges
+}
+
+spec fn is_in_ranges(build: Choices, ranges: Map<Text, Range>, names: [Text]) -> Bool {
+  every part in names {
+    build.get(part) is some(:amount(amount))
+      and ranges.get(part) is some(range)
+      and range.min <= amount <= range.max
+  }
+}
+
+// The least and the greatest that the parts could add up to.
+fn bounds(ranges: Map<Text, Range>, names: [Text]) -> (Int, Int) {
+  claim result.0 == least_total(ranges, names) and result.1 == greatest_total(ranges, names)
+
+  (names.sum(part => Int(ranges[part].min)), names.sum(part => Int(ranges[part].max)))
+}
+
+spec fn least_total(ranges: Map<Text, Range>, names: [Text]) -> Int {
+  names.sum(part => if ranges.get(part) is some(range) { Int(range.min) } else { 0 })
+}
+
+spec fn greatest_total(ranges: Map<Text, Range>, names: [Text]) -> Int {
+  names.sum(part => if ranges.get(part) is some(range) { Int(range.max) } else { 0 })
+}
+
+// A total is at least as far from each of its bounds as any one of its parts is.
+proof fn total_is_in_bounds(build: Choices, ranges: Map<Text, Range>, names: [Text]) {
+  require is_in_ranges(build, ranges, names)
+
+  spec over = exact_total(build, names) - least_total(ranges, names)
+  spec under = greatest_total(ranges, names) - exact_total(build, names)
+  claim 0 <= over and 0 <= under
+  claim every part in names {
+    if build.get(part) is some(:amount(amount)) and ranges.get(part) is some(range) {
+      amount - range.min <= over and range.max - amount <= under
+    }
+  }
+
+  if names.size > 0 { total_is_in_bounds(build, ranges, names[..names.size - 1]) }
+}
+
 fn Domains.range(self, part: Text) -> Range? {
+  claim every build: Choices {
+    if is_within(build, self) and build.get(part) is some(:amount(amount)) {
+      result is some(range) and range.min <= amount <= range.max
+    }
+  }
+
   amounts = @values[part].filter_map(value => if value is some(:amount(n)) { n } else { none })
   Range { min: try amounts.min(), max: try amounts.max() }
+}
+
+// Once each part has one value left, so has the build.
+pub proof fn only_build(a: Choices, b: Choices, domains: Domains) {
+  require every _, values in domains.values { values.size <= 1 }
+  claim if is_within(a, domains) and is_within(b, domains) {
+    every part: Text { a.get(part) == b.get(part) }
+  }
 }

@@ -1,8 +1,8 @@
 // Merges the bundles for one chair into a build.
-import ./clashes { Clash, Standing, agree, is_complete, is_fair, is_real }
+import ./clashes { Clash, Standing, is_complete, is_fair, is_real, would_fit }
 import ./compatibility { Rule, excludes, satisfies }
 import ./parts { Choices, includes, overlay }
-import ./search { settle }
+import ./search { has_no_way_in, is_possible, is_settled, is_whole_bundles, settle }
 
 // Related choices that stand or fall together. A lower `rank` has priority.
 pub data Bundle { name: Text, author: Text, chair: Text, rank: Size, choices: Choices }
@@ -33,11 +33,19 @@ spec fn is_workable(set: [Bundle], build: Choices, rules: [Rule], start: Choices
     and every rule in rules { satisfies(build, rule) }
 }
 
-// The set has the bundle at this position, and each accepted bundle above it.
-spec fn lets_in(set: [Bundle], at: Int, bundles: [Bundle], accepted: [Bundle]) -> Bool {
-  0 <= at < bundles.size
-    and set.has(bundles[at])
-    and every above in bundles[..at] { not accepted.has(above) or set.has(above) }
+// No workable set is better. One that has a bundle that isn't accepted lacks a higher one that is.
+spec fn is_best(accepted: [Bundle], rules: [Rule], start: Choices, bundles: [Bundle]) -> Bool {
+  every set: List<Bundle> {
+    every build: Choices {
+      if (every member in set { bundles.has(member) }) and is_workable(set, build, rules, start) {
+        every at, bundle in bundles {
+          not set.has(bundle)
+            or accepted.has(bundle)
+            or any above in bundles[..at] { accepted.has(above) and not set.has(above) }
+        }
+      }
+    }
+  }
 }
 
 // `bundles` is in priority order, and so are the outcome's lists.
@@ -58,17 +66,7 @@ pub fn merge(rules: [Rule], start: Choices, bundles: [Bundle]) -> Outcome {
   claim is_permutation(result.accepted + result.held.map(held => held.bundle), bundles)
 
   // A bundle is held only if no workable set has both it and all the accepted bundles above it.
-  claim every at, bundle in bundles {
-    every set: List<Bundle> {
-      every build: Choices {
-        if (every member in set { bundles.has(member) })
-            and is_workable(set, build, rules, start)
-            and lets_in(set, at, bundles, result.accepted) {
-          result.accepted.has(bundle)
-        }
-      }
-    }
-  }
+  claim is_best(result.accepted, rules, start, bundles)
 
   // A bundle is held only for clashes with the final build, and it names them.
   claim every held in result.held {
@@ -76,10 +74,11 @@ pub fn merge(rules: [Rule], start: Choices, bundles: [Bundle]) -> Outcome {
       and every clash in held.clashes { explains(clash, held.bundle, rules, result) }
   }
 
-  // The accepted bundles are those whose choices were all made, and both lists keep the priority
-  // order.
+  // What counts as chosen, here and below, is just what the accepted bundles chose. They're the
+  // bundles whose choices were all made, and both lists keep the priority order.
   spec expected = settle(rules, start, bundles)
-  claim identical(result.build, expected.build)
+  claim identical(result.build, expected.build) and includes(expected.build, expected.chosen)
+  claim is_whole_bundles(expected.chosen, result.accepted)
   claim identical(
     result.accepted,
     bundles.filter(bundle => includes(expected.chosen, bundle.choices)),
@@ -101,14 +100,21 @@ pub fn merge(rules: [Rule], start: Choices, bundles: [Bundle]) -> Outcome {
 
   // The first bundle never gives way to another.
   claim if bundles.first() is some(top)
-      and rules.all(rule => rule.allows(overlay(start, top.choices))) {
+      and overlay(start, top.choices) returns alone
+      and every rule in rules { satisfies(alone, rule) } {
     result.accepted.first() == top
   }
 
   standing = settle(rules, start, bundles)
+  proof only_chosen_changes(standing, rules, start, bundles)
+  proof first_gets_in(standing, rules, start, bundles)
   var accepted = List<Bundle>(), held = List<Held>()
   for at, bundle in bundles {
     invariant is_permutation(accepted + held.map(each => each.bundle), bundles[..at])
+    invariant identical(
+      accepted,
+      bundles[..at].filter(each => includes(expected.chosen, each.choices)),
+    )
     invariant identical(
       held.map(each => each.bundle),
       bundles[..at].filter(each => not includes(expected.chosen, each.choices)),
@@ -128,13 +134,157 @@ pub fn merge(rules: [Rule], start: Choices, bundles: [Bundle]) -> Outcome {
     }
 
     clashes = standing.clashes(rules, bundle.choices)
+    proof fits_if_chosen(at, standing, rules, start, bundles)
     prove clashes.is_empty() == includes(expected.chosen, bundle.choices)
     if clashes.is_empty() { accepted.push(bundle) } else { held.push(Held { bundle, clashes }) }
   }
 
+  proof chosen_are_best(accepted, standing, rules, start, bundles)
   prove every part, value in standing.chosen {
     any taken in accepted { taken.choices.get(part) == value }
   }
 
+  prove every each in held {
+    every clash in each.clashes {
+      explains(clash, each.bundle, rules, Outcome { build: standing.build, accepted, held })
+    }
+  }
+
   Outcome { build: standing.build, accepted, held }
+}
+
+// Lower bundles only take from what the first `count` would get by themselves to let in a bundle
+// that's higher still.
+pub proof fn lower_only_displaces_for_higher(
+  rules: [Rule],
+  start: Choices,
+  bundles: [Bundle],
+  count: Size,
+) {
+  require count <= bundles.size, rules.all(rule => rule.allows(start))
+  claim if merge(rules, start, bundles[..count]) returns alone
+      and merge(rules, start, bundles) returns together {
+    every at, bundle in bundles {
+      not alone.accepted.has(bundle)
+        or together.accepted.has(bundle)
+        or any above in bundles[..at] {
+          together.accepted.has(above) and not alone.accepted.has(above)
+        }
+    }
+  }
+
+  if merge(rules, start, bundles[..count]) returns alone {
+    prove is_workable(alone.accepted, alone.build, rules, start)
+    prove every member in alone.accepted { bundles.has(member) }
+  }
+}
+
+// The rest are steps from what the search says of builds to what `merge` says of bundles.
+proof fn only_chosen_changes(standing: Standing, rules: [Rule], start: Choices, bundles: [Bundle]) {
+  require is_settled(standing, rules, start, bundles)
+  claim every part: Text {
+    standing.build.get(part) == (standing.chosen.get(part) else start.get(part))
+  }
+
+  prove every bundle in bundles {
+    if includes(standing.build, bundle.choices) { includes(standing.chosen, bundle.choices) }
+  }
+}
+
+proof fn first_gets_in(standing: Standing, rules: [Rule], start: Choices, bundles: [Bundle]) {
+  require is_settled(standing, rules, start, bundles)
+  claim if bundles.size > 0
+      and overlay(start, bundles[0].choices) returns build
+      and every rule in rules { satisfies(build, rule) } {
+    includes(standing.chosen, bundles[0].choices)
+  }
+
+  if bundles.size > 0
+      and overlay(start, bundles[0].choices) returns build
+      and every rule in rules { satisfies(build, rule) } {
+    prove includes(build, bundles[0].choices)
+    prove is_possible(build, rules, start, bundles)
+  }
+}
+
+proof fn fits_if_chosen(
+  at: Int,
+  standing: Standing,
+  rules: [Rule],
+  start: Choices,
+  bundles: [Bundle],
+) {
+  require is_settled(standing, rules, start, bundles), 0 <= at < bundles.size
+
+  spec wanted = bundles[at].choices
+  claim if would_fit(wanted, rules, standing) { includes(standing.chosen, wanted) }
+
+  only_chosen_changes(standing, rules, start, bundles)
+  if would_fit(wanted, rules, standing) {
+    spec build = overlay(standing.build, wanted)
+    prove includes(build, wanted) and includes(build, standing.chosen)
+    prove every bundle in bundles {
+      if includes(standing.chosen, bundle.choices) { includes(build, bundle.choices) }
+    }
+
+    prove is_possible(build, rules, start, bundles)
+    prove not has_no_way_in(at, standing.chosen, rules, start, bundles)
+  }
+}
+
+proof fn chosen_are_best(
+  accepted: [Bundle],
+  standing: Standing,
+  rules: [Rule],
+  start: Choices,
+  bundles: [Bundle],
+) {
+  require is_settled(standing, rules, start, bundles)
+  require identical(accepted, bundles.filter(bundle => includes(standing.chosen, bundle.choices)))
+  claim is_best(accepted, rules, start, bundles)
+  claim is_whole_bundles(standing.chosen, accepted)
+
+  prove every bundle in bundles {
+    if includes(standing.chosen, bundle.choices) { accepted.has(bundle) }
+  }
+
+  prove every bundle in bundles {
+    if includes(standing.chosen, bundle.choices) {
+      any each in accepted { identical(each, bundle) }
+    }
+  }
+
+  prove every set: List<Bundle> {
+    every build: Choices {
+      if (every member in set { bundles.has(member) }) and is_workable(set, build, rules, start) {
+        is_possible(build, rules, start, bundles) and every bundle in bundles {
+          if set.has(bundle) { includes(build, bundle.choices) }
+        }
+      }
+    }
+  } by {
+    set_is_possible(set, build, rules, start, bundles)
+  }
+}
+
+proof fn set_is_possible(
+  set: [Bundle],
+  build: Choices,
+  rules: [Rule],
+  start: Choices,
+  bundles: [Bundle],
+) {
+  claim if (every member in set { bundles.has(member) }) and is_workable(set, build, rules, start) {
+    is_possible(build, rules, start, bundles) and every bundle in bundles {
+      if set.has(bundle) { includes(build, bundle.choices) }
+    }
+  }
+
+  prove every member in set {
+    every bundle in bundles {
+      if member == bundle or bundle == member {
+        every part: Text { member.choices.get(part) == bundle.choices.get(part) }
+      }
+    }
+  }
 }

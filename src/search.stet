@@ -3,26 +3,108 @@
 // It searches builds, since far fewer of those than of sets need trying. A build stands for the set
 // of all the bundles whose choices it has.
 import ./clashes { Standing }
-import ./compatibility { Rule, satisfies }
-import ./domains { Domains }
+import ./compatibility { Rule, reads, satisfies }
+import ./domains { Domains, is_within, only_build }
 import ./merge { Bundle }
-import ./parts { Choices, Value, has_all, overlay }
+import ./parts { Choices, Value, has_all, includes, overlay }
 
 data Search { rules: [Rule], start: read Choices, bundles: [Bundle] }
 
 // How often a value that was tried for each part has led nowhere.
 type DeadEnds = Map<Text, Int>
 
+// The build satisfies every rule, and each change in it came with all of a bundle.
+pub spec fn is_possible(build: Choices, rules: [Rule], start: Choices, bundles: [Bundle]) -> Bool {
+  (every rule in rules { satisfies(build, rule) }) and is_made_of(build, start, bundles)
+}
+
+pub spec fn is_made_of(build: Choices, start: Choices, bundles: [Bundle]) -> Bool {
+  every part: Text {
+    build.get(part) == start.get(part)
+      or any bundle in bundles { bundle.choices.has(part) and includes(build, bundle.choices) }
+  }
+}
+
+// Each of the chosen values came with all of a bundle.
+pub spec fn is_whole_bundles(chosen: Choices, bundles: [Bundle]) -> Bool {
+  every part, _ in chosen {
+    any bundle in bundles {
+      bundle.choices.has(part) and includes(chosen, bundle.choices)
+    }
+  }
+}
+
+// No possible build has the bundle at this position, and all the chosen bundles above it.
+pub spec fn has_no_way_in(
+  at: Int,
+  chosen: Choices,
+  rules: [Rule],
+  start: Choices,
+  bundles: [Bundle],
+) -> Bool {
+  0 <= at < bundles.size and every build: Choices {
+    if is_possible(build, rules, start, bundles) and includes(build, bundles[at].choices) {
+      any above in bundles[..at] {
+        includes(chosen, above.choices) and not includes(build, above.choices)
+      }
+    }
+  }
+}
+
+pub spec fn is_settled(
+  standing: Standing,
+  rules: [Rule],
+  start: Choices,
+  bundles: [Bundle],
+) -> Bool {
+  is_possible(standing.build, rules, start, bundles)
+    and includes(standing.build, standing.chosen)
+    and is_whole_bundles(standing.chosen, bundles)
+    and every at, bundle in bundles {
+      includes(standing.chosen, bundle.choices)
+        or has_no_way_in(at, standing.chosen, rules, start, bundles)
+    }
+}
+
+spec fn Search.allows(self, build: Choices) -> Bool { is_possible(build, @rules, @start, @bundles) }
+
+// No build was gained, and no possible one was lost.
+spec fn Search.narrows(self, before: Domains, after: Domains, is_left: Bool) -> Bool {
+  (every build: Choices {
+    if is_within(build, after) { is_within(build, before) }
+  })
+    and every build: Choices {
+      if is_within(build, before) and @allows(build) { is_left and is_within(build, after) }
+    }
+}
+
 // Goes down the order, and accepts each bundle if a workable build has both it and those accepted
 // so far. `build` is always such a build, and may lean on lower bundles that are dropped later.
 pub fn settle(rules: [Rule], start: Choices, bundles: [Bundle]) -> Standing {
   proved require every rule in rules { satisfies(start, rule) }
+  claim is_settled(result, rules, start, bundles)
 
   search = Search { rules, start, bundles }
   var build = copy start, chosen: Choices = Map(), domains = search.all_values()
   _ = search.narrow(edit domains)  // The chair as it came in is always left.
-  for bundle in bundles {
+  for at, bundle in bundles {
+    invariant search.allows(build) and includes(build, chosen)
+    invariant is_whole_bundles(chosen, bundles[..at])
+    invariant every other: Choices {
+      if search.allows(other) { is_within(other, domains) == includes(other, chosen) }
+    }
+
+    invariant every done in 0..at {
+      includes(chosen, bundles[done].choices) or has_no_way_in(done, chosen, rules, start, bundles)
+    }
+
     wanted = bundle.choices
+    prove every other: Choices {
+      includes(other, chosen) or any above in bundles[..at] {
+        includes(chosen, above.choices) and not includes(other, above.choices)
+      }
+    }
+
     if has_all(chosen, wanted) or not domains.can_have(wanted) { continue }
 
     var trial = copy domains
@@ -31,7 +113,18 @@ pub fn settle(rules: [Rule], start: Choices, bundles: [Bundle]) -> Standing {
 
     var dead_ends: DeadEnds = Map()
     build = search.find(trial, build, edit dead_ends) else continue
+    prove includes(build, chosen) and includes(build, wanted)
+    spec before = chosen
     chosen = overlay(chosen, wanted)
+    prove includes(chosen, before) and includes(chosen, wanted)
+    prove every other: Choices {
+      includes(other, chosen) == (includes(other, before) and includes(other, wanted))
+    }
+
+    prove every each in bundles {
+      if includes(before, each.choices) { includes(chosen, each.choices) }
+    }
+
     domains = trial
   }
 
@@ -40,29 +133,69 @@ pub fn settle(rules: [Rule], start: Choices, bundles: [Bundle]) -> Standing {
 
 // Each part stays as it came in, or has a value that a bundle chose.
 fn Search.all_values(self) -> Domains {
-  var domains = Domains { values: Map(), changed: Set() }
-  for part, _ in @start { domains.values[part] = Set.of([@start.get(part)]) }
-  for bundle in @bundles {
-    for part, value in bundle.choices {
-      domains.values.get_or_insert_by(part, () => Set.of([@start.get(part)])).add(value)
-      domains.changed.add(part)
+  claim every build: Choices {
+    if is_made_of(build, @start, @bundles) { is_within(build, result) }
+  }
+
+  var values = offers(@bundles, _ => true)
+  spec offered = values
+  changed = Set.of(values.keys())
+  names = @start.keys() + values.keys()
+  for at, part in names {
+    invariant every name, _ in values { names.has(name) }
+    invariant every name in names[..at] { is_offered(name, @start.get(name), values) }
+    invariant every name: Text {
+      every each: Value? {
+        if is_offered(name, each, offered) { is_offered(name, each, values) }
+      }
+    }
+
+    values.get_or_insert(part, Set()).add(@start.get(part))
+  }
+
+  prove every name: Text {
+    if @start.has(name) or values.has(name) { is_offered(name, @start.get(name), values) }
+  }
+
+  prove every build: Choices {
+    if is_made_of(build, @start, @bundles) {
+      every name: Text {
+        build.get(name) == @start.get(name) or is_offered(name, build.get(name), values)
+      }
     }
   }
 
-  domains
+  Domains { values, changed }
 }
 
 // Returns a workable build within the domains, if there is one. It starts from a known one and only
 // mends what's wrong, so that the parts which have nothing to do with it aren't searched.
 fn Search.find(self, take domains: Domains, known: Choices, edit dead_ends: DeadEnds) -> Choices? {
   proved require every rule in @rules { satisfies(known, rule) }
+  claim if result is some(build) { @allows(build) and is_within(build, old domains) }
+  claim if result is none {
+    every build: Choices { not (@allows(build) and is_within(build, old domains)) }
+  }
 
-  while @narrow(edit domains) {
+  loop {
+    invariant @narrows(old domains, domains, true)
+
+    if not @narrow(edit domains) { return none }
+
     guess = domains.nearest(known)
     flawed = @flawed_parts(guess, known)
     if flawed.is_empty() { return guess }
 
-    part = try @part_to_try(domains, flawed, dead_ends)
+    part = @part_to_try(domains, flawed, dead_ends) else {
+      // The guess was the only build left.
+      prove every build: Choices { not (@allows(build) and is_within(build, domains)) } by {
+        only_build(build, guess, domains)
+        same_verdict(build, guess, @rules, @start, @bundles)
+      }
+
+      return none
+    }
+
     value = guess.get(part)
     var trial = copy domains
     if trial.keep(part, each => each == value)
@@ -71,37 +204,73 @@ fn Search.find(self, take domains: Domains, known: Choices, edit dead_ends: Dead
     }
 
     dead_ends.increment(part)
-    if not domains.keep(part, each => each != value) { break }
+    if not domains.keep(part, each => each != value) { return none }
   }
+}
 
-  none
+proof fn same_verdict(a: Choices, b: Choices, rules: [Rule], start: Choices, bundles: [Bundle]) {
+  claim if is_possible(a, rules, start, bundles)
+      and every part: Text { a.get(part) == b.get(part) } {
+    is_possible(b, rules, start, bundles)
+  }
 }
 
 // The parts of the rules that a guess breaks, or else those that it changed with no whole bundle.
 fn Search.flawed_parts(self, guess: Choices, known: Choices) -> Set<Text> {
   proved require every rule in @rules { satisfies(known, rule) }
+  claim result.is_empty() == @allows(guess)
+
+  // A table can be long, so it's only searched if the guess has changed one of its parts.
+  claim before Rule.allows(rule, _) {
+    any part: Text { reads(rule, part) and guess.get(part) != known.get(part) }
+  }
 
   var flawed = Set<Text>()
-  for rule in @rules {
+  for at, rule in @rules {
+    invariant flawed.is_empty() == every done in @rules[..at] { satisfies(guess, done) }
+
     if not rule.still_allows(known, guess) { flawed.extend(rule.parts()) }
   }
 
-  if not flawed.is_empty() { return flawed }
+  if flawed.is_empty() { @unchosen_changes(guess) } else { flawed }
+}
 
-  flawed.extend((guess.keys() + @start.keys()).filter(part => guess.get(part) != @start.get(part)))
-  for bundle in @bundles {
-    if flawed.is_empty() { break }
+fn Search.unchosen_changes(self, guess: Choices) -> Set<Text> {
+  claim result.is_empty() == is_made_of(guess, @start, @bundles)
+
+  var left =
+    Set.of((guess.keys() + @start.keys()).filter(part => guess.get(part) != @start.get(part)))
+  for at, bundle in @bundles {
+    invariant every part: Text {
+      left.has(part)
+        == (guess.get(part) != @start.get(part) and not any done in @bundles[..at] {
+          done.choices.has(part) and includes(guess, done.choices)
+        })
+    }
+
+    if left.is_empty() { break }
     if not has_all(guess, bundle.choices) { continue }
-    for part, _ in bundle.choices { flawed.swap_remove(part) }
+    spec before = left
+    for part, _ in bundle.choices {
+      invariant every name: Text {
+        left.has(name) == (before.has(name) and (_rest.has(name) or not bundle.choices.has(name)))
+      }
+
+      left.swap_remove(part)
+    }
   }
 
-  flawed
+  left
 }
 
 // Any part with a choice left would give the same verdict. Parts that have led nowhere go first, or
 // the same dead end would be met again for each combination of the others. Next come those that
 // could mend a flaw, and those with the fewest values.
 fn Search.part_to_try(self, domains: Domains, flawed: Set<Text>, dead_ends: DeadEnds) -> Text? {
+  claim if result is none {
+    every _, values in domains.values { values.size <= 1 }
+  }
+
   var could_mend = copy flawed
   for bundle in @bundles {
     if bundle.choices.any((part, _) => flawed.has(part)) and domains.can_have(bundle.choices) {
@@ -117,6 +286,8 @@ fn Search.part_to_try(self, domains: Domains, flawed: Set<Text>, dead_ends: Dead
 
 // Drops values that no workable build has, and returns false if a part has none left.
 fn Search.narrow(self, edit domains: Domains) -> Bool {
+  claim @narrows(old domains, domains, result)
+
   while not domains.changed.is_empty() {
     if not @narrow_to_rules(edit domains) { return false }
 
@@ -128,6 +299,13 @@ fn Search.narrow(self, edit domains: Domains) -> Bool {
 }
 
 fn Search.narrow_to_rules(self, edit domains: Domains) -> Bool {
+  claim @narrows(old domains, domains, result)
+
+  // A table can be long, so it's only searched if one of its parts has lost a value.
+  claim before Domains.narrow(_, rule) {
+    any part in (old domains).changed { reads(rule, part) }
+  }
+
   changed = replace(edit domains.changed, Set())
   for rule in @rules {
     if rule.parts().any(part => changed.has(part)) and not domains.narrow(rule) { return false }
@@ -138,13 +316,20 @@ fn Search.narrow_to_rules(self, edit domains: Domains) -> Bool {
 
 // A part can only be changed by a bundle whose other choices are still open too.
 fn Search.narrow_to_bundles(self, edit domains: Domains) -> Bool {
-  var offered = Map<Text, Set<Value?>>()
-  for bundle in @bundles {
-    if not domains.can_have(bundle.choices) { continue }
-    for part, value in bundle.choices { offered.get_or_insert(part, Set()).add(value) }
+  claim @narrows(old domains, domains, result)
+
+  offered = offers(@bundles, choices => domains.can_have(choices))
+  prove every build: Choices {
+    if is_within(build, domains) and @allows(build) {
+      every part: Text {
+        build.get(part) == @start.get(part) or is_offered(part, build.get(part), offered)
+      }
+    }
   }
 
   for part in domains.values.keys() {
+    invariant @narrows(old domains, domains, true)
+
     came_in = @start.get(part)
     is_left = domains.keep(part, value => {
       value == came_in or (offered.get(part) is some(values) and values.has(value))
@@ -154,4 +339,44 @@ fn Search.narrow_to_bundles(self, edit domains: Domains) -> Bool {
   }
 
   true
+}
+
+// The values that some of the bundles choose for each part.
+fn offers(bundles: [Bundle], is_counted: fn(Choices) -> Bool) -> Map<Text, Set<Value?>> {
+  claim every bundle in bundles {
+    if is_counted(bundle.choices) {
+      every part, value in bundle.choices { is_offered(part, value, result) }
+    }
+  }
+
+  var offered = Map<Text, Set<Value?>>()
+  for at, bundle in bundles {
+    invariant every done in bundles[..at] {
+      if is_counted(done.choices) {
+        every part, value in done.choices { is_offered(part, value, offered) }
+      }
+    }
+
+    if not is_counted(bundle.choices) { continue }
+    spec before = offered
+    for part, value in bundle.choices {
+      invariant every name: Text {
+        every each: Value? {
+          if is_offered(name, each, before) { is_offered(name, each, offered) }
+        }
+      }
+
+      invariant every done, its_value in bundle.choices {
+        _rest.has(done) or is_offered(done, its_value, offered)
+      }
+
+      offered.get_or_insert(part, Set()).add(value)
+    }
+  }
+
+  offered
+}
+
+spec fn is_offered(part: Text, value: Value?, offered: Map<Text, Set<Value?>>) -> Bool {
+  offered.get(part) is some(values) and values.has(value)
 }
