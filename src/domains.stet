@@ -50,7 +50,7 @@ pub fn Domains.fix(edit self, choices: Choices) {
   for part, value in choices { _ = @keep(part, each => each == value) }
 }
 
-// Drops a part's other values. Like the methods below, it returns false if a part has none left.
+// Drops a part's other values, and returns false if it has none left.
 pub fn Domains.keep(edit self, part: Text, is_kept: fn(Value?) -> Bool) -> Bool {
   claim every build: Choices {
     is_within(build, self) == (is_within(build, old self) and is_kept(build.get(part)))
@@ -65,7 +65,8 @@ pub fn Domains.keep(edit self, part: Text, is_kept: fn(Value?) -> Bool) -> Bool 
   not values.is_empty()
 }
 
-// Drops values that can't satisfy the rule, whatever the other parts get.
+// Drops values that can't satisfy the rule, whatever the other parts get. Returns false if that
+// leaves a part with none.
 pub fn Domains.narrow(edit self, rule: Rule) -> Bool {
   claim narrows(old self, self, result, rule)
 
@@ -140,10 +141,12 @@ fn Domains.narrow_to_limit(edit self, limit: Limit) -> Bool {
   for part in names {
     invariant narrows(old self, self, true, :limit(limit))
 
-    // The amounts that the limit would take, if all the other parts did their best to help.
-    (least, most) = (Int(ranges[part].min), Int(ranges[part].max))
+    // The total may rise this far above its lowest, and fall this far below its highest. No one
+    // part can move it further than that. A limit can be any Int, so the differences need more
+    // bits.
     rise = i128(limit.max else highest) - lowest
     fall = i128(highest) - (limit.min else lowest)
+    (least, most) = (Int(ranges[part].min), Int(ranges[part].max))
     (low, high) = if limit.add.has(part) {
       (most - fall, least + rise)
     } else {
@@ -155,7 +158,6 @@ fn Domains.narrow_to_limit(edit self, limit: Limit) -> Bool {
         build.get(part) is some(:amount(amount)) and low <= amount <= high
       }
     } by {
-      prove is_in_ranges(build, ranges, limit.add) and is_in_ranges(build, ranges, limit.subtract)
       total_is_in_bounds(build, ranges, limit.add)
       total_is_in_bounds(build, ranges, limit.subtract)
     }

@@ -2,7 +2,7 @@
 import ./clashes { Clash, Standing, is_complete, is_fair, is_real, would_fit }
 import ./compatibility { Rule, excludes, satisfies }
 import ./parts { Choices, includes, overlay }
-import ./search { has_no_way_in, is_possible, is_settled, is_whole_bundles, settle }
+import ./search { is_possible, is_settled, is_whole_bundles, settle }
 
 // Related choices that stand or fall together. A lower `rank` has priority.
 pub data Bundle { name: Text, author: Text, chair: Text, rank: Size, choices: Choices }
@@ -110,7 +110,6 @@ pub fn merge(rules: [Rule], start: Choices, bundles: [Bundle]) -> Outcome {
   proof first_gets_in(standing, rules, start, bundles)
   var accepted = List<Bundle>(), held = List<Held>()
   for at, bundle in bundles {
-    invariant is_permutation(accepted + held.map(each => each.bundle), bundles[..at])
     invariant identical(
       accepted,
       bundles[..at].filter(each => includes(expected.chosen, each.choices)),
@@ -123,14 +122,6 @@ pub fn merge(rules: [Rule], start: Choices, bundles: [Bundle]) -> Outcome {
     invariant every each in held {
       not each.clashes.is_empty()
         and every clash in each.clashes { is_real(clash, rules, standing, each.bundle.choices) }
-    }
-
-    invariant every each in held {
-      is_complete(each.clashes, rules, expected, each.bundle.choices)
-    }
-
-    invariant every each in held {
-      every clash in each.clashes { is_fair(clash, rules, expected, each.bundle.choices) }
     }
 
     clashes = standing.clashes(rules, bundle.choices)
@@ -203,7 +194,6 @@ proof fn first_gets_in(standing: Standing, rules: [Rule], start: Choices, bundle
       and overlay(start, bundles[0].choices) returns build
       and every rule in rules { satisfies(build, rule) } {
     prove includes(build, bundles[0].choices)
-    prove is_possible(build, rules, start, bundles)
   }
 }
 
@@ -228,7 +218,6 @@ proof fn fits_if_chosen(
     }
 
     prove is_possible(build, rules, start, bundles)
-    prove not has_no_way_in(at, standing.chosen, rules, start, bundles)
   }
 }
 
@@ -246,12 +235,6 @@ proof fn chosen_are_best(
 
   prove every bundle in bundles {
     if includes(standing.chosen, bundle.choices) { accepted.has(bundle) }
-  }
-
-  prove every bundle in bundles {
-    if includes(standing.chosen, bundle.choices) {
-      any each in accepted { identical(each, bundle) }
-    }
   }
 
   prove every set: List<Bundle> {
@@ -280,9 +263,10 @@ proof fn set_is_possible(
     }
   }
 
+  // Equal bundles may list their choices in different orders.
   prove every member in set {
     every bundle in bundles {
-      if member == bundle or bundle == member {
+      if member == bundle {
         every part: Text { member.choices.get(part) == bundle.choices.get(part) }
       }
     }

@@ -1,7 +1,7 @@
 // Finds the best workable set of a chair's bundles.
 //
 // It searches builds, since far fewer of those than of sets need trying. A build stands for the set
-// of all the bundles whose choices it has.
+// of all the bundles whose choices it has, and is *possible* if that set is workable and makes it.
 import ./clashes { Standing }
 import ./compatibility { Rule, reads, satisfies }
 import ./domains { Domains, is_within, only_build }
@@ -18,7 +18,7 @@ pub spec fn is_possible(build: Choices, rules: [Rule], start: Choices, bundles: 
   (every rule in rules { satisfies(build, rule) }) and is_made_of(build, start, bundles)
 }
 
-pub spec fn is_made_of(build: Choices, start: Choices, bundles: [Bundle]) -> Bool {
+spec fn is_made_of(build: Choices, start: Choices, bundles: [Bundle]) -> Bool {
   every part: Text {
     build.get(part) == start.get(part)
       or any bundle in bundles { bundle.choices.has(part) and includes(build, bundle.choices) }
@@ -78,7 +78,7 @@ spec fn Search.narrows(self, before: Domains, after: Domains, is_left: Bool) -> 
     }
 }
 
-// Goes down the order, and accepts each bundle if a workable build has both it and those accepted
+// Goes down the order, and accepts each bundle if a possible build has both it and those accepted
 // so far. `build` is always such a build, and may lean on lower bundles that are dropped later.
 pub fn settle(rules: [Rule], start: Choices, bundles: [Bundle]) -> Standing {
   proved require every rule in rules { satisfies(start, rule) }
@@ -168,7 +168,7 @@ fn Search.all_values(self) -> Domains {
   Domains { values, changed }
 }
 
-// Returns a workable build within the domains, if there is one. It starts from a known one and only
+// Returns a possible build within the domains, if there is one. It starts from a known one and only
 // mends what's wrong, so that the parts which have nothing to do with it aren't searched.
 fn Search.find(self, take domains: Domains, known: Choices, edit dead_ends: DeadEnds) -> Choices? {
   proved require every rule in @rules { satisfies(known, rule) }
@@ -215,7 +215,7 @@ proof fn same_verdict(a: Choices, b: Choices, rules: [Rule], start: Choices, bun
   }
 }
 
-// The parts of the rules that a guess breaks, or else those that it changed with no whole bundle.
+// The parts of the rules that a guess breaks, or if there are none, its unchosen changes.
 fn Search.flawed_parts(self, guess: Choices, known: Choices) -> Set<Text> {
   proved require every rule in @rules { satisfies(known, rule) }
   claim result.is_empty() == @allows(guess)
@@ -235,6 +235,7 @@ fn Search.flawed_parts(self, guess: Choices, known: Choices) -> Set<Text> {
   if flawed.is_empty() { @unchosen_changes(guess) } else { flawed }
 }
 
+// The parts that a guess changes without having all of any bundle that chose them.
 fn Search.unchosen_changes(self, guess: Choices) -> Set<Text> {
   claim result.is_empty() == is_made_of(guess, @start, @bundles)
 
@@ -284,7 +285,7 @@ fn Search.part_to_try(self, domains: Domains, flawed: Set<Text>, dead_ends: Dead
   )
 }
 
-// Drops values that no workable build has, and returns false if a part has none left.
+// Drops values that no possible build has, and returns false if a part has none left.
 fn Search.narrow(self, edit domains: Domains) -> Bool {
   claim @narrows(old domains, domains, result)
 
