@@ -131,26 +131,27 @@ pub fn settle(rules: [Rule], start: Choices, bundles: [Bundle]) -> Standing {
   Standing { build, chosen }
 }
 
-// Each part stays as it came in, or has a value that a bundle chose.
+// Each part stays as it came in, or has a value that a bundle chose. The value it came with is
+// listed and guessed first, since it needs no bundle whose other choices might get in the way.
 fn Search.all_values(self) -> Domains {
   claim every build: Choices {
     if is_made_of(build, @start, @bundles) { is_within(build, result) }
   }
 
-  var values = offers(@bundles, _ => true)
-  spec offered = values
-  changed = Set.of(values.keys())
-  names = @start.keys() + values.keys()
+  offered = offers(@bundles, _ => true)
+  names = @start.keys() + offered.keys()
+  var values = Map<Text, Set<Value?>>()
   for at, part in names {
-    invariant every name, _ in values { names.has(name) }
-    invariant every name in names[..at] { is_offered(name, @start.get(name), values) }
-    invariant every name: Text {
-      every each: Value? {
+    invariant every name, _ in values { names[..at].has(name) }
+    invariant every name in names[..at] {
+      is_offered(name, @start.get(name), values) and every each: Value? {
         if is_offered(name, each, offered) { is_offered(name, each, values) }
       }
     }
 
-    values.get_or_insert(part, Set()).add(@start.get(part))
+    var all = Set.of([@start.get(part)])
+    if offered.get(part) is some(others) { all.add_all(others) }
+    values[part] = all
   }
 
   prove every name: Text {
@@ -165,7 +166,7 @@ fn Search.all_values(self) -> Domains {
     }
   }
 
-  Domains { values, changed }
+  Domains { values, changed: Set.of(offered.keys()) }
 }
 
 // Returns a possible build within the domains, if there is one. It starts from a known one and only
