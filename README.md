@@ -61,6 +61,12 @@ bundle in the agreed order that only one of them has. The best set is accepted, 
 bundle is held. So a wide seat and the wide frame that it needs get in together, and a low bundle can
 displace a middle one, but only if a high one has no other way in. NOTES.md has the finer points.
 
+Finding that set takes a search (src/search.stet), which never settles for a worse one. It's quick on
+ordinary days, but **a contrived day can make it take hours or longer**, as the problem is NP-hard.
+That takes many bundles for one chair that each set several of dozens of linked parts. For example,
+if one bundle needs a total to come down by 21, and 20 others each take 2 off one of its parts and
+add 1 to another, it takes a second to find that they fall short. Each further one about doubles that.
+
 ## What's proved and what's tested
 
 The proofs are about runs that finish. That the command never panics or hangs is only tested.
@@ -75,10 +81,11 @@ Proved of the merge, for any rules and bundles:
   accepted bundle chose another value. Every rule that it would break is named, and every such part.
 - A clash with a table names an accepted bundle's choice only if it's needed. Without it, the held
   bundle, the parts that nobody chose and the other named choices wouldn't break the table.
-  Withdrawing that bundle may still not be enough: see the top of NOTES.md.
-- Each turn goes to the first bundle in the order that fits at that point (src/turns.stet).
-- A bundle that is accepted without help from those below it is never displaced by them. One that
-  needs a lower bundle to make room can be: see the top of NOTES.md.
+  Withdrawing that bundle may still not be enough: see NOTES.md.
+- The accepted bundles are the best workable set. A bundle is held only if no workable set has both
+  it and all the accepted bundles above it.
+- So if adding bundles at the bottom of the order displaces one, a higher bundle that was held has
+  got in.
 
 Proved of what goes into the merge, for any logs:
 - Each bundle for one of the workshop's chairs is merged once, for that chair alone, unless the
@@ -108,8 +115,11 @@ Only tested, against a separate model on drawn workshops, days and faults (src/m
   bundle's rules, sums, values and choosers. Every line is checked but the count of faults.
 - That a clash with a table names none of the held bundle's choices, and no part as it came in, that
   isn't needed to break it. One with a limit names all of the limit's measurements.
+- That direction marks in names make no difference (src/marks.tests), and that a bundle's name is
+  refused only for what its own tablet has done with it (src/day.tests).
 - That every edit gets saved in the end, and reaches every tablet once messages get through.
 
 Only tested by examples: refusing mistakes in the files, the report's layout, and the simulation's
 faults and their count. test/run.sh plays 20,000 bundles on 20 tablets, and test/tables.sh plays
-2,000 against 60 tables of 4,000 rows. Each day takes about a second or less.
+2,000 against 60 tables of 4,000 rows. test/search.sh plays days whose bundles need each other, such
+as 500 for one sample chair, or 300 that only fit all together. Each day takes about a second or less.
