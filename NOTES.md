@@ -5,17 +5,24 @@ None.
 
 ## Rules that must always hold
 1. The build that a tablet shows satisfies every rule that the workshop supplied.
-2. All of a bundle's choices are in the build, or the bundle adds nothing to it.
+2. All of a bundle's choices, as revised, are in the build, or the bundle adds nothing to it.
 3. A held bundle names a rule and choices that really clash, and a clash with a table blames no
    accepted bundle that it could leave out. Nothing that fits is held.
 4. Tablets with the same edits show the same builds and hold back the same bundles.
 5. A bundle is held only if no workable set has both it and all the accepted bundles above it,
    however long it takes to find out. README.md says what a workable set is.
 6. A saved edit is never lost or changed, whatever is dropped and whoever crashes.
-7. No tablet's withdrawal takes back another tablet's bundle.
+7. No tablet's withdrawal or revision takes back or changes another tablet's bundle.
+8. On the same edits, doing what any one line of `--ways` says, with any value that it gives, gets
+   the held bundle accepted.
+9. `--ways` leaves out no value of one part that makes the held bundle workable with all the accepted
+   bundles, or with just those above it, and no accepted bundle whose withdrawal alone lets it in.
+   But it never proposes a value for one of the `rider` parts.
+10. `--ways` changes no other line, and no exit code.
 
 ## Other rules that a user would notice
-- Acceptance is never final. An edit that arrives late, or a withdrawal, can make an accepted bundle held.
+- Acceptance is never final. An edit that arrives late, a revision or a withdrawal can make an
+  accepted bundle held.
 - Two bundles may choose the same value for a part. Choosing the value that a chair came with protects it.
 - No bundle overwrites a choice of an accepted one, even if the same person made both.
 - Only its author can withdraw a bundle, so one from a tablet that is lost can only be outranked.
@@ -23,8 +30,12 @@ None.
 - A held bundle is explained against the final build, so its clash may name a lower bundle that a
   higher one needs. A clash names one set of choices for each broken rule, so resolving it may show
   another, and withdrawing a bundle that it names may not be enough.
-- To change an accepted choice, make a new bundle, and withdraw the old one or outrank it. A
-  withdrawn bundle's parts go back to what the chair came with, unless another bundle chose them.
+- To change an accepted choice, its author revises the bundle, or anyone outranks it. A withdrawn
+  bundle's parts go back to what the chair came with, unless another bundle chose them.
+- A revision needs at least one choice, and can't take a part out of a bundle. One that doesn't fit
+  gets the whole bundle held, even if it was accepted: it doesn't fall back to what it was.
+- A way in may name a withdrawal by any tablet, of a bundle above or below the held one. An option
+  that the workshop lists twice is proposed once.
 - If several sets of choices break one table, a clash names the parts as they came in rather than an
   accepted bundle's choices. Past that, it keeps the table's later columns.
 - A chair that breaks a rule as it comes in is a mistake in the workshop file. So is a bundle that
