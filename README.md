@@ -43,7 +43,8 @@ mistake in a file or an option, and 3 if the output was lost.
 | `do` | What happens |
 |-|-|
 | `bundle` | The tablet proposes `choices` for a `chair`, with a `name` and a `priority`. |
-| `withdraw` | It takes back its own bundle of that `name`, which is how a clash is resolved. |
+| `revise` | It sets `choices` in its own bundle of that `name`, which keeps its other choices and its place in the order. |
+| `withdraw` | It takes back its own bundle of that `name`, with its revisions. |
 | `go_offline`, `go_online`, `crash` | It loses the network, gets it back, or loses all that it hasn't saved. |
 
 A bundle's name only has to be new on its own tablet. Names can be pasted in: the invisible direction

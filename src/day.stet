@@ -31,8 +31,17 @@ pub type Action = make(Edit) | go_offline | go_online | crash
 
 // An event as the file has it.
 data Line is Json { at: Time, tablet: Text, step: format.Flat<Step> }
-type Step = bundle(NewBundle) | withdraw(Withdrawal) | go_offline | go_online | crash
+
+type Step =
+  | bundle(NewBundle)
+  | revise(Revision)
+  | withdraw(Withdrawal)
+  | go_offline
+  | go_online
+  | crash
+
 data NewBundle { name: Name, chair: Text, priority: Text, choices: Choices }
+data Revision { name: Text, choices: Choices }
 data Withdrawal { name: Text }
 
 Step is Json { tag = :member("do") }
@@ -91,6 +100,14 @@ fn event_of(workshop: Workshop, line: Line, edit names: BundleNames) -> Event {
       names.open.add((line.tablet, new.name))
       :make(:bundle(bundle_of(workshop, line.tablet, new)))
     }
+    :revise(Revision { name, choices }) => {
+      if not names.open.has((line.tablet, name)) {
+        refuse("this tablet has no bundle \"{name}\" to revise")
+      }
+
+      check_bundle_choices(workshop, choices)
+      :make(:revision(name, choices))
+    }
     :withdraw(Withdrawal { name }) => {
       if not names.open.swap_remove((line.tablet, name)) {
         refuse("this tablet has no bundle \"{name}\" to withdraw")
@@ -108,10 +125,14 @@ fn event_of(workshop: Workshop, line: Line, edit names: BundleNames) -> Event {
 
 fn bundle_of(workshop: Workshop, author: Str, new: NewBundle) -> Bundle {
   if not workshop.chairs.has(new.chair) { refuse("there's no chair \"{new.chair}\"") }
-  if new.choices.is_empty() { refuse("a bundle needs at least one choice") }
-  workshop.check_choices(new.choices)
+  check_bundle_choices(workshop, new.choices)
   rank = workshop.priorities.find_where(name => name == new.priority)
     else refuse("there's no priority \"{new.priority}\"")
 
   Bundle { name: new.name, author, chair: new.chair, rank, choices: new.choices }
+}
+
+fn check_bundle_choices(workshop: Workshop, choices: Choices) {
+  if choices.is_empty() { refuse("a bundle needs at least one choice") }
+  workshop.check_choices(choices)
 }

@@ -59,6 +59,35 @@ test "only its author can withdraw a bundle, and only once it's made" {
     == `09:00, front desk: this tablet has no bundle "lighter brakes" to withdraw`
 }
 
+// What is said of the sample day with one more event, a revision.
+fn mistake_in_revision(at: Str, tablet: Str, wanted: Str) -> Text {
+  mistake_after(
+    "[",
+    """
+      [\{"at": "{at}", "tablet": "{tablet}", "do": "revise", "name": "lighter brakes",
+        "choices": {wanted}},
+      """,
+  )
+}
+
+test "only its author can revise a bundle, once it's made and until it's withdrawn" {
+  expect mistake_in_revision("10:00", "front desk", `{"colour": "red"}`) == "nothing"
+  (at, tablet) = each(("10:00", "fitter"), ("09:00", "front desk"), ("14:00", "front desk"))
+  expect mistake_in_revision(at, tablet, `{"colour": "red"}`)
+    == "{at}, {tablet}: this tablet has no bundle \"lighter brakes\" to revise"
+}
+
+test "a revision's choices are checked as a bundle's are" {
+  (wanted, mistake) = each(
+    (`{}`, "a bundle needs at least one choice"),
+    (`{"color": "red"}`, `there's no part "color"`),
+    (`{"colour": "blue"}`, `"colour" has no option "blue"`),
+    (`{"seat width": "wide"}`, `"seat width" takes a whole number of mm`),
+  )
+
+  expect mistake_in_revision("10:00", "front desk", wanted) == "10:00, front desk: {mistake}"
+}
+
 data Naming { tablet: Text, name: Int, chair: Text, is_withdrawal: Bool }
 
 fn Naming.line(self) -> Text {

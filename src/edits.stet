@@ -1,10 +1,11 @@
 // Turns the edits that a tablet knows of into a build for each chair.
 import ./compatibility { satisfies }
 import ./merge { Bundle, Outcome, merge }
+import ./parts { Choices, Value, overlay }
 import ./workshop { Workshop }
 
-// A withdrawal names a bundle in the same log, so a tablet can only withdraw its own.
-pub type Edit = bundle(Bundle) | withdrawal(name: Text)
+// A revision or a withdrawal names a bundle in the same log, so a tablet can only change its own.
+pub type Edit = bundle(Bundle) | revision(name: Text, choices: Choices) | withdrawal(name: Text)
 
 // One tablet's edits, in the order that it made them. A list of logs follows the workshop's list
 // of tablets, so nothing in it depends on the order in which the edits arrived.
@@ -14,10 +15,36 @@ spec fn withdraws(log: [Edit], name: Text) -> Bool {
   any change in log { change is :withdrawal(named) and named == name }
 }
 
-// The bundle that an edit makes, unless the log withdraws it.
+spec fn revisions_of(log: [Edit], name: Text) -> [Choices] {
+  log.filter_map(change => match change {
+    :revision(named, choices) if named == name => choices
+    else => none
+  })
+}
+
+// `revisions` has the oldest first.
+fn revised(bundle: Bundle, revisions: [Choices]) -> Bundle {
+  claim identical(result, Bundle { ..bundle, choices: result.choices })
+
+  // The latest revision of a part wins, and a part that none of them sets is as it was.
+  claim every part: Text {
+    result.choices.get(part) == (latest(revisions, part) else bundle.choices.get(part))
+  }
+
+  var changed = copy bundle
+  for choices in revisions { changed.choices = overlay(changed.choices, choices) }
+  changed
+}
+
+spec fn latest(revisions: [Choices], part: Text) -> Value? {
+  last = revisions.last() else return none
+  last.get(part) else latest(revisions[..revisions.size - 1], part)
+}
+
+// The bundle that an edit makes, as its own log has revised it, unless that log withdraws it.
 spec fn if_open(change: Edit, log: [Edit]) -> Bundle? {
   :bundle(bundle) = change else return none
-  if withdraws(log, bundle.name) { none } else { bundle }
+  if withdraws(log, bundle.name) { none } else { revised(bundle, revisions_of(log, bundle.name)) }
 }
 
 // The bundles that haven't been withdrawn: by tablet, and then oldest first.
@@ -25,13 +52,19 @@ pub spec fn all_open(logs: [Log]) -> [Bundle] {
   // Nobody's bundle goes missing unless they withdrew it themselves, and none comes back.
   claim every log in logs {
     every change in log {
-      if change is :bundle(bundle) and not log.has(:withdrawal(bundle.name)) { result.has(bundle) }
+      if change is :bundle(bundle) and not log.has(:withdrawal(bundle.name)) {
+        result.has(revised(bundle, revisions_of(log, bundle.name)))
+      }
     }
   }
 
-  claim every bundle in result {
+  claim every open in result {
     any log in logs {
-      log.has(:bundle(bundle)) and not log.has(:withdrawal(bundle.name))
+      any change in log {
+        change is :bundle(bundle)
+          and not log.has(:withdrawal(bundle.name))
+          and identical(open, revised(bundle, revisions_of(log, bundle.name)))
+      }
     }
   }
 
@@ -69,15 +102,23 @@ fn in_priority_order(logs: [Log]) -> List<Bundle> {
 fn open_bundles(log: Log) -> List<Bundle> {
   claim identical(result, log.filter_map(change => if_open(change, log)))
 
-  var withdrawn = Set<Text>()
+  var withdrawn = Set<Text>(), revisions = Map<Text, List<Choices>>()
   for at, change in log {
     invariant every name: Text { withdrawn.has(name) == withdraws(log[..at], name) }
+    invariant every name: Text {
+      identical(revisions.get(name) else [], revisions_of(log[..at], name))
+    }
 
-    if change is :withdrawal(name) { withdrawn.add(name) }
+    match change {
+      :bundle(_) => {}
+      :revision(name, choices) => revisions.get_or_insert(name, []).push(choices)
+      :withdrawal(name) => withdrawn.add(name)
+    }
   }
 
   log.filter_map(change => match change {
-    :bundle(bundle) if not withdrawn.has(bundle.name) => bundle
+    :bundle(bundle) if not withdrawn.has(bundle.name) =>
+      revised(bundle, revisions.get(bundle.name) else [])
     else => none
   })
 }

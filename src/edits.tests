@@ -46,6 +46,40 @@ test "one tablet can't withdraw another's bundle" {
   expect held_names(logs) == ["frame"]
 }
 
+fn revision(name: Str, wanted: Str) -> Edit { :revision(name, choices(wanted)) }
+
+test "a revised bundle keeps its place and its other choices, and the latest revision wins" {
+  log: Log = [
+    bundle("a", 1, `{"seat width": 420, "tyres": "sand"}`),
+    bundle("b", 1, narrower),
+    revision("a", `{"seat width": 430, "colour": "red"}`),
+    revision("a", wider),
+  ]
+
+  expect in_priority_order([log]).map(each => Edit.bundle(each))
+    == [bundle("a", 1, `{"seat width": 440, "tyres": "sand", "colour": "red"}`), log[1]]
+}
+
+test "a revision that doesn't fit gets the whole bundle held" {
+  log: Log = [bundle("seat", 0, wider), revision("seat", narrower)]
+  expect held_names([log]) == ["seat"]
+  expect outcomes(sample_workshop(), [log])["Irbid 17"].build
+    == sample_workshop().chairs["Irbid 17"]
+}
+
+test "a withdrawal takes back a bundle with its revisions" {
+  log: Log = [bundle("seat", 0, wider), revision("seat", narrower), :withdrawal("seat")]
+  expect in_priority_order([log]).is_empty()
+}
+
+test "one tablet can't revise another's bundle of the same name" {
+  logs: List<Log> = [
+    [bundle("refit", 0, wider)],
+    [bundle("refit", 1, wider), revision("refit", narrower)],
+  ]
+  expect in_priority_order(logs).map(each => each.choices.size) == [1, 2]
+}
+
 test "bundles for different chairs don't clash" {
   logs: List<Log> = [[bundle("seat", 0, wider)], [bundle("frame", 1, narrower, "Zarqa 4")]]
   expect held_names(logs).is_empty()

@@ -119,12 +119,18 @@ fn withdrawal(at: Str, tablet: Str, name: Str) -> Text {
   "\{\"at\": \"{at}\", \"tablet\": \"{tablet}\", \"do\": \"withdraw\", \"name\": \"{name}\"}"
 }
 
+fn revision(at: Str, tablet: Str, name: Str, choices: Str) -> Text {
+  """
+    \{"at": "{at}", "tablet": "{tablet}", "do": "revise", "name": "{name}", "choices": {choices}}
+    """
+}
+
 // Plays the events with no faults, in the sample workshop less its second chair.
-fn run_events(events: [Text], chair: Str = "Irbid 17") -> CommandResult {
+fn run_events(events: [Text], chair: Str = "Irbid 17", options: Str = "") -> CommandResult {
   one_chair = workshop_file.cut_text(",\n    \"Zarqa 4\"").0 + "}}"
   write_file("workshop.json", one_chair.replace("Irbid 17", chair))
   write_file("day.json", "[{events.join(", ")}]")
-  run_day("--drop 0 --crash 0")
+  run_day("--drop 0 --crash 0 {options}")
 }
 
 const wide_seat = `{"seat width": 480, "hip width": 450}`
@@ -325,6 +331,56 @@ test "a direction mark doesn't make a withdrawn bundle's name new" with scenario
     ])
 
     expect ended == refusal(`day.json: 10:00, fitter: there's already a bundle "refit"`)
+  })
+}
+
+test "each tablet revises its own bundle, which keeps its place" with scenarios {
+  with_tool(() => {
+    ended = run_events([
+      bundle("09:00", "fitter", "refit", `{"seat width": 420, "hip width": 400}`),
+      bundle("09:05", "fitter", "second look", `{"seat width": 430}`),
+      bundle("09:10", "mechanic", "refit", `{"tyres": "sand"}`),
+      revision("09:20", "fitter", "refit", `{"seat width": 440, "colour": "green"}`),
+      revision("09:20", "fitter", "refit", `{"seat width": 450}`),
+      revision("09:30", "mechanic", "refit", `{"brakes": "extended"}`),
+      withdrawal("09:40", "mechanic", "refit"),
+    ])
+
+    expect ended == CommandResult {
+      exit_code: 1,
+      stdout: """
+        == fitter, mechanic, front desk: 7 edits, 1 bundle held
+
+        Chair Irbid 17
+          frame       standard  as it came in
+          seat width  450 mm    "refit" (fitter)
+          hip width   400 mm    "refit" (fitter)
+          tyres       road      as it came in
+          brakes      push      as it came in
+          colour      green     "refit" (fitter)
+
+          HELD "second look" (fitter): seat width = 430 mm
+            breaks the rule that a part has one value
+              seat width  430 mm  this bundle
+              seat width  450 mm  "refit" (fitter)
+
+        All tablets have the same edits.
+        Simulated 161 messages, 0 dropped, and 0 crashes.
+
+        """,
+    }
+  })
+}
+
+test "revising another tablet's bundle is a mistake" with scenarios {
+  events = [
+    bundle("09:00", "fitter", "wide seat", wide_seat),
+    revision("10:00", "mechanic", "wide seat", wide_frame),
+  ]
+
+  with_tool(() => {
+    expect run_events(events)
+      == refusal(`day.json: 10:00, mechanic: this tablet has no bundle "wide seat" to revise`)
   })
 }
 

@@ -105,6 +105,7 @@ fn label(workshop: Workshop, simulation: Simulation, id: Size) -> Text {
 fn describe_edit(change: Edit) -> Text {
   match change {
     :bundle(bundle) => "the bundle \"{bundle.name}\""
+    :revision(name, _) => "the revision of \"{name}\""
     :withdrawal(name) => "the withdrawal of \"{name}\""
   }
 }
