@@ -14,7 +14,15 @@ pub type Levels = Map<Int, Int>
 
 // Each tablet numbers its bundles in the order in which it makes them, so tablets share names.
 pub data Bundle { number: Int, tablet: Int, chair: Int, rank: Int, levels: Levels }
-pub type Step = propose(Bundle) | withdraw(Bundle) | go_offline | go_online | crash
+
+pub type Step =
+  | propose(Bundle)
+  | revise(Bundle, Levels)
+  | withdraw(Bundle)
+  | go_offline
+  | go_online
+  | crash
+
 pub data Event { minute: Int, tablet: Int, step: Step }
 
 pub data World {
@@ -52,10 +60,10 @@ pub fn changed(build: Levels, levels: Levels) -> Levels {
   Map.of_pairs(build.map((part, level) => (part, levels.get(part) else level)))
 }
 
-// The bundles and withdrawals of one tablet, up to and including a minute.
+// The bundles, revisions and withdrawals of one tablet, up to and including a minute.
 pub fn World.edits(self, tablet: Int, until: Int = 24 * 60) -> List<Step> {
   own = @events.filter(event => event.tablet == tablet and event.minute <= until)
-  own.map(event => event.step).filter(step => step is :propose(_) | :withdraw(_))
+  own.map(event => event.step).filter(step => step is :propose(_) | :revise(_, _) | :withdraw(_))
 }
 
 pub data Verdict { build: Levels, accepted: List<Bundle>, held: List<Bundle> }
@@ -65,13 +73,26 @@ pub fn World.verdict(self, chair: Int, edits: [Step]) -> Verdict {
   var open = List<Bundle>()
   for step in edits {
     :propose(bundle) = step else continue
-    if bundle.chair == chair and not edits.has(:withdraw(bundle)) { open.push(bundle) }
+    if bundle.chair == chair and not edits.has(:withdraw(bundle)) {
+      open.push(as_revised(bundle, edits))
+    }
   }
 
   open.sort_by(bundle => (bundle.rank, bundle.tablet, bundle.number))
   accepted = @best_set(chair, [], open) else panic("the empty set is workable")
   held = open.filter(bundle => not accepted.has(bundle))
   Verdict { build: @build_with(chair, accepted), accepted, held }
+}
+
+fn as_revised(bundle: Bundle, edits: [Step]) -> Bundle {
+  var levels = copy bundle.levels
+  for step in edits {
+    if step is :revise(named, changes) and named == bundle {
+      for part, level in changes { levels[part] = level }
+    }
+  }
+
+  Bundle { ..bundle, levels }
 }
 
 // The best workable set that adds some of `rest` to `taken`. Any set that has the first of them is

@@ -209,8 +209,9 @@ fn tablet_label(world: World, id: Int, until: Int) -> Text {
 fn edit_label(step: Step) -> Text {
   match step {
     :propose(bundle) => "the bundle \"{bundle.name()}\""
+    :revise(bundle, _) => "the revision of \"{bundle.name()}\""
     :withdraw(bundle) => "the withdrawal of \"{bundle.name()}\""
-    else => panic("only bundles and withdrawals are edits")
+    else => panic("only bundles, revisions and withdrawals are edits")
   }
 }
 

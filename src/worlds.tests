@@ -49,6 +49,11 @@ fn draw_levels(edit rng: Rng, part_count: Int, size: Int) -> Levels {
   Map.of_pairs(parts.map(part => (part, rng.below(level_count))))
 }
 
+fn draw_choices(edit rng: Rng, world: World) -> Levels {
+  size = min(world.parts.size, [1, 1, 2, 3][rng.below(4)])
+  draw_levels(edit rng, world.parts.size, size)
+}
+
 // Every chair satisfies the rule as it comes in.
 fn draw_rule(edit rng: Rng, parts: [Part], chairs: [Levels]) -> Rule {
   unit = parts[rng.below(parts.size)].unit
@@ -79,10 +84,10 @@ fn draw_table(edit rng: Rng, part_count: Int, chairs: [Levels]) -> Rule {
 fn draw_events(edit rng: Rng, world: World) -> List<Event> {
   var events = List<Event>(), open = List<Bundle>(), minute = first_minute
   var made = List.filled(world.tablets.size, 0)
-  for _ in 0..rng.below(30) {
+  for _ in 0..rng.below(38) {
     if rng.chance(0.5) { minute += rng.below(8) }
     var tablet = rng.below(world.tablets.size)
-    step: Step = match rng.below(12) {
+    step: Step = match rng.below(15) {
       0 => :go_offline
       1 | 2 => :go_online
       3 => :crash
@@ -91,9 +96,13 @@ fn draw_events(edit rng: Rng, world: World) -> List<Event> {
         tablet = bundle.tablet
         :withdraw(bundle)
       }
+      6..=8 if not open.is_empty() => {
+        bundle = open[rng.below(open.size)]
+        tablet = bundle.tablet
+        :revise(bundle, draw_choices(edit rng, world))
+      }
       else => {
-        size = min(world.parts.size, [1, 1, 2, 3][rng.below(4)])
-        levels = draw_levels(edit rng, world.parts.size, size)
+        levels = draw_choices(edit rng, world)
         chair = rng.below(world.chairs.size)
         number = made[tablet]
         made[tablet] += 1
@@ -194,6 +203,11 @@ fn event_json(world: World, event: Event) -> Text {
       ("chair", quoted("chair {bundle.chair}")),
       ("priority", quoted(priorities[bundle.rank])),
       ("choices", levels_json(world, bundle.levels)),
+    ]
+    :revise(bundle, levels) => [
+      ("do", quoted("revise")),
+      ("name", quoted(bundle.name())),
+      ("choices", levels_json(world, levels)),
     ]
     :withdraw(bundle) => [("do", quoted("withdraw")), ("name", quoted(bundle.name()))]
     :go_offline => [("do", quoted("go_offline"))]
