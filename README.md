@@ -35,6 +35,7 @@ mistake in a file or an option, and 3 if the output was lost.
 |-|-|
 | `priorities`, `tablets` | The agreed order. Bundles go by priority, then by tablet, then oldest first. |
 | `parts` | For each part, a list of its options, or the unit that it's measured in. |
+| `rider` | If it's there, a list of the parts that are the rider's own, such as hip width. They can be chosen and revised, but no way in proposes a value for one. |
 | `rules` | A `table` lists the rows that go together. A cell is an option, a list of options, or `{"min": …, "max": …}`. A `limit` keeps the measurements in `add`, less any in `subtract`, within `min`, `max` or both. |
 | `chairs` | Each chair's build as it came in. |
 

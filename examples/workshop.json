@@ -9,6 +9,7 @@
     "brakes": ["push", "extended"],
     "colour": ["black", "red", "green"]
   },
+  "rider": ["hip width"],
   "rules": [
     {
       "type": "table",

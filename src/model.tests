@@ -4,7 +4,7 @@
 pub const level_count = 4
 
 // A part with no unit has options.
-pub data Part { name: Text, unit: Text? }
+pub data Part { name: Text, unit: Text?, is_rider: Bool }
 pub data Span { low: Int, high: Int }
 pub data Sum { add: List<Int>, subtract: List<Int>, min: Int? = none, max: Int? = none }
 pub type Rule = table(parts: List<Int>, rows: List<List<Span>>) | limit(Sum)

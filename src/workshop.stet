@@ -9,6 +9,7 @@ pub data Workshop is Json {
   tablets: List<Name>,     // Earlier ones win a tie.
   priorities: List<Name>,  // The most important is first.
   parts: Map<Name, Part>,
+  rider: List<Text> = [],  // Parts of the rider, which can't be changed to suit a chair.
   rules: List<Rule>,
   chairs: Map<Name, Choices>,
 }
@@ -35,6 +36,7 @@ pub fn Workshop.read(source: [u8]) -> Workshop {
   check_distinct("tablet", workshop.tablets)
   check_distinct("priority", workshop.priorities)
   check_distinct("rule", workshop.rules.map(rule => Text(rule.name())))
+  workshop.check_rider() catch e { refuse("rider: {e.message}") }
 
   for rule in workshop.rules {
     workshop.check_rule(rule) catch e { refuse("rule \"{rule.name()}\": {e.message}") }
@@ -56,6 +58,11 @@ fn check_distinct(kind: Str, names: [Text]) {
 
 fn Workshop.part(self, name: Str) -> read Part {
   @parts.get(name) else refuse("there's no part \"{name}\"")
+}
+
+fn Workshop.check_rider(self) {
+  for name in @rider { _ = @part(name) }
+  check_distinct("part", @rider)
 }
 
 // Checks that each part exists and can have that value. Whether they fit is for the rules to say.

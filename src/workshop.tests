@@ -44,6 +44,15 @@ test "a limit sums measurements of one unit" {
   expect mistake_after(`["seat width"]`, "[]") == rule + `a limit needs a measurement in "add"`
 }
 
+test "the rider's parts are known and distinct, and there may be none" {
+  rider = `"rider": ["hip width"],`
+  expect sample_workshop().rider == ["hip width"]
+  expect mistake_after(rider, `"rider": ["hips"],`) == `rider: there's no part "hips"`
+  expect mistake_after(rider, `"rider": ["hip width", "frame", "hip width"],`)
+    == `rider: the part "hip width" is listed twice`
+  expect mistake_after(rider, each("", `"rider": [],`, `"rider": ["colour"],`)) == "nothing"
+}
+
 test "a misspelled field is refused, so that no limit goes unnoticed" {
   expect mistake_after(`"max": 80`, `"maximum": 80`).contains("Did you mean max?")
 }

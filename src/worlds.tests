@@ -34,7 +34,12 @@ pub fn expect_final(world: World, outcomes: Map<Text, Outcome>) {
 fn draw(edit rng: Rng) -> World {
   tablets = copy tablet_names[..1 + rng.below(4)]
   units: List<Text?> = [none, none, "mm", "mm", "mm", "kg"]
-  parts = part_names[..2 + rng.below(4)].map(name => Part { name, unit: units[rng.below(6)] })
+  parts = part_names[..2 + rng.below(4)].map(name => Part {
+    name,
+    unit: units[rng.below(6)],
+    is_rider: rng.chance(0.2),
+  })
+
   chairs = List.filled_by(1 + rng.below(3), _ => draw_levels(edit rng, parts.size, parts.size))
   rules = List.filled_by(rng.below(5), _ => draw_rule(edit rng, parts, chairs))
   var world = World { tablets, parts, rules, chairs, events: [] }
@@ -138,6 +143,7 @@ pub fn workshop_json(world: World) -> Text {
     ("tablets", array(world.tablets.map(quoted))),
     ("priorities", array(priorities.map(quoted))),
     ("parts", object(parts)),
+    ("rider", array(world.parts.filter(part => part.is_rider).map(part => quoted(part.name)))),
     ("rules", array(List.filled_by(world.rules.size, at => rule_json(world, at)))),
     ("chairs", object(chairs)),
   ])
