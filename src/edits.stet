@@ -123,6 +123,11 @@ fn open_bundles(log: Log) -> List<Bundle> {
   })
 }
 
+// The bundles that haven't been withdrawn, for each chair that has any, in the agreed order.
+pub fn queues(logs: [Log]) -> Map<Text, List<Bundle>> {
+  in_priority_order(logs).group_by(bundle => bundle.chair)
+}
+
 // Works out every chair's build afresh, so that nothing is left over from an earlier merge.
 pub fn outcomes(workshop: Workshop, logs: [Log]) -> Map<Text, Outcome> {
   claim every chair, _ in workshop.chairs { result.has(chair) }
@@ -141,8 +146,8 @@ pub fn outcomes(workshop: Workshop, logs: [Log]) -> Map<Text, Outcome> {
     )
   }
 
-  ordered = in_priority_order(logs)
-  by_chair = ordered.group_by(bundle => bundle.chair)
+  spec ordered = in_priority_order(logs)
+  by_chair = queues(logs)
   var merged = Map<Text, Outcome>()
   for chair, start in workshop.chairs {
     queue = by_chair.get(chair) else []

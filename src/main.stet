@@ -13,6 +13,7 @@ import ./workshop { Mistake, Workshop, refuse }
 data Options {
   workshop: cli.File,  // the parts, rules, chairs and tablets, as JSON
   day: cli.File,       // the edits, offline spells and crashes, as JSON
+  ways: Bool,          // show what would get each held bundle accepted
   until: Time?,        // stop after this minute
   drop: Percent = 20,  // the chance that a message is dropped
   crash: Percent = 1,  // the chance that a tablet crashes, each minute
@@ -36,7 +37,7 @@ fn run(options: Options) -> summary.Summary {
   workshop = load(options.workshop, source => Workshop.read(source))
   events = load(options.day, source => read_events(workshop, source))
   faults = Faults { seed: options.seed, drop_percent: options.drop, crash_percent: options.crash }
-  summarize(workshop, play(workshop.tablets.size, events, faults, options.until))
+  summarize(workshop, play(workshop.tablets.size, events, faults, options.until), options.ways)
 }
 
 fn main() -> u8 {

@@ -1,15 +1,22 @@
 // Puts a chair's build, and the clashes to resolve, into words.
 import unicode
 import ./clashes { Clash }
-import ./compatibility { Limit }
+import ./compatibility { Cell, Limit }
 import ./merge { Bundle, Held, Outcome }
-import ./parts { Choices, Value }
+import ./parts { Choices, Range, Value }
+import ./ways { Ways }
 import ./workshop { Workshop }
 
 // What the lines about one chair are drawn from.
 data Sheet { workshop: read Workshop, build: read Choices, choosers: Map<Text, List<Text>> }
 
-pub fn describe_chair(workshop: Workshop, chair: Str, outcome: Outcome) -> Text {
+// If there are `ways`, they're for the outcome's held bundles, in the same order.
+pub fn describe_chair(
+  workshop: Workshop,
+  chair: Str,
+  outcome: Outcome,
+  ways: List<Ways>? = none,
+) -> Text {
   var choosers = Map<Text, List<Text>>()
   for bundle in outcome.accepted {
     for part, _ in bundle.choices { choosers.get_or_insert(part, []).push(label(bundle)) }
@@ -21,7 +28,11 @@ pub fn describe_chair(workshop: Workshop, chair: Str, outcome: Outcome) -> Text 
   })
 
   var text = "Chair {chair}\n" + indented(2, rows)
-  for held in outcome.held { text += "\n" + sheet.describe_held(held) }
+  for at, held in outcome.held {
+    text += "\n" + sheet.describe_held(held)
+    if ways is some(all) { text += sheet.describe_ways(all[at]) }
+  }
+
   text
 }
 
@@ -67,6 +78,39 @@ fn Sheet.describe_sum(self, limit: Limit, choices: Choices) -> Text {
   }
 
   "{sum} would be {@amount_text(limit.add[0], total)}, {bound}"
+}
+
+fn Sheet.describe_ways(self, ways: Ways) -> Text {
+  var text = ""
+  for revision in ways.revisions {
+    text += @revision_line("gets in", revision.part, revision.with_all)
+    text += @revision_line(
+      "gets in, ahead of lower bundles,",
+      revision.part,
+      revision.ahead_of_lower,
+    )
+  }
+
+  if text.is_empty() { "    no simple way in\n" } else { text }
+}
+
+fn Sheet.revision_line(self, opening: Str, part: Str, values: [Cell]) -> Text {
+  if values.is_empty() { return "" }
+
+  listed = values.map(cell => match cell {
+    :only(option) => option
+    :one_of(options) => options.join(" or ")
+    :between(run) => @run_text(part, run)
+  })
+
+  "    {opening} if revised to {part} = {listed.join(" or ")}\n"
+}
+
+fn Sheet.run_text(self, part: Str, run: Range) -> Text {
+  if run.min == run.max { return @amount_text(part, run.min) }
+  if run.min == i32.min_value() { return "at most {@amount_text(part, run.max)}" }
+  if run.max == i32.max_value() { return "at least {@amount_text(part, run.min)}" }
+  "{run.min} to {@amount_text(part, run.max)}"
 }
 
 fn Sheet.own_row(self, part: Str, value: Value) -> List<Text> { @row(part, value, "this bundle") }

@@ -5,6 +5,7 @@ import ./network { all_agree }
 import ./report { describe_chair }
 import ./simulation { Simulation }
 import ./tablet { Tablet }
+import ./ways { Ways, all_ways }
 import ./workshop { Workshop }
 
 // All is settled if every edit is saved, every tablet has it, and no bundle is held.
@@ -20,7 +21,7 @@ spec fn holds_nothing(chairs: Map<Text, Outcome>) -> Bool {
   every _, outcome in chairs { outcome.held.is_empty() }
 }
 
-pub fn summarize(workshop: Workshop, simulation: Simulation) -> Summary {
+pub fn summarize(workshop: Workshop, simulation: Simulation, shows_ways: Bool) -> Summary {
   proved require 0 < workshop.tablets.size and workshop.tablets.size == simulation.devices.size
   claim result.is_settled
     == every tablet in simulation.network.tablets { is_settled_on(tablet, workshop, simulation) }
@@ -32,7 +33,7 @@ pub fn summarize(workshop: Workshop, simulation: Simulation) -> Summary {
       every tablet in group { holds_nothing(outcomes(workshop, tablet.logs)) }
     }
 
-    shown = summarize_group(workshop, simulation, tablets)
+    shown = summarize_group(workshop, simulation, tablets, shows_ways)
     sections.push(shown.text)
     if not shown.is_settled { is_settled = false }
   }
@@ -64,7 +65,12 @@ pub fn summarize(workshop: Workshop, simulation: Simulation) -> Summary {
 }
 
 // Tablets are only shown together if they have the very same edits.
-fn summarize_group(workshop: Workshop, simulation: Simulation, tablets: [Tablet]) -> Summary {
+fn summarize_group(
+  workshop: Workshop,
+  simulation: Simulation,
+  tablets: [Tablet],
+  shows_ways: Bool,
+) -> Summary {
   proved require tablets.size > 0
     and every tablet in tablets { identical(tablet.logs, tablets[0].logs) }
   claim every tablet in tablets {
@@ -72,7 +78,7 @@ fn summarize_group(workshop: Workshop, simulation: Simulation, tablets: [Tablet]
   }
 
   // A build that's shown under a tablet's name is the one that its own edits give.
-  claim before describe_chair(_, chair, outcome) {
+  claim before describe_chair(_, chair, outcome, _) {
     every tablet in tablets {
       identical(outcomes(workshop, tablet.logs).get(chair), outcome)
     }
@@ -80,10 +86,14 @@ fn summarize_group(workshop: Workshop, simulation: Simulation, tablets: [Tablet]
 
   names = tablets.map(tablet => label(workshop, simulation, tablet.id)).join(", ")
   chairs = outcomes(workshop, tablets[0].logs)
+  ways = if shows_ways { all_ways(workshop, tablets[0].logs) } else { Map<Text, List<Ways>>() }
   held = count_held(chairs)
   edit_count = tablets[0].counts().sum().with_noun("edit", "edits")
   var text = "== {names}: {edit_count}, {held.with_noun("bundle", "bundles")} held\n"
-  for chair, outcome in chairs { text += "\n" + describe_chair(workshop, chair, outcome) }
+  for chair, outcome in chairs {
+    text += "\n" + describe_chair(workshop, chair, outcome, ways.get(chair))
+  }
+
   Summary { text, is_settled: held == 0 }
 }
 

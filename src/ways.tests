@@ -1,0 +1,63 @@
+import ./report { describe_chair }
+import ./samples { choices, workshop_file }
+
+// The lines for the last held bundle. The fitter's bundles are named by their positions.
+fn last_ways(wishes: [Str], file: Str = workshop_file) -> List<Text> {
+  workshop = Workshop.read(file)
+  (chair, start) = (workshop.chairs.key_at(0), workshop.chairs.value_at(0))
+  queue = List.filled_by(wishes.size, at => {
+    Bundle { name: "{at}", author: "fitter", chair, rank: 0, choices: choices(wishes[at]) }
+  })
+
+  outcome = merge.merge(workshop.rules, start, queue)
+  sections = describe_chair(workshop, chair, outcome, ways_in(workshop, start, queue))
+    .split_text("  HELD ")
+    .list()
+  sections[sections.size - 1].lines()
+    .filter(line => line.starts_with("    gets in") or line.starts_with("    no "))
+    .map(line => Text(line.trim()))
+}
+
+test "a revision may change a choice of the bundle, or add one" {
+  expect last_ways([`{"tyres": "sand"}`])
+    == ["gets in if revised to tyres = road", "gets in if revised to brakes = extended"]
+}
+
+test "no value is proposed for a part of the rider" {
+  seat = "gets in if revised to seat width = 390 to 460 mm"
+  expect last_ways([`{"seat width": 385}`]) == [seat]
+  expect last_ways([`{"seat width": 385}`], workshop_file.replace(`"rider": ["hip width"],`, ""))
+    == [seat, "gets in if revised to hip width = 305 to 375 mm"]
+}
+
+test "the values that only work ahead of lower bundles have their own line" {
+  expect last_ways([`{"seat width": 480}`, `{"seat width": 420}`]) == [
+    "gets in if revised to seat width = 420 mm",
+    "gets in, ahead of lower bundles, if revised to seat width = 390 to 419 mm or 421 to 460 mm",
+  ]
+}
+
+test "a bundle with two separate flaws has no simple way in" {
+  expect last_ways([`{"seat width": 480, "tyres": "sand"}`]) == ["no simple way in"]
+}
+
+// A workshop with one measurement, which is in one of two ranges and comes in at the first's end.
+fn two_ranges(first: (Int, Int), second: (Int, Int)) -> Text {
+  """
+    \{"tablets": ["fitter"], "priorities": ["posture"], "parts": \{"a": "mm"},
+     "rules": [\{"type": "table", "name": "r", "parts": ["a"], "rows": [
+       [\{"min": {second.0}, "max": {second.1}}], [\{"min": {first.0}, "max": {first.1}}]]}],
+     "chairs": \{"c": \{"a": {first.1}}}}
+    """
+}
+
+test "only a run of several that reaches an end is written as at most or at least" {
+  (low, high) = (-2147483648, 2147483647)
+  (first, second, words) = each(
+    ((low, -5), (5, high), "at most -5 mm or at least 5 mm"),
+    ((low, low), (high, high), "-2147483648 mm or 2147483647 mm"),
+    ((low + 1, -5), (5, high - 1), "-2147483647 to -5 mm or 5 to 2147483646 mm"),
+  )
+
+  expect last_ways([`{"a": 0}`], two_ranges(first, second)) == ["gets in if revised to a = {words}"]
+}
