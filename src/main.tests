@@ -379,7 +379,7 @@ test "revising another tablet's bundle is a mistake" with scenarios {
   ]
 
   with_tool(() => {
-    expect run_events(events)
+    expect run_events(events, options: each("", "--ways"))
       == refusal(`day.json: 10:00, mechanic: this tablet has no bundle "wide seat" to revise`)
   })
 }
@@ -524,6 +524,165 @@ test "measurements are proposed in the longest runs" with scenarios {
     write_file("workshop.json", workshop)
     write_file("day.json", "[{events.join(", ")}]")
     expect run_day("--drop 0 --crash 0 --ways") == CommandResult { exit_code: 1, stdout: printed }
+  })
+}
+
+test "each held bundle's ways in follow its clashes" with scenarios {
+  events: List<Text> = [
+    bundle("09:10", "mechanic", "narrow frame", `{"frame": "narrow", "colour": "red"}`),
+    bundle("09:20", "fitter", "wider seat", `{"seat width": 440, "hip width": 415}`),
+    bundle("09:30", "mechanic", "desert tyres", `{"tyres": "sand"}`),
+    bundle("09:40", "fitter", "wider seat for Zarqa", `{"seat width": 420}`)
+      .replace("Irbid 17", "Zarqa 4"),
+  ]
+
+  printed = """
+    == fitter, mechanic, front desk: 4 edits, 3 bundles held
+
+    Chair Irbid 17
+      frame       standard  as it came in
+      seat width  440 mm    "wider seat" (fitter)
+      hip width   415 mm    "wider seat" (fitter)
+      tyres       road      as it came in
+      brakes      push      as it came in
+      colour      black     as it came in
+
+      HELD "narrow frame" (mechanic): frame = narrow, colour = red
+        breaks "the seat fits the frame"
+          frame       narrow  this bundle
+          seat width  440 mm  "wider seat" (fitter)
+        gets in if revised to frame = standard or wide
+        gets in if "wider seat" (fitter) is withdrawn
+
+      HELD "desert tyres" (mechanic): tyres = sand
+        breaks "the brakes reach the tyres"
+          tyres   sand  this bundle
+          brakes  push  as it came in
+        gets in if revised to tyres = road
+        gets in if revised to brakes = extended
+
+    Chair Zarqa 4
+      frame       narrow    as it came in
+      seat width  360 mm    as it came in
+      hip width   330 mm    as it came in
+      tyres       road      as it came in
+      brakes      extended  as it came in
+      colour      black     as it came in
+
+      HELD "wider seat for Zarqa" (fitter): seat width = 420 mm
+        breaks "the seat fits the frame"
+          seat width  420 mm  this bundle
+          frame       narrow  as it came in
+        breaks "room at the hips": seat width - hip width would be 90 mm, over the maximum of 80
+          seat width  420 mm  this bundle
+          hip width   330 mm  as it came in
+        gets in if revised to seat width = 340 to 400 mm
+
+    All tablets have the same edits.
+    Simulated 122 messages, 0 dropped, and 0 crashes.
+
+    """
+
+  with_tool(() => {
+    write_file("day.json", "[{events.join(", ")}]")
+    expect run_day("--drop 0 --crash 0 --ways") == CommandResult { exit_code: 1, stdout: printed }
+  })
+}
+
+test "a bundle that's revised as its way in says is accepted" with scenarios {
+  events: List<Text> = [
+    bundle("09:00", "fitter", "wide seat", `{"seat width": 480, "hip width": 450}`),
+    bundle("09:10", "front desk", "slim seat", `{"seat width": 420}`),
+    revision("10:00", "fitter", "wide seat", `{"frame": "wide"}`),
+  ]
+
+  printed = """
+    == fitter, mechanic, front desk: 3 edits, 1 bundle held
+
+    Chair Irbid 17
+      frame       wide    "wide seat" (fitter)
+      seat width  480 mm  "wide seat" (fitter)
+      hip width   450 mm  "wide seat" (fitter)
+      tyres       road    as it came in
+      brakes      push    as it came in
+      colour      black   as it came in
+
+      HELD "slim seat" (front desk): seat width = 420 mm
+        breaks the rule that a part has one value
+          seat width  420 mm  this bundle
+          seat width  480 mm  "wide seat" (fitter)
+        breaks "the seat fits the frame"
+          seat width  420 mm  this bundle
+          frame       wide    "wide seat" (fitter)
+        breaks "room at the hips": seat width - hip width would be -30 mm, under the minimum of 10
+          seat width  420 mm  this bundle
+          hip width   450 mm  "wide seat" (fitter)
+        gets in if revised to seat width = 480 mm
+        gets in if "wide seat" (fitter) is withdrawn
+
+    All tablets have the same edits.
+    Simulated 209 messages, 0 dropped, and 0 crashes.
+
+    """
+
+  with_tool(() => {
+    expect run_events(events, options: "--ways") == CommandResult { exit_code: 1, stdout: printed }
+  })
+}
+
+test "a withdrawal names the bundles that it would hold, and there may be no way in"
+    with scenarios {
+  events: List<Text> = [
+    bundle("09:00", "fitter", "wide seat", `{"seat width": 480, "hip width": 450}`),
+    bundle("09:05", "mechanic", "wide frame", `{"frame": "wide"}`),
+    bundle("09:10", "front desk", "slim seat", `{"seat width": 420}`),
+    bundle("09:20", "front desk", "racer", `{"frame": "narrow", "tyres": "sand"}`),
+  ]
+
+  printed = """
+    == fitter, mechanic, front desk: 4 edits, 2 bundles held
+
+    Chair Irbid 17
+      frame       wide    "wide frame" (mechanic)
+      seat width  480 mm  "wide seat" (fitter)
+      hip width   450 mm  "wide seat" (fitter)
+      tyres       road    as it came in
+      brakes      push    as it came in
+      colour      black   as it came in
+
+      HELD "slim seat" (front desk): seat width = 420 mm
+        breaks the rule that a part has one value
+          seat width  420 mm  this bundle
+          seat width  480 mm  "wide seat" (fitter)
+        breaks "the seat fits the frame"
+          seat width  420 mm  this bundle
+          frame       wide    "wide frame" (mechanic)
+        breaks "room at the hips": seat width - hip width would be -30 mm, under the minimum of 10
+          seat width  420 mm  this bundle
+          hip width   450 mm  "wide seat" (fitter)
+        gets in if revised to seat width = 480 mm
+        gets in if "wide seat" (fitter) is withdrawn, which would hold "wide frame" (mechanic)
+        gets in if "wide frame" (mechanic) is withdrawn, which would hold "wide seat" (fitter)
+
+      HELD "racer" (front desk): frame = narrow, tyres = sand
+        breaks the rule that a part has one value
+          frame  narrow  this bundle
+          frame  wide    "wide frame" (mechanic)
+        breaks "the seat fits the frame"
+          frame       narrow  this bundle
+          seat width  480 mm  "wide seat" (fitter)
+        breaks "the brakes reach the tyres"
+          tyres   sand  this bundle
+          brakes  push  as it came in
+        no simple way in
+
+    All tablets have the same edits.
+    Simulated 100 messages, 0 dropped, and 0 crashes.
+
+    """
+
+  with_tool(() => {
+    expect run_events(events, options: "--ways") == CommandResult { exit_code: 1, stdout: printed }
   })
 }
 

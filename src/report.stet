@@ -91,6 +91,12 @@ fn Sheet.describe_ways(self, ways: Ways) -> Text {
     )
   }
 
+  for withdrawal in ways.withdrawals {
+    others = withdrawal.would_hold.map(bundle => label(bundle))
+    ending = if others.is_empty() { "" } else { ", which would hold {others.join(", ")}" }
+    text += "    gets in if {label(withdrawal.bundle)} is withdrawn{ending}\n"
+  }
+
   if text.is_empty() { "    no simple way in\n" } else { text }
 }
 

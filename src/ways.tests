@@ -41,6 +41,29 @@ test "a bundle with two separate flaws has no simple way in" {
   expect last_ways([`{"seat width": 480, "tyres": "sand"}`]) == ["no simple way in"]
 }
 
+test "withdrawing one of two bundles with the same choice helps only if the other is lower" {
+  (red, green) = (`{"colour": "red"}`, `{"colour": "green"}`)
+  revise = "gets in if revised to colour = red"
+  expect last_ways([red, red, green]) == [revise]
+  expect last_ways([red, green, red])
+    == [revise, `gets in if "0" (fitter) is withdrawn, which would hold "2" (fitter)`]
+}
+
+test "withdrawing a lower bundle helps if a higher one needs it" {
+  wishes = [
+    `{"seat width": 480, "colour": "red"}`,
+    `{"tyres": "sand", "brakes": "extended", "colour": "green", "frame": "narrow"}`,
+    `{"frame": "wide"}`,
+    `{"hip width": 450}`,
+  ]
+
+  expect last_ways(wishes) == [
+    `gets in if "0" (fitter) is withdrawn, which would hold "2" (fitter), "3" (fitter)`,
+    `gets in if "2" (fitter) is withdrawn, which would hold "0" (fitter), "3" (fitter)`,
+    `gets in if "3" (fitter) is withdrawn, which would hold "0" (fitter), "2" (fitter)`,
+  ]
+}
+
 // A workshop with one measurement, which is in one of two ranges and comes in at the first's end.
 fn two_ranges(first: (Int, Int), second: (Int, Int)) -> Text {
   """
