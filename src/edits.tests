@@ -1,5 +1,3 @@
-import ./day
-import ./model { World }
 import ./samples { choices, sample_workshop }
 import ./worlds
 
@@ -85,19 +83,9 @@ test "bundles for different chairs don't clash" {
   expect held_names(logs).is_empty()
 }
 
-// The logs of a tablet that was told each of the day's edits directly.
-fn all_logs(workshop: Workshop, world: World) -> List<Log> {
-  var logs = List.filled(world.tablets.size, Log())
-  for event in day.read_events(workshop, worlds.day_json(world)) {
-    if event.action is :make(change) { logs[event.tablet].push(change) }
-  }
-
-  logs
-}
-
 test "for any workshop and day, each chair's outcome is the model's" (seed: Int) {
   for world in worlds.drawn(seed, 20) {
     workshop = Workshop.read(worlds.workshop_json(world))
-    worlds.expect_final(world, outcomes(workshop, all_logs(workshop, world)))
+    worlds.expect_final(world, outcomes(workshop, worlds.all_logs(workshop, world)))
   }
 }

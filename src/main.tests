@@ -686,22 +686,27 @@ test "a withdrawal names the bundles that it would hold, and there may be no way
   })
 }
 
-// Runs the command on a drawn day, and checks all that it prints and its exit code.
+// Runs the command on a drawn day, with and without its ways in, and checks all that it prints and
+// its exit code.
 fn check_day(world: World, faults: Faults, until: Time?) {
   files = (worlds.workshop_json(world), worlds.day_json(world))
   write_file("workshop.json", files.0)
   write_file("day.json", files.1)
   stop = if until is some(end) { "--until {worlds.clock(end.minute)}" } else { "" }
-  ended = run_day(
+  options =
     "--drop {faults.drop_percent} --crash {faults.crash_percent} --seed {faults.seed} {stop}"
-  )
+  (plain, with_ways) = (run_day(options), run_day("{options} --ways"))
+  expect plain.stdout.cut_text("Simulated ").1 == with_ways.stdout.cut_text("Simulated ").1
 
   // The model has no network, so the same faults are played again to learn which edits arrived.
   again = play(world.tablets.size, read_events(Workshop.read(files.0), files.1), faults, until)
   counts = again.network.tablets.map(tablet => tablet.logs.map(log => log.size))
   last_minute = until?.minute else (24 * 60)
-  expect ended.exit_code == printout.check(without_tally(ended.stdout), world, last_minute, counts)
-  expect ended.stderr == ""
+  for (ended, shows_ways) in [(plain, false), (with_ways, true)] {
+    output = without_tally(ended.stdout)
+    expect ended.exit_code == printout.check(output, world, last_minute, counts, shows_ways)
+    expect ended.stderr == ""
+  }
 }
 
 test "for any day, faults and stop, the report and the exit code are the model's" (seed: Int)

@@ -35,6 +35,8 @@ pub data World {
 
 pub fn Bundle.name(self) -> Text { "bundle {@number}" }
 
+pub fn Bundle.place(self) -> (Int, Int, Int) { (@rank, @tablet, @number) }
+
 // Neighboring amounts, so that a bound that's off by one matters. The lowest is negative.
 pub fn amount(level: Int) -> Int { level - 1 }
 
@@ -78,7 +80,12 @@ pub fn World.verdict(self, chair: Int, edits: [Step]) -> Verdict {
     }
   }
 
-  open.sort_by(bundle => (bundle.rank, bundle.tablet, bundle.number))
+  open.sort_by(bundle => bundle.place())
+  @verdict_on(chair, open)
+}
+
+// `open` is in the agreed order.
+pub fn World.verdict_on(self, chair: Int, open: [Bundle]) -> Verdict {
   accepted = @best_set(chair, [], open) else panic("the empty set is workable")
   held = open.filter(bundle => not accepted.has(bundle))
   Verdict { build: @build_with(chair, accepted), accepted, held }
@@ -109,4 +116,30 @@ fn World.build_with(self, chair: Int, bundles: [Bundle]) -> Levels {
   var build = copy @chairs[chair]
   for bundle in bundles { build = changed(build, bundle.levels) }
   build
+}
+
+// A way in may go past the levels that are drawn. No drawn rule tells apart those beyond this one,
+// or beyond its negative.
+pub const farthest_level = 20
+
+// The levels of one part with which the held bundle and the others are a workable set.
+pub fn World.levels_that_work(self, held: Bundle, part: Int, others: [Bundle]) -> List<Int> {
+  (low, high) = if @parts[part].unit is none {
+    (0, level_count - 1)
+  } else {
+    (-farthest_level, farthest_level)
+  }
+
+  var revised = copy held, levels = List<Int>()
+  for level in low..=high {
+    revised.levels[part] = level
+    if @best_set(held.chair, others + [revised], []) is not none { levels.push(level) }
+  }
+
+  levels
+}
+
+pub fn World.verdict_without(self, withdrawn: Bundle, verdict: Verdict) -> Verdict {
+  rest = (verdict.accepted + verdict.held).filter(bundle => bundle != withdrawn)
+  @verdict_on(withdrawn.chair, rest.sorted_by(bundle => bundle.place()))
 }

@@ -1,6 +1,8 @@
 // Reads what the command printed, and checks every line against the model. It calls none of the
 // program's code.
-import ./model { Bundle, Levels, Rule, Step, Sum, Verdict, World, amount, changed, level_count }
+import ./model {
+  Bundle, Levels, Rule, Step, Sum, Verdict, World, amount, changed, farthest_level, level_count,
+}
 
 // The lines still to read, without the blank ones. A line's columns are separated by " | ".
 type Printout { lines: List<Text> }
@@ -27,7 +29,7 @@ fn Printout.take_line(edit self, line: Str) -> Bool {
 
 // Checks all but the count of faults, and returns the exit code that should go with it. `counts`
 // says how many of each author's edits each tablet got, since that's up to the faults.
-pub fn check(output: Str, world: World, until: Int, counts: [List<Int>]) -> Int {
+pub fn check(output: Str, world: World, until: Int, counts: [List<Int>], shows_ways: Bool) -> Int {
   var printout = Printout(output), exit_code = 0
   ids = List.filled_by(world.tablets.size, id => id)
   asked = ids.map(id => world.edits(id, until))
@@ -42,7 +44,7 @@ pub fn check(output: Str, world: World, until: Int, counts: [List<Int>]) -> Int 
     printout.expect_line(
       "== {names}: {counted(known.size, "edit")}, {counted(held, "bundle")} held"
     )
-    for chair, verdict in verdicts { printout.check_chair(world, chair, verdict) }
+    for chair, verdict in verdicts { printout.check_chair(world, chair, verdict, shows_ways) }
     if held > 0 or known.size < asked.sum(edits => edits.size) { exit_code = 1 }
   }
 
@@ -64,7 +66,7 @@ pub fn check(output: Str, world: World, until: Int, counts: [List<Int>]) -> Int 
   exit_code
 }
 
-fn Printout.check_chair(edit self, world: World, chair: Int, verdict: Verdict) {
+fn Printout.check_chair(edit self, world: World, chair: Int, verdict: Verdict, shows_ways: Bool) {
   @expect_line("Chair chair {chair}")
   for part in 0..world.parts.size {
     all = choosers(world, verdict, part)
@@ -72,7 +74,57 @@ fn Printout.check_chair(edit self, world: World, chair: Int, verdict: Verdict) {
     @expect_line(row(world, part, verdict.build[part], source))
   }
 
-  for bundle in verdict.held { @check_held(world, verdict, bundle) }
+  for bundle in verdict.held {
+    @check_held(world, verdict, bundle)
+    if shows_ways { @check_ways(world, verdict, bundle) }
+  }
+}
+
+fn Printout.check_ways(edit self, world: World, verdict: Verdict, held: Bundle) {
+  var lines = List<Text>()
+  above = verdict.accepted.filter(each => each.place() < held.place())
+  for at, part in world.parts {
+    if part.is_rider { continue }
+
+    first = world.levels_that_work(held, at, verdict.accepted)
+    second = world.levels_that_work(held, at, above).filter(level => not first.has(level))
+    for (opening, levels) in [("gets in", first), ("gets in, ahead of lower bundles,", second)] {
+      if levels.is_empty() { continue }
+      lines.push("{opening} if revised to {part.name} = {values_in_words(world, at, levels)}")
+    }
+  }
+
+  for withdrawn in verdict.accepted {
+    after = world.verdict_without(withdrawn, verdict)
+    if not after.accepted.has(held) { continue }
+
+    var line = "gets in if {bundle_label(world, withdrawn)} is withdrawn"
+    for i, other in verdict.accepted.filter(each => after.held.has(each)) {
+      line += "{if i == 0 { ", which would hold" } else { "," }} {bundle_label(world, other)}"
+    }
+
+    lines.push(line)
+  }
+
+  if lines.is_empty() { lines.push("no simple way in") }
+  for line in lines { @expect_line(line) }
+}
+
+fn values_in_words(world: World, part: Int, levels: [Int]) -> Text {
+  if world.parts[part].unit is none {
+    return levels.map(level => value(world, part, level)).join(" or ")
+  }
+
+  firsts = levels.filter(level => not levels.has(level - 1))
+  lasts = levels.filter(level => not levels.has(level + 1))
+  runs = List.filled_by(firsts.size, i => match (firsts[i], lasts[i]) {
+    (first, last) if first == -farthest_level => "at most {value(world, part, last)}"
+    (first, last) if last == farthest_level => "at least {value(world, part, first)}"
+    (first, last) if first == last => value(world, part, first)
+    (first, last) => "{amount(first)} to {value(world, part, last)}"
+  })
+
+  runs.join(" or ")
 }
 
 fn Printout.check_held(edit self, world: World, verdict: Verdict, bundle: Bundle) {

@@ -1,5 +1,9 @@
+import ./compatibility { Cell }
+import ./edits { Edit, outcomes }
+import ./parts { Value }
 import ./report { describe_chair }
 import ./samples { choices, workshop_file }
+import ./worlds
 
 // The lines for the last held bundle. The fitter's bundles are named by their positions.
 fn last_ways(wishes: [Str], file: Str = workshop_file) -> List<Text> {
@@ -83,4 +87,44 @@ test "only a run of several that reaches an end is written as at most or at leas
   )
 
   expect last_ways([`{"a": 0}`], two_ranges(first, second)) == ["gets in if revised to a = {words}"]
+}
+
+// Each option, and both ends of each run.
+fn ends_of(cell: Cell) -> List<Value> {
+  match cell {
+    :only(option) => [:option(option)]
+    :one_of(options) => options.map(option => Value.option(option))
+    :between(run) => [:amount(run.min), :amount(run.max)]
+  }
+}
+
+// Each edit that the ways call for, with the tablet that has to make it.
+fn edits_for(held: Bundle, ways: Ways) -> List<(Text, Edit)> {
+  var proposed =
+    ways.withdrawals.map(each => (each.bundle.author, Edit.withdrawal(each.bundle.name)))
+  for revision in ways.revisions {
+    for value in (revision.with_all + revision.ahead_of_lower).flat_map(ends_of) {
+      proposed.push((held.author, :revision(held.name, Map.of_pairs([(revision.part, value)]))))
+    }
+  }
+
+  proposed
+}
+
+test "on any day, making the edit that a way in calls for gets the bundle accepted" (seed: Int) {
+  for world in worlds.drawn(seed, 5) {
+    workshop = Workshop.read(worlds.workshop_json(world))
+    logs = worlds.all_logs(workshop, world)
+    ways = all_ways(workshop, logs)
+    for chair, outcome in outcomes(workshop, logs) {
+      for at, held in outcome.held.map(each => each.bundle) {
+        for (author, change) in edits_for(held, ways[chair][at]) {
+          var after = copy logs
+          after[world.tablets.find(author) else panic("a tablet made it")].push(change)
+          expect outcomes(workshop, after)[chair].accepted
+            .any(each => each.author == held.author and each.name == held.name)
+        }
+      }
+    }
+  }
 }

@@ -1,9 +1,12 @@
 // Draws workshops and days for the model, and writes them as the files that the program reads.
 // They're small and crowded, so that bundles often tie, clash and make room for each other.
 import random { Rng }
+import ./day { read_events }
+import ./edits { Log }
 import ./merge { Outcome }
 import ./model { Bundle, Event, Levels, Part, Rule, Span, Step, Sum, World, amount, level_count }
 import ./samples { choices }
+import ./workshop { Workshop }
 
 // None of these is in alphabetical order, so an order that went by name would show.
 const tablet_names: List<Text> = ["mechanic", "أمل", "fitter", "front desk"]
@@ -15,6 +18,16 @@ pub const first_minute = 9 * 60
 pub fn drawn(seed: Int, count: Size) -> List<World> {
   var rng = random.new(seed)
   List.filled_by(count, _ => draw(edit rng))
+}
+
+// The logs of a tablet that was told each of the day's edits directly.
+pub fn all_logs(workshop: Workshop, world: World) -> List<Log> {
+  var logs = List.filled(world.tablets.size, Log())
+  for event in read_events(workshop, day_json(world)) {
+    if event.action is :make(change) { logs[event.tablet].push(change) }
+  }
+
+  logs
 }
 
 // Checks a tablet's outcomes against the model's, once it has all of the day's edits.
