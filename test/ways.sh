@@ -1,0 +1,83 @@
+#!/bin/sh
+# Runs the built program with --ways on the largest days that it has to be quick for.
+set -eu
+
+sample=$(dirname "$0")/../examples/workshop.json
+
+# Each line of input has a chair, and then the choices of one bundle, in the agreed order. Every day
+# needs about a second or less. The limit is on processor time, which a busy machine doesn't use up.
+play() {
+  awk -F '|' '{
+    printf "%s{\"at\": \"09:00\", \"tablet\": \"fitter\", \"do\": \"bundle\", ", (NR > 1 ? "," : "[")
+    printf "\"name\": \"b%d\", \"chair\": \"%s\", \"priority\": \"posture\", ", NR, $1
+    printf "\"choices\": {%s}}\n", $2
+  } END { print "]" }' > day.json
+
+  for option in "" --ways; do
+    code=0
+    (ulimit -t 8 && exec "$PROGRAM" workshop.json day.json $option > "out$option") || code=$?
+    [ "$code" = 1 ] || { echo "$1: expected exit code 1 within 8 seconds, but got $code"; exit 1; }
+  done
+
+  # The option changes no other line.
+  grep -v -e '^    gets in' -e '^    no simple way in$' out--ways | cmp - out
+}
+
+expect_lines() {
+  count=$(grep -c "$2" out--ways || true)
+  [ "$count" = "$1" ] || { echo "expected $1 lines like $2, but got $count"; exit 1; }
+}
+
+cp "$sample" workshop.json
+
+# Half the bundles are accepted, and those only fit with both the first and the last.
+awk 'BEGIN {
+  print "Irbid 17|\"seat width\": 480, \"hip width\": 450"
+  for (b = 0; b < 250; b++) printf "Irbid 17|\"seat width\": %d\n", 390 + b % 50
+  for (b = 0; b < 248; b++) print "Irbid 17|\"seat width\": 480"
+  print "Irbid 17|\"frame\": \"wide\""
+}' | play "500 bundles, with long lists of those that would be held"
+expect_lines 250 '^    gets in if revised to seat width = 480 mm$'
+expect_lines 5 '^    gets in if "b1" (fitter) is withdrawn, which would hold "b252" .*"b500" (fitter)$'
+expect_lines 5 '^    gets in if "b500" (fitter) is withdrawn, which would hold "b1" .*"b499" (fitter)$'
+
+# Each search has to rule out many pairs of a seat and hips, which disagree on the colour or brakes.
+awk 'BEGIN {
+  split("red green", colour); split("push extended", brakes)
+  for (b = 0; b < 100; b++) print "Irbid 17|\"frame\": \"wide\""
+  for (b = 0; b < 100; b++) {
+    printf "Irbid 17|\"seat width\": %d, ", 461 + b % 60
+    printf "\"colour\": \"%s\", \"brakes\": \"%s\"\n", colour[1 + b % 2], brakes[1 + b % 2]
+  }
+  for (b = 0; b < 100; b++) {
+    printf "Irbid 17|\"hip width\": %d, ", 381 + b
+    printf "\"colour\": \"%s\", \"brakes\": \"%s\"\n", colour[1 + b % 2], brakes[2 - b % 2]
+  }
+  for (b = 0; b < 200; b++) print "Irbid 17|\"tyres\": \"road\""
+}' | play "500 bundles that nearly fit, and 200 of them accepted"
+expect_lines 299 '^  HELD '
+
+# The sample's chairs give way to 2,000 copies of its first.
+{
+  sed '/"chairs"/q' "$sample"
+  awk 'BEGIN {
+    for (c = 0; c < 2000; c++) {
+      printf "%s\"c%d\": {\"frame\": \"standard\", \"seat width\": 400, ", (c > 0 ? "," : ""), c
+      print "\"hip width\": 380, \"tyres\": \"road\", \"brakes\": \"push\", \"colour\": \"black\"}"
+    }
+    print "}}"
+  }'
+} > workshop.json
+
+# Each chair has an accepted bundle for each of its six parts, and four that are held.
+awk 'BEGIN {
+  count = split("seat width:480|hip width:450|tyres:\"sand\"|colour:\"red\"|seat width:420|" \
+    "colour:\"green\"|brakes:\"push\"|frame:\"narrow\"|frame:\"wide\"|brakes:\"extended\"", all, "|")
+  for (b = 1; b <= count; b++) {
+    split(all[b], choice, ":")
+    for (c = 0; c < 2000; c++) printf "c%d|\"%s\": %s\n", c, choice[1], choice[2]
+  }
+}' | play "20,000 bundles for 2,000 chairs"
+expect_lines 8000 '^  HELD '
+expect_lines 2000 '^    gets in if revised to colour = red$'
+expect_lines 0 '^    no simple way in$'
