@@ -22,18 +22,36 @@ spec fn revisions_of(log: [Edit], name: Text) -> [Choices] {
   })
 }
 
+// Only a bundle's choices change, and only by the revisions of it in this log.
+spec fn as_revised(bundle: Bundle, log: [Edit]) -> Bundle {
+  Bundle { ..bundle, choices: overlaid(bundle.choices, revisions_of(log, bundle.name)) }
+}
+
+spec fn overlaid(choices: Choices, revisions: [Choices]) -> Choices {
+  last = revisions.last() else return choices
+  overlay(overlaid(choices, revisions[..revisions.size - 1]), last)
+}
+
 // `revisions` has the oldest first.
 fn revised(bundle: Bundle, revisions: [Choices]) -> Bundle {
-  claim identical(result, Bundle { ..bundle, choices: result.choices })
+  claim identical(result, Bundle { ..bundle, choices: overlaid(bundle.choices, revisions) })
 
   // The latest revision of a part wins, and a part that none of them sets is as it was.
   claim every part: Text {
     result.choices.get(part) == (latest(revisions, part) else bundle.choices.get(part))
   }
 
-  var changed = copy bundle
-  for choices in revisions { changed.choices = overlay(changed.choices, choices) }
-  changed
+  var choices = copy bundle.choices
+  for at, revision in revisions {
+    invariant identical(choices, overlaid(bundle.choices, revisions[..at]))
+    invariant every part: Text {
+      choices.get(part) == (latest(revisions[..at], part) else bundle.choices.get(part))
+    }
+
+    choices = overlay(choices, revision)
+  }
+
+  Bundle { ..bundle, choices }
 }
 
 spec fn latest(revisions: [Choices], part: Text) -> Value? {
@@ -44,7 +62,7 @@ spec fn latest(revisions: [Choices], part: Text) -> Value? {
 // The bundle that an edit makes, as its own log has revised it, unless that log withdraws it.
 spec fn if_open(change: Edit, log: [Edit]) -> Bundle? {
   :bundle(bundle) = change else return none
-  if withdraws(log, bundle.name) { none } else { revised(bundle, revisions_of(log, bundle.name)) }
+  if withdraws(log, bundle.name) { none } else { as_revised(bundle, log) }
 }
 
 // The bundles that haven't been withdrawn: by tablet, and then oldest first.
@@ -53,7 +71,7 @@ pub spec fn all_open(logs: [Log]) -> [Bundle] {
   claim every log in logs {
     every change in log {
       if change is :bundle(bundle) and not log.has(:withdrawal(bundle.name)) {
-        result.has(revised(bundle, revisions_of(log, bundle.name)))
+        result.has(as_revised(bundle, log))
       }
     }
   }
@@ -63,7 +81,7 @@ pub spec fn all_open(logs: [Log]) -> [Bundle] {
       any change in log {
         change is :bundle(bundle)
           and not log.has(:withdrawal(bundle.name))
-          and identical(open, revised(bundle, revisions_of(log, bundle.name)))
+          and identical(open, as_revised(bundle, log))
       }
     }
   }

@@ -1,14 +1,17 @@
 // Finds the simple ways in for each held bundle.
+import ./clashes { Standing }
 import ./edits { Log, queues }
 import ./merge { Bundle }
 import ./parts { Choices, has_all, overlay }
-import ./revisions { Revision, revisions }
-import ./search { settle }
-import ./withdrawals { Withdrawal, withdrawals }
+import ./revisions { Revision, are_revisions, revisions }
+import ./search { is_settled, settle }
+import ./verdicts { accepts, is_chosen_by }
+import ./withdrawals { Withdrawal, are_withdrawals, letting_in, lists_all, withdrawals }
 import ./workshop { Workshop }
 
-// One withdrawal may let in many bundles, so they share it.
-pub data Ways { revisions: List<Revision>, withdrawals: List<Frozen<Withdrawal>> }
+// `at` is the held bundle's position in the chair's queue. One withdrawal may let in many bundles,
+// so they share it.
+pub data Ways { at: Size, revisions: List<Revision>, withdrawals: List<Frozen<Withdrawal>> }
 
 // For each chair, the ways in for each of its held bundles, in the agreed order.
 pub fn all_ways(workshop: Workshop, logs: [Log]) -> Map<Text, List<Ways>> {
@@ -21,22 +24,63 @@ pub fn all_ways(workshop: Workshop, logs: [Log]) -> Map<Text, List<Ways>> {
   found
 }
 
-fn ways_in(workshop: Workshop, start: Choices, queue: [Bundle]) -> List<Ways> {
+pub spec fn are_ways(
+  ways: Ways,
+  standing: Standing,
+  workshop: Workshop,
+  start: Choices,
+  queue: [Bundle],
+) -> Bool {
+  held = queue.get(ways.at) else return false
+  not accepts(standing, held)
+    and (any above: Choices {
+      is_chosen_by(above, queue[..ways.at], standing)
+        and are_revisions(ways.revisions, held.choices, standing.chosen, above, workshop, start)
+    })
+    and are_withdrawals(ways.withdrawals, held, standing, workshop.rules, start, queue)
+}
+
+pub fn ways_in(workshop: Workshop, start: Choices, queue: [Bundle]) -> List<Ways> {
   require workshop.rules.all(rule => rule.allows(start))
+
+  spec expected = settle(workshop.rules, start, queue)
+  claim is_settled(expected, workshop.rules, start, queue)
+  claim every ways in result { are_ways(ways, expected, workshop, start, queue) }
+
+  // They're for just the held bundles, in the order that the merge lists them.
+  claim identical(
+    result.map(ways => queue[ways.at]),
+    queue.filter(bundle => not accepts(expected, bundle)),
+  )
 
   standing = settle(workshop.rules, start, queue)
   if queue.all(bundle => has_all(standing.chosen, bundle.choices)) { return [] }
 
   candidates = withdrawals(workshop.rules, start, queue, standing)
   var found = List<Ways>(), above: Choices = Map()
-  for bundle in queue {
+  for at, bundle in queue {
+    invariant is_chosen_by(above, queue[..at], standing)
+    invariant every ways in found { are_ways(ways, standing, workshop, start, queue) }
+    invariant identical(
+      found.map(ways => queue[ways.at]),
+      queue[..at].filter(each => not accepts(standing, each)),
+    )
+
     if has_all(standing.chosen, bundle.choices) {
       above = overlay(above, bundle.choices)
     } else {
-      found.push(Ways {
+      ways = Ways {
+        at,
         revisions: revisions(workshop, start, standing, above, bundle.choices),
-        withdrawals: candidates.filter(withdrawal => has_all(withdrawal.chosen, bundle.choices)),
-      })
+        withdrawals: letting_in(bundle, candidates),
+      }
+
+      prove are_withdrawals(ways.withdrawals, bundle, standing, workshop.rules, start, queue) by {
+        lists_all(ways.withdrawals, candidates, bundle, standing, workshop.rules, start, queue)
+      }
+
+      prove are_ways(ways, standing, workshop, start, queue)
+      found.push(ways)
     }
   }
 
