@@ -25,7 +25,7 @@ spec fn explains(clash: Clash, bundle: Bundle, rules: [Rule], outcome: Outcome) 
 
 // No two of the set choose different values for a part, `build` is the chair with all of their
 // choices made, and it satisfies every rule.
-spec fn is_workable(set: [Bundle], build: Choices, rules: [Rule], start: Choices) -> Bool {
+pub spec fn is_workable(set: [Bundle], build: Choices, rules: [Rule], start: Choices) -> Bool {
   (every bundle in set { includes(build, bundle.choices) })
     and (every part: Text {
       build.get(part) == start.get(part) or any bundle in set { bundle.choices.has(part) }

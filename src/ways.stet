@@ -40,7 +40,7 @@ pub spec fn are_ways(
     and are_withdrawals(ways.withdrawals, held, standing, workshop.rules, start, queue)
 }
 
-pub fn ways_in(workshop: Workshop, start: Choices, queue: [Bundle]) -> List<Ways> {
+fn ways_in(workshop: Workshop, start: Choices, queue: [Bundle]) -> List<Ways> {
   require workshop.rules.all(rule => rule.allows(start))
 
   spec expected = settle(workshop.rules, start, queue)
