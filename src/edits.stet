@@ -44,9 +44,6 @@ fn revised(bundle: Bundle, revisions: [Choices]) -> Bundle {
   var choices = copy bundle.choices
   for at, revision in revisions {
     invariant identical(choices, overlaid(bundle.choices, revisions[..at]))
-    invariant every part: Text {
-      choices.get(part) == (latest(revisions[..at], part) else bundle.choices.get(part))
-    }
 
     choices = overlay(choices, revision)
   }

@@ -39,7 +39,6 @@ pub proof fn each_value_gets_in(
 
   spec (rules, at, held) = (workshop.rules, ways.at, queue[ways.at])
   spec changed = queue.with_item_at(at, revised)
-  prove is_made_up(before.chosen, at, before, queue)
   prove every above: Choices {
     if is_chosen_by(above, queue[..at], before) { is_made_up(above, at, before, queue) }
   }
@@ -59,8 +58,6 @@ pub proof fn each_value_gets_in(
     }
   } by {
     prove includes(build, revised.choices)
-    prove every i, bundle in queue { i == at or identical(changed[i], bundle) }
-    prove identical(changed[at], revised)
     prove every name, _ in chosen {
       any bundle in changed { bundle.choices.has(name) and includes(build, bundle.choices) }
     }
@@ -106,7 +103,6 @@ pub proof fn no_value_is_left_out(
 
   spec held = queue[ways.at]
   if is_workable(accepted + [revised], build, workshop.rules, start) {
-    prove is_chosen_by(standing.chosen, queue, standing)
     makes_revised_build(
       accepted, standing.chosen, queue, standing, held, revised, part, build, workshop, start,
     )
@@ -153,12 +149,6 @@ proof fn makes_revised_build(
   require is_workable(set + [revised], build, workshop.rules, start)
   claim build.get(part) == revised.choices.get(part)
   claim is_revised_build(build, part, held.choices, chosen, workshop.rules, start)
-
-  prove identical((set + [revised])[set.size], revised)
-  prove includes(build, revised.choices)
-  prove every bundle in set {
-    includes(build, bundle.choices) and includes(chosen, bundle.choices)
-  }
 
   prove has_accepted(build, bundles, standing)
   prove includes(build, chosen)

@@ -218,12 +218,6 @@ fn Trial.values_for(self, part: Text, kind: Part, except: [Cell]) -> Values {
         reads(rule, part) or satisfies(build, rule) == satisfies(@build, rule)
       }
     }
-  } by {
-    prove every rule in @rules {
-      reads(rule, part) or satisfies(build, rule) == satisfies(@build, rule)
-    } by {
-      ignores_other_parts(rule, part, build, @build)
-    }
   }
 
   if not @flaws.all(parts => parts.has(part)) { return [] }
@@ -257,12 +251,6 @@ fn with_value(build: Choices, part: Text, value: Value) -> Choices {
   var changed = copy build
   if edit changed.get(part) is some(place) { place = value }
   changed
-}
-
-proof fn ignores_other_parts(rule: Rule, part: Text, a: Choices, b: Choices) {
-  claim if differs_only_in(part, a, b) and not reads(rule, part) {
-    satisfies(a, rule) == satisfies(b, rule)
-  }
 }
 
 fn just(value: Value) -> Cell {

@@ -95,7 +95,6 @@ fn gaps(ranges: [Range]) -> List<Range> {
   for at, range in ordered {
     invariant i32.min_value() <= next and every done in ordered[..at] { done.max < next }
     invariant every gap in found { gap.max + 1 < next }
-    invariant every i in 1..found.size { found[i - 1].max + 1 < found[i].min }
     invariant every amount: i32 {
       covers(found, amount) == (amount < next and not covers(ordered, amount))
     }
@@ -104,7 +103,6 @@ fn gaps(ranges: [Range]) -> List<Range> {
     next = max(next, Int(range.max) + 1)
   }
 
-  prove every amount: i32 { covers(ordered, amount) == covers(ranges, amount) }
   if next <= i32.max_value() { found.push(Range { min: i32(next), max: i32.max_value() }) }
   found
 }

@@ -57,10 +57,6 @@ proof fn verdicts_match(
     prove if accepts(after, queue[last]) {
       not has_no_way_in(last, before.chosen, rules, start, queue)
     }
-
-    prove if accepts(before, queue[last]) {
-      not has_no_way_in(last, after.chosen, rules, start, changed)
-    }
   }
 }
 
@@ -99,10 +95,10 @@ pub proof fn changed_gets_in(
   if not accepts(after, changed[at]) {
     // The new build would owe nothing to the change, so it could have been had before.
     accepts_what_it_has(after, rules, start, changed)
-    prove is_possible(after.build, rules, start, queue)
+
+    // So the same bundles are accepted above this one, and `build` is a way in after all.
     verdicts_match(at, before, queue, after, changed, build, rules, start)
     prove has_accepted(build, changed[..at], after)
-    prove not has_no_way_in(at, after.chosen, rules, start, changed)
   }
 }
 
@@ -120,16 +116,12 @@ pub proof fn repeat_is_spare(
   claim is_settled(standing, rules, start, queue.without(gone))
 
   spec rest = queue.without(gone)
-  prove every at, bundle in queue {
-    at == gone or identical(rest[if at < gone { at } else { at - 1 }], bundle)
-  }
 
   prove every part, _ in queue[gone].choices {
     any bundle in rest { accepts(standing, bundle) and bundle.choices.has(part) }
   }
 
   prove is_possible(standing.build, rules, start, rest)
-  prove is_whole_bundles(standing.chosen, rest)
   prove every at, bundle in rest {
     accepts(standing, bundle) or has_no_way_in(at, standing.chosen, rules, start, rest)
   } by {

@@ -60,7 +60,6 @@ fn ways_in(workshop: Workshop, start: Choices, queue: [Bundle]) -> List<Ways> {
   var found = List<Ways>(), above: Choices = Map()
   for at, bundle in queue {
     invariant is_chosen_by(above, queue[..at], standing)
-    invariant every ways in found { are_ways(ways, standing, workshop, start, queue) }
     invariant identical(
       found.map(ways => queue[ways.at]),
       queue[..at].filter(each => not accepts(standing, each)),

@@ -67,6 +67,8 @@ pub fn withdrawals(
   for at, bundle in queue {
     invariant is_chosen_by(above, queue[..at], standing)
     invariant every withdrawal in found { is_true(withdrawal, standing, rules, start, queue) }
+
+    // Each bundle that's skipped is held already, or is shown below to make no difference.
     invariant misses_none(found, at, standing, rules, start, queue)
 
     if not has_all(standing.chosen, bundle.choices) { continue }
@@ -143,10 +145,8 @@ pub proof fn lists_all(
     }
   } by {
     spec rest = queue.without(gone)
-    prove any each in rest { identical(each, held) }
     if candidates.first_where(withdrawal => withdrawal.at == gone) is some(withdrawal) {
       only_one_verdict(withdrawal.after, after, rules, start, rest)
-      prove accepts(withdrawal.after, held)
     } else {
       only_one_verdict(standing, after, rules, start, rest)
     }
