@@ -25,7 +25,7 @@ None.
   accepted bundle held.
 - Two bundles may choose the same value for a part. Choosing the value that a chair came with protects it.
 - No bundle overwrites a choice of an accepted one, even if the same person made both.
-- Only its author can withdraw a bundle, so one from a tablet that is lost can only be outranked.
+- Only its author can revise or withdraw a bundle, so one from a lost tablet can only be outranked.
 - The rules are fixed for the day: all tablets have the same workshop file.
 - A held bundle is explained against the final build, so its clash may name a lower bundle that a
   higher one needs. A clash names one set of choices for each broken rule, so resolving it may show

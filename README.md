@@ -27,6 +27,26 @@ the same builds:
 It exits with 0 if all is settled, 1 if a bundle is held or some tablet lacks an edit, 2 for a
 mistake in a file or an option, and 3 if the output was lost.
 
+## Ways in
+
+With `--ways`, each held bundle's clashes are followed by the single edits that would get it accepted,
+worked out from the edits that those tablets have. For the sample day:
+
+        gets in if revised to frame = standard or wide
+        gets in if "wider seat" (fitter) is withdrawn
+
+| Line | What it gives |
+|-|-|
+| `gets in if revised to PART = VALUES` | Every value of that one part with which the bundle works beside all the accepted bundles. The part needn't be in the bundle yet. |
+| `gets in, ahead of lower bundles, if revised to PART = VALUES` | Every other value with which it works beside just the accepted bundles above it. Lower ones may then be held. |
+| `gets in if "A" (fitter) is withdrawn, which would hold "B" (mechanic)` | An accepted bundle whose withdrawal alone lets it in, and any other accepted bundles that would then be held. |
+| `no simple way in` | There are none of those lines. It may still get in by revising several parts. |
+
+Measurements are given as `460 mm`, `390 to 460 mm`, `at most 460 mm` or `at least 390 mm`.
+
+Like any edit, a revision may also let in a higher held bundle that displaces others. **The lines
+don't show that.** The revised bundle is accepted all the same.
+
 ## The two files
 
 [The workshop](examples/workshop.json) has:
@@ -69,6 +89,11 @@ That takes many bundles for one chair that each set several of dozens of linked 
 if one bundle needs a total to come down by 21, and 20 others each take 2 off one of its parts and
 add 1 to another, it takes a second to find that they fall short. Each further one about doubles that.
 
+`--ways` repeats that search once for each chair. If a bundle is held, it searches again without each
+accepted bundle that's the first to choose some part (src/withdrawals.stet). That's at most seven more
+searches for a sample chair, but a chair with hundreds of chosen parts takes hundreds. The values to
+revise to come straight from the rules (src/revisions.stet).
+
 ## What's proved and what's tested
 
 The proofs are about runs that finish. That the command never panics or hangs is only tested.
@@ -92,7 +117,17 @@ Proved of the merge, for any rules and bundles:
 Proved of what goes into the merge, for any logs:
 - Each bundle for one of the workshop's chairs is merged once, for that chair alone, unless the
   tablet that made it has withdrawn it. A withdrawn bundle is neither accepted nor held.
-- A chair's bundles go by priority, then by tablet, then oldest first.
+- It's merged as one bundle, with the revisions in its own tablet's log and no others. The latest
+  revision of a part wins, and its other choices, name, chair and priority stay as they were.
+- A chair's bundles go by priority, then by tablet, then oldest first, revised or not.
+
+Proved of the ways in that are found, for any rules and any order of a chair's bundles:
+- Revising the held bundle to any value that's given gets it accepted. The value is one that the part
+  can have, and the part isn't the rider's.
+- Outside the rider's parts, the first kind of line has every value that makes the bundle workable
+  with all the accepted bundles. The second has every other value that does so with just those above.
+- A withdrawal is given just if it's of an accepted bundle and gets the held one accepted. It names
+  just the other accepted bundles that would then be held, in the agreed order.
 
 Proved of the tablets, for any order of deliveries, repeats, drops and crashes, taking it that a
 save happens whole or not at all:
@@ -115,6 +150,9 @@ Only tested, against a separate model on drawn workshops, days and faults (src/m
   that the command hands each step's result to the next.
 - The report's words: the tablets in each heading, each build and who chose its parts, and each held
   bundle's rules, sums, values and choosers. Every line is checked but the count of faults.
+- The words and the order of the lines of `--ways`, that they're under the right bundle, and that the
+  option changes no other line. Also that adding a line's edit to its author's log gets the bundle
+  accepted (src/ways.tests): the proofs start from the chair's bundles with that one changed or gone.
 - That a clash with a table names none of the held bundle's choices, and no part as it came in, that
   isn't needed to break it. One with a limit names all of the limit's measurements.
 - That direction marks in names make no difference (src/marks.tests), and that a bundle's name is
@@ -124,4 +162,6 @@ Only tested, against a separate model on drawn workshops, days and faults (src/m
 Only tested by examples: refusing mistakes in the files, the report's layout, and the simulation's
 faults and their count. test/run.sh plays 20,000 bundles on 20 tablets, and test/tables.sh plays
 2,000 against 60 tables of 4,000 rows. test/search.sh plays days whose bundles need each other, such
-as 500 for one sample chair, or 300 that only fit all together. Each day takes about a second or less.
+as 500 for one sample chair, or 300 that only fit all together. test/ways.sh plays 500 bundles
+for one sample chair, and 20,000 for 2,000 such chairs, with `--ways`. Each day takes about a second
+or less.
