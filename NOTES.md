@@ -1,10 +1,17 @@
 # Notes
 
 ## Open questions about the spec
-None.
+- **What should a chair show until it's repaired?** The ticket for donated chairs says that one which
+  comes in breaking rules is "printed like any other chair". But until some set of its bundles is
+  workable, any build would break a rule, which SPEC.md and rule 1 forbid. So the rule is kept: the
+  chair gets its `came in breaking` lines and a line that says it has no build, and all its bundles
+  are held.
+- **Is a day settled while such a chair waits?** The ticket only gives the exit code after a repair.
+  For now it's 1, even if no bundle is held, so that 0 still means that every chair has a build that fits.
 
 ## Rules that must always hold
-1. The build that a tablet shows satisfies every rule that the workshop supplied.
+1. The build that a tablet shows satisfies every rule that the workshop supplied. A chair with no
+   workable set is shown without a build.
 2. All of a bundle's choices, as revised, are in the build, or the bundle adds nothing to it.
 3. A held bundle names a rule and choices that really clash, and a clash with a table blames no
    accepted bundle that it could leave out. Nothing that fits is held.
@@ -19,11 +26,14 @@ None.
    bundles, or with just those above it, and no accepted bundle whose withdrawal alone lets it in.
    But it never proposes a value for one of the `rider` parts.
 10. `--ways` changes no other line, and no exit code.
+11. The state in which one chair arrives never hides or changes what's printed for another chair.
+12. A chair's `came in breaking` lines name all the rules that it broke as it came in, and no others.
 
 ## Other rules that a user would notice
 - Acceptance is never final. An edit that arrives late, a revision or a withdrawal can make an
   accepted bundle held.
-- Two bundles may choose the same value for a part. Choosing the value that a chair came with protects it.
+- Two bundles may choose the same value for a part. Choosing the value that a chair came with protects it,
+  unless the chair can't be repaired with that value.
 - No bundle overwrites a choice of an accepted one, even if the same person made both.
 - Only its author can revise or withdraw a bundle, so one from a lost tablet can only be outranked.
 - The rules are fixed for the day: all tablets have the same workshop file.
@@ -38,8 +48,12 @@ None.
   that the workshop lists twice is proposed once.
 - If several sets of choices break one table, a clash names the parts as they came in rather than an
   accepted bundle's choices. Past that, it keeps the table's later columns.
-- A chair that breaks a rule as it comes in is a mistake in the workshop file. So is a bundle that
-  names an unknown part or option in the day's file. A measurement past a limit is just held.
+- A chair that comes in breaking rules is repaired whole or not at all. Until then even a bundle that
+  mends one of the rules, or only picks a colour, is held. Its clashes are with the chair as it came
+  in, and may name none of its own choices. Withdrawing the only repair puts the chair back there.
+- A chair with a missing or unknown part, an unknown option or the wrong kind of value is a mistake in
+  the workshop file. So is a bundle that names an unknown part or option in the day's file. A
+  measurement past a limit is just held.
 - Direction marks (U+061C, U+200E, U+200F, U+202A to U+202E and U+2066 to U+2069) are dropped from
   every name and unit, and then names are compared exactly. A mark anywhere else, as in a time or a
   field such as `tablet`, is refused. A column in a message doesn't count the dropped marks.
