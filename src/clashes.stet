@@ -1,5 +1,7 @@
 // Whether a bundle's choices fit a build, and if they don't, which choices are responsible.
-import ./compatibility { Rule, excludes, no_build_has, reads, satisfies, still_excluded }
+import ./compatibility {
+  Rule, are_broken, excludes, no_build_has, reads, satisfies, still_excluded,
+}
 import ./parts { Choices, includes, overlay }
 
 pub type Clash =
@@ -9,8 +11,9 @@ pub type Clash =
   // An accepted bundle chose another value for this part.
   | already_chosen(part: Text)
 
-// A build, and those of its choices that accepted bundles made.
-pub data Standing { build: Choices, chosen: Choices }
+// A build, those of its choices that accepted bundles made, and the positions of the rules that it
+// breaks. It only breaks any if it's a chair as it came in, which its bundles can't repair.
+pub data Standing { build: Choices, chosen: Choices, broken: List<Size> = [] }
 
 // What a clash says about the wanted choices and the build is so.
 pub spec fn is_real(clash: Clash, rules: [Rule], standing: Standing, wanted: Choices) -> Bool {
@@ -79,7 +82,7 @@ pub spec fn would_fit(wanted: Choices, rules: [Rule], standing: Standing) -> Boo
 
 // Lists every reason why the wanted choices don't fit.
 pub fn Standing.clashes(self, rules: [Rule], wanted: Choices) -> List<Clash> {
-  proved require every rule in rules { satisfies(@build, rule) }
+  proved require are_broken(@broken, rules, @build)
   claim result.is_empty() == would_fit(wanted, rules, self)
   claim every clash in result { is_real(clash, rules, self, wanted) }
   claim is_complete(result, rules, self, wanted)
@@ -90,8 +93,10 @@ pub fn Standing.clashes(self, rules: [Rule], wanted: Choices) -> List<Clash> {
     any part, _ in wanted { reads(rule, part) }
   }
 
-  // Choices that are already made can't clash, since the build has them and satisfies every rule.
-  claim if includes(@build, wanted) and includes(@build, @chosen) { result.is_empty() } by {
+  // Choices that are already made can't clash, if the build has them and satisfies every rule.
+  claim if @broken.is_empty() and includes(@build, wanted) and includes(@build, @chosen) {
+    result.is_empty()
+  } by {
     // A clash would name choices that no valid build has.
     prove every clash in result {
       if includes(@build, wanted) and clash is :breaks(at, choices) {
@@ -116,7 +121,7 @@ pub fn Standing.clashes(self, rules: [Rule], wanted: Choices) -> List<Clash> {
     invariant found.is_empty()
       == (agree(@chosen, wanted) and every i in 0..at { satisfies(trial, rules[i]) })
 
-    if not rule.still_allows(@build, trial) {
+    if not rule.now_allows(@build, not @broken.has(at), trial) {
       found.push(:breaks(at, responsible(rule, trial, wanted, @chosen)))
     }
   }

@@ -55,3 +55,12 @@ test "an accepted bundle isn't blamed for one that wouldn't fit the chair as it 
   expect widened.clashes([rule], choices(`{"wheels": "sand"}`))
     == [:breaks(0, choices(`{"frame": "standard", "wheels": "sand"}`))]
 }
+
+test "a rule that's already broken is named, unless the wanted choices mend it" {
+  build = choices(`{"frame": "narrow", "seat": 440, "hips": 440}`)
+  (rules, unrepaired) =
+    ([seat_fits_frame(), hip_room()], Standing { build, chosen: Map(), broken: [0, 1] })
+  expect unrepaired.clashes(rules, choices(`{"frame": "wide"}`))
+    == [:breaks(1, choices(`{"seat": 440, "hips": 440}`))]
+  expect unrepaired.clashes(rules, choices(`{"frame": "wide", "hips": 400}`)).is_empty()
+}

@@ -65,6 +65,22 @@ pub spec fn reads(rule: Rule, part: Text) -> Bool {
   }
 }
 
+pub spec fn has_parts(build: Choices, rule: Rule) -> Bool {
+  match rule {
+    :table(table) => every part in table.parts { build.has(part) }
+    :limit(limit) => (every part in limit.add { build.has(part) })
+      and every part in limit.subtract { build.has(part) }
+  }
+}
+
+// These are the positions of all the rules that the build breaks, and of no others. It doesn't
+// break any just by lacking a part.
+pub spec fn are_broken(broken: [Size], rules: [Rule], build: Choices) -> Bool {
+  (every at in broken { at < rules.size }) and every at, rule in rules {
+    has_parts(build, rule) and satisfies(build, rule) == not broken.has(at)
+  }
+}
+
 // Choices stay excluded when others are added, or when parts that the rule doesn't read are
 // dropped.
 pub proof fn still_excluded(before: Choices, after: Choices, rule: Rule) {
@@ -103,18 +119,40 @@ pub fn Rule.parts(self) -> List<Text> {
   }
 }
 
+// Whether the build has each part that the rule reads.
+pub fn Rule.can_judge(self, build: Choices) -> Bool {
+  claim result == has_parts(build, self)
+
+  @parts().all(part => build.has(part))
+}
+
 pub fn Rule.allows(self, build: Choices) -> Bool {
   claim result == satisfies(build, self)
 
-  @parts().all(part => build.has(part)) and not @rules_out(build)
+  @can_judge(build) and not @rules_out(build)
 }
 
-// Whether a build is allowed, given that an earlier one was.
-pub fn Rule.still_allows(self, earlier: Choices, build: Choices) -> Bool {
-  proved require satisfies(earlier, self)
+// Whether a build is allowed, given whether an earlier one was.
+pub fn Rule.now_allows(self, earlier: Choices, was_allowed: Bool, build: Choices) -> Bool {
+  proved require was_allowed == satisfies(earlier, self)
   claim result == satisfies(build, self)
 
-  @parts().all(part => build.get(part) == earlier.get(part)) or @allows(build)
+  is_unchanged = @parts().all(part => build.get(part) == earlier.get(part))
+  if is_unchanged { was_allowed } else { @allows(build) }
+}
+
+// The positions of the rules that the build breaks, in order.
+pub fn broken_rules(rules: [Rule], build: Choices) -> List<Size> {
+  require rules.all(rule => rule.can_judge(build))
+  claim are_broken(result, rules, build)
+  claim every i in 1..result.size { result[i - 1] < result[i] }
+
+  var broken = List<Size>()
+  for at, rule in rules {
+    if not rule.allows(build) { broken.push(at) }
+  }
+
+  broken
 }
 
 // True if these choices break the rule, whatever is chosen for the parts that they leave out.

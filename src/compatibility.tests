@@ -37,3 +37,10 @@ test "a row with too few cells can't be read" {
   text = `{"type": "table", "name": "t", "parts": ["a", "b"], "rows": [["x"]]}`
   expect json.decode_strict<Rule>(text) fails json.Error { .. }
 }
+
+test "all the rules that a build breaks are listed, in order" {
+  rules = [seat_fits_frame(), hip_room()]
+  expect broken_rules(rules, choices(`{"frame": "narrow", "seat": 400, "hips": 380}`)).is_empty()
+  expect broken_rules(rules, choices(`{"frame": "narrow", "seat": 400, "hips": 400}`)) == [1]
+  expect broken_rules(rules, choices(`{"frame": "narrow", "seat": 500, "hips": 380}`)) == [0, 1]
+}

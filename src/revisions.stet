@@ -1,6 +1,6 @@
 // The revisions of one part that would get a held bundle accepted.
 import ./clashes { Standing }
-import ./compatibility { Cell, Rule, is_in, reads, satisfies }
+import ./compatibility { Cell, Rule, are_broken, is_in, reads, satisfies }
 import ./leeway { differs_only_in, leeway }
 import ./parts { Choices, Range, Value, includes, overlay }
 import ./values { Values, can_be, common_values, is_among, is_among_all }
@@ -104,11 +104,11 @@ pub fn revisions(
   above: Choices,
   wanted: Choices,
 ) -> List<Revision> {
-  proved require every rule in workshop.rules { satisfies(standing.build, rule) }
+  proved require are_broken(standing.broken, workshop.rules, standing.build)
   claim are_revisions(result, wanted, standing.chosen, above, workshop, start)
 
-  beside_all = Trial(workshop.rules, standing.build, start, standing.chosen, wanted)
-  beside_above = Trial(workshop.rules, standing.build, start, above, wanted)
+  beside_all = Trial(workshop.rules, standing, start, standing.chosen, wanted)
+  beside_above = Trial(workshop.rules, standing, start, above, wanted)
   var found = List<Revision>()
   for part, kind in workshop.parts {
     invariant every revision in found { not _rest.has(revision.part) }
@@ -163,15 +163,15 @@ spec fn only_breaks(part: Text, build: Choices, rules: [Rule]) -> Bool {
   every rule in rules { reads(rule, part) or satisfies(build, rule) }
 }
 
-// `known` is a build that satisfies the rules, so that only the tables it differs in are searched.
+// Only the tables in which it differs from the `known` build are searched.
 fn Trial.new(
   rules: [Rule],
-  known: Choices,
+  known: Standing,
   start: Choices,
   chosen: Choices,
   wanted: Choices,
 ) -> Trial {
-  proved require every rule in rules { satisfies(known, rule) }
+  proved require are_broken(known.broken, rules, known.build)
   claim identical(result.rules, rules) and identical(result.chosen, chosen) and result.knows_flaws()
   claim every part: Text {
     result.build.get(part) == layered(part, wanted, chosen, start)
@@ -195,7 +195,9 @@ fn Trial.new(
         == (only_overwrites(name, build, chosen) and only_breaks(name, build, rules[..at]))
     }
 
-    if not rule.still_allows(known, build) { flaws.push(rule.parts()) }
+    if not rule.now_allows(known.build, not known.broken.has(at), build) {
+      flaws.push(rule.parts())
+    }
   }
 
   Trial { rules, chosen, build, flaws }

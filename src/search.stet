@@ -230,7 +230,7 @@ fn Search.flawed_parts(self, guess: Choices, known: Choices) -> Set<Text> {
   for at, rule in @rules {
     invariant flawed.is_empty() == every done in @rules[..at] { satisfies(guess, done) }
 
-    if not rule.still_allows(known, guess) { flawed.extend(rule.parts()) }
+    if not rule.now_allows(known, true, guess) { flawed.extend(rule.parts()) }
   }
 
   if flawed.is_empty() { @unchosen_changes(guess) } else { flawed }
