@@ -2,7 +2,7 @@
 import ./compatibility {
   Rule, are_broken, excludes, no_build_has, reads, satisfies, still_excluded,
 }
-import ./parts { Choices, includes, overlay }
+import ./parts { Choices, has_all, includes, overlay }
 
 pub type Clash =
   // Together, these choices break the rule at this position. Some are the bundle's own, and the
@@ -14,6 +14,12 @@ pub type Clash =
 // A build, those of its choices that accepted bundles made, and the positions of the rules that it
 // breaks. It only breaks any if it's a chair as it came in, which its bundles can't repair.
 pub data Standing { build: Choices, chosen: Choices, broken: List<Size> = [] }
+
+pub fn Standing.accepts(self, wanted: Choices) -> Bool {
+  claim result == (@broken.is_empty() and includes(@chosen, wanted))
+
+  @broken.is_empty() and has_all(@chosen, wanted)
+}
 
 // What a clash says about the wanted choices and the build is so.
 pub spec fn is_real(clash: Clash, rules: [Rule], standing: Standing, wanted: Choices) -> Bool {

@@ -76,7 +76,7 @@ pub fn merge(rules: [Rule], start: Choices, bundles: [Bundle]) -> Outcome {
 
   // What counts as chosen, here and below, is just what the accepted bundles chose. They're the
   // bundles whose choices were all made, and both lists keep the priority order.
-  spec expected = settle(rules, start, bundles)
+  spec expected = settle(rules, start, [], bundles)
   claim identical(result.build, expected.build) and includes(expected.build, expected.chosen)
   claim is_whole_bundles(expected.chosen, result.accepted)
   claim identical(
@@ -105,7 +105,7 @@ pub fn merge(rules: [Rule], start: Choices, bundles: [Bundle]) -> Outcome {
     result.accepted.first() == top
   }
 
-  standing = settle(rules, start, bundles)
+  standing = settle(rules, start, [], bundles)
   proof only_chosen_changes(standing, rules, start, bundles)
   proof first_gets_in(standing, rules, start, bundles)
   var accepted = List<Bundle>(), held = List<Held>()

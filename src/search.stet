@@ -3,7 +3,7 @@
 // It searches builds, since far fewer of those than of sets need trying. A build stands for the set
 // of all the bundles whose choices it has, and is *possible* if that set is workable and makes it.
 import ./clashes { Standing }
-import ./compatibility { Rule, reads, satisfies }
+import ./compatibility { Rule, are_broken, reads, satisfies }
 import ./domains { Domains, is_within, only_build }
 import ./merge { Bundle }
 import ./parts { Choices, Value, has_all, includes, overlay }
@@ -51,12 +51,23 @@ pub spec fn has_no_way_in(
   }
 }
 
+pub spec fn has_no_build(rules: [Rule], start: Choices, bundles: [Bundle]) -> Bool {
+  every build: Choices { not is_possible(build, rules, start, bundles) }
+}
+
 pub spec fn is_settled(
   standing: Standing,
   rules: [Rule],
   start: Choices,
   bundles: [Bundle],
 ) -> Bool {
+  if not are_broken(standing.broken, rules, standing.build) { return false }
+  if not standing.broken.is_empty() {
+    return has_no_build(rules, start, bundles)
+      and identical(standing.build, start)
+      and standing.chosen.is_empty()
+  }
+
   is_possible(standing.build, rules, start, bundles)
     and includes(standing.build, standing.chosen)
     and is_whole_bundles(standing.chosen, bundles)
@@ -80,13 +91,16 @@ spec fn Search.narrows(self, before: Domains, after: Domains, is_left: Bool) -> 
 
 // Goes down the order, and accepts each bundle if a possible build has both it and those accepted
 // so far. `build` is always such a build, and may lean on lower bundles that are dropped later.
-pub fn settle(rules: [Rule], start: Choices, bundles: [Bundle]) -> Standing {
-  proved require every rule in rules { satisfies(start, rule) }
+// `broken` has the positions of the rules that the chair broke as it came in.
+pub fn settle(rules: [Rule], start: Choices, broken: [Size], bundles: [Bundle]) -> Standing {
+  proved require are_broken(broken, rules, start)
   claim is_settled(result, rules, start, bundles)
 
   search = Search { rules, start, bundles }
-  var build = copy start, chosen: Choices = Map(), domains = search.all_values()
-  _ = search.narrow(edit domains)  // The chair as it came in is always left.
+  var chosen: Choices = Map(), domains = search.all_values()
+  var build = search.first_build(edit domains, broken)
+    else return Standing { build: start, chosen, broken }
+
   for at, bundle in bundles {
     invariant search.allows(build) and includes(build, chosen)
     invariant is_whole_bundles(chosen, bundles[..at])
@@ -112,7 +126,7 @@ pub fn settle(rules: [Rule], start: Choices, bundles: [Bundle]) -> Standing {
     if not search.narrow(edit trial) { continue }
 
     var dead_ends: DeadEnds = Map()
-    build = search.find(trial, build, edit dead_ends) else continue
+    build = search.find(trial, build, [], edit dead_ends) else continue
     prove includes(build, chosen) and includes(build, wanted)
     spec before = chosen
     chosen = overlay(chosen, wanted)
@@ -169,10 +183,37 @@ fn Search.all_values(self) -> Domains {
   Domains { values, changed: Set.of(offered.keys()) }
 }
 
-// Returns a possible build within the domains, if there is one. It starts from a known one and only
-// mends what's wrong, so that the parts which have nothing to do with it aren't searched.
-fn Search.find(self, take domains: Domains, known: Choices, edit dead_ends: DeadEnds) -> Choices? {
-  proved require every rule in @rules { satisfies(known, rule) }
+// The chair as it came in if that's sound, or else any repair of it.
+fn Search.first_build(self, edit domains: Domains, broken: [Size]) -> Choices? {
+  proved require are_broken(broken, @rules, @start)
+  proved require every build: Choices {
+    if @allows(build) { is_within(build, domains) }
+  }
+
+  claim @narrows(old domains, domains, result is not none)
+  claim if result is some(build) { @allows(build) }
+
+  // A broken rule has to narrow the domains even if no bundle sets its parts. Otherwise every
+  // combination of the other parts would be tried, to no end.
+  for at in broken { domains.changed.extend(@rules[at].parts()) }
+  if not @narrow(edit domains) { return none }
+  if broken.is_empty() { return @start }
+
+  var dead_ends: DeadEnds = Map()
+  @find(domains, @start, broken, edit dead_ends)
+}
+
+// Returns a possible build within the domains, if there is one. It starts from a known build, which
+// breaks the rules at the positions in `broken`. It only mends what's wrong, so that the parts
+// which have nothing to do with it aren't searched.
+fn Search.find(
+  self,
+  take domains: Domains,
+  known: Choices,
+  broken: [Size],
+  edit dead_ends: DeadEnds,
+) -> Choices? {
+  proved require are_broken(broken, @rules, known)
   claim if result is some(build) { @allows(build) and is_within(build, old domains) }
   claim if result is none {
     every build: Choices { not (@allows(build) and is_within(build, old domains)) }
@@ -184,7 +225,7 @@ fn Search.find(self, take domains: Domains, known: Choices, edit dead_ends: Dead
     if not @narrow(edit domains) { return none }
 
     guess = domains.nearest(known)
-    flawed = @flawed_parts(guess, known)
+    flawed = @flawed_parts(guess, known, broken)
     if flawed.is_empty() { return guess }
 
     part = @part_to_try(domains, flawed, dead_ends) else {
@@ -200,7 +241,7 @@ fn Search.find(self, take domains: Domains, known: Choices, edit dead_ends: Dead
     value = guess.get(part)
     var trial = copy domains
     if trial.keep(part, each => each == value)
-        and @find(trial, known, edit dead_ends) is some(found) {
+        and @find(trial, known, broken, edit dead_ends) is some(found) {
       return found
     }
 
@@ -217,8 +258,8 @@ proof fn same_verdict(a: Choices, b: Choices, rules: [Rule], start: Choices, bun
 }
 
 // The parts of the rules that a guess breaks, or if there are none, its unchosen changes.
-fn Search.flawed_parts(self, guess: Choices, known: Choices) -> Set<Text> {
-  proved require every rule in @rules { satisfies(known, rule) }
+fn Search.flawed_parts(self, guess: Choices, known: Choices, broken: [Size]) -> Set<Text> {
+  proved require are_broken(broken, @rules, known)
   claim result.is_empty() == @allows(guess)
 
   // A table can be long, so it's only searched if the guess has changed one of its parts.
@@ -230,7 +271,7 @@ fn Search.flawed_parts(self, guess: Choices, known: Choices) -> Set<Text> {
   for at, rule in @rules {
     invariant flawed.is_empty() == every done in @rules[..at] { satisfies(guess, done) }
 
-    if not rule.now_allows(known, true, guess) { flawed.extend(rule.parts()) }
+    if not rule.now_allows(known, not broken.has(at), guess) { flawed.extend(rule.parts()) }
   }
 
   if flawed.is_empty() { @unchosen_changes(guess) } else { flawed }

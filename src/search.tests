@@ -1,12 +1,20 @@
 import json
+import ./compatibility { broken_rules }
 import ./samples { choices }
 
-fn settled(rules: Str, start: Str, wishes: [Str]) -> Choices {
+fn standing(rules_json: Str, start: Str, wishes: [Str]) -> Standing {
   bundles = wishes.map(wish => {
     Bundle { name: wish, author: "fitter", chair: "A", rank: 0, choices: choices(wish) }
   })
 
-  settle(json.decode_strict<List<Rule>>(rules), choices(start), bundles).build
+  rules = json.decode_strict<List<Rule>>(rules_json)
+  settle(rules, choices(start), broken_rules(rules, choices(start)), bundles)
+}
+
+fn settled(rules: Str, start: Str, wishes: [Str]) -> Choices {
+  result = standing(rules, start, wishes)
+  expect result.broken.is_empty()
+  result.build
 }
 
 test "a total with no slack is met if some combination makes it" {
@@ -35,4 +43,24 @@ test "a bundle can't lean on half of another" {
 test "a part that the chair lacks is added only by an accepted bundle" {
   expect settled("[]", `{"a": 0}`, [`{"a": 1, "b": 1}`, `{"a": 2, "c": 1}`])
     == choices(`{"a": 1, "b": 1}`)
+}
+
+const not_over_zero = `[{"type": "limit", "name": "r", "add": ["a", "b"], "max": 0}]`
+const over_by_two = `{"a": 1, "b": 1, "c": 0}`
+
+test "bundles may share a repair, and displace a higher one that's in its way" {
+  expect settled(not_over_zero, over_by_two, [`{"a": 1}`, `{"c": 5}`, `{"a": 0}`, `{"b": 0}`])
+    == choices(`{"a": 0, "b": 0, "c": 5}`)
+}
+
+test "a repair gives way to a higher bundle if there's another repair" {
+  expect settled(not_over_zero, over_by_two, [`{"a": 1}`, `{"a": -1}`, `{"b": -1}`])
+    == choices(`{"a": 1, "b": -1, "c": 0}`)
+}
+
+test "with no whole repair, nothing is chosen and the rule stays broken" {
+  wishes: List<Str> = each([], [`{"c": 5}`], [`{"a": 0}`], [`{"a": 0, "c": 1}`, `{"b": 0, "c": 2}`])
+
+  expect standing(not_over_zero, over_by_two, wishes)
+    == Standing { build: choices(over_by_two), chosen: Map(), broken: [0] }
 }

@@ -43,7 +43,7 @@ pub spec fn are_ways(
 fn ways_in(workshop: Workshop, start: Choices, queue: [Bundle]) -> List<Ways> {
   require workshop.rules.all(rule => rule.allows(start))
 
-  spec expected = settle(workshop.rules, start, queue)
+  spec expected = settle(workshop.rules, start, [], queue)
   claim is_settled(expected, workshop.rules, start, queue)
   claim every ways in result { are_ways(ways, expected, workshop, start, queue) }
 
@@ -53,7 +53,7 @@ fn ways_in(workshop: Workshop, start: Choices, queue: [Bundle]) -> List<Ways> {
     queue.filter(bundle => not accepts(expected, bundle)),
   )
 
-  standing = settle(workshop.rules, start, queue)
+  standing = settle(workshop.rules, start, [], queue)
   if queue.all(bundle => has_all(standing.chosen, bundle.choices)) { return [] }
 
   candidates = withdrawals(workshop.rules, start, queue, standing)

@@ -80,7 +80,7 @@ pub fn withdrawals(
     above = overlay(above, bundle.choices)
     var rest = copy queue
     rest.remove(at)
-    after = settle(rules, start, rest)
+    after = settle(rules, start, [], rest)
     would_hold = rest.filter(each => {
       has_all(standing.chosen, each.choices) and not has_all(after.chosen, each.choices)
     })
