@@ -147,7 +147,9 @@ pub fn queues(logs: [Log]) -> Map<Text, List<Bundle>> {
 pub fn outcomes(workshop: Workshop, logs: [Log]) -> Map<Text, Outcome> {
   claim every chair, _ in workshop.chairs { result.has(chair) }
   claim every _, outcome in result {
-    every rule in workshop.rules { satisfies(outcome.build, rule) }
+    if outcome.build is some(build) {
+      every rule in workshop.rules { satisfies(build, rule) }
+    }
   }
 
   // Each outcome is the merge of that chair's own queue, so all of `merge`'s claims hold of it.
@@ -179,7 +181,7 @@ pub fn outcomes(workshop: Workshop, logs: [Log]) -> Map<Text, Outcome> {
 
 pub spec fn is_outcome_for(outcome: Outcome, chair: Text, workshop: Workshop, logs: [Log]) -> Bool {
   start = workshop.chairs.get(chair) else return false
-  workshop.rules.all(rule => rule.allows(start)) and any queue: List<Bundle> {
+  workshop.rules.all(rule => rule.can_judge(start)) and any queue: List<Bundle> {
     is_queue_for(queue, chair, logs)
       and (merge(workshop.rules, start, queue) returns _)
       and identical(outcome, merge(workshop.rules, start, queue))

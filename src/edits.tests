@@ -33,7 +33,7 @@ test "withdrawing a bundle lets in the one that it held back" {
   ]
   outcome = outcomes(sample_workshop(), logs)["Irbid 17"]
   expect outcome.held.is_empty() and outcome.accepted.map(each => each.name) == ["frame"]
-  expect outcome.build.get("seat width") == :amount(400)
+  expect outcome.build?.get("seat width") == :amount(400)
 }
 
 test "one tablet can't withdraw another's bundle" {

@@ -1,21 +1,34 @@
 // Merges the bundles for one chair into a build.
 import ./clashes { Clash, Standing, is_complete, is_fair, is_real, would_fit }
-import ./compatibility { Rule, excludes, satisfies }
+import ./compatibility { Rule, are_broken, broken_rules, excludes, satisfies }
 import ./parts { Choices, includes, overlay }
 import ./search { is_possible, is_settled, is_whole_bundles, settle }
+import ./verdicts { accepts }
 
 // Related choices that stand or fall together. A lower `rank` has priority.
 pub data Bundle { name: Text, author: Text, chair: Text, rank: Size, choices: Choices }
 
 pub data Held { bundle: Bundle, clashes: List<Clash> }
-pub data Outcome { build: Choices, accepted: List<Bundle>, held: List<Held> }
 
-spec fn explains(clash: Clash, bundle: Bundle, rules: [Rule], outcome: Outcome) -> Bool {
+pub data Outcome {
+  came_in_breaking: List<Size>,  // The positions of those rules.
+  build: Choices?,               // There's none until some set of the bundles repairs the chair.
+  accepted: List<Bundle>,
+  held: List<Held>,
+}
+
+spec fn explains(
+  clash: Clash,
+  bundle: Bundle,
+  rules: [Rule],
+  start: Choices,
+  outcome: Outcome,
+) -> Bool {
   match clash {
     :breaks(at, choices) => at < rules.size
       and excludes(choices, rules[at])
       and every part, value in choices {
-        (bundle.choices.get(part) else outcome.build.get(part)) == value
+        (bundle.choices.get(part) else (outcome.build else start).get(part)) == value
       }
     :already_chosen(part) => bundle.choices.has(part) and any other in outcome.accepted {
       other.choices.has(part) and other.choices.get(part) != bundle.choices.get(part)
@@ -31,6 +44,14 @@ pub spec fn is_workable(set: [Bundle], build: Choices, rules: [Rule], start: Cho
       build.get(part) == start.get(part) or any bundle in set { bundle.choices.has(part) }
     })
     and every rule in rules { satisfies(build, rule) }
+}
+
+spec fn has_no_workable_set(rules: [Rule], start: Choices, bundles: [Bundle]) -> Bool {
+  every set: List<Bundle> {
+    every build: Choices {
+      not ((every member in set { bundles.has(member) }) and is_workable(set, build, rules, start))
+    }
+  }
 }
 
 // No workable set is better. One that has a bundle that isn't accepted lacks a higher one that is.
@@ -50,16 +71,33 @@ spec fn is_best(accepted: [Bundle], rules: [Rule], start: Choices, bundles: [Bun
 
 // `bundles` is in priority order, and so are the outcome's lists.
 pub fn merge(rules: [Rule], start: Choices, bundles: [Bundle]) -> Outcome {
-  require rules.all(rule => rule.allows(start))
+  require rules.all(rule => rule.can_judge(start))
+
+  // Each rule that the chair broke as it came in is recorded once, in order, and no other is.
+  spec recorded = result.came_in_breaking
+  claim are_broken(recorded, rules, start)
+  claim every i in 1..recorded.size { recorded[i - 1] < recorded[i] }
 
   // The build satisfies every rule.
-  claim every rule in rules { satisfies(result.build, rule) }
+  claim if result.build is some(build) {
+    every rule in rules { satisfies(build, rule) }
+  }
 
   // An accepted bundle is in the build whole, and nothing else has changed it.
-  claim every bundle in result.accepted { includes(result.build, bundle.choices) }
-  claim every part: Text {
-    result.build.get(part) == start.get(part)
-      or any bundle in result.accepted { bundle.choices.has(part) }
+  claim every bundle in result.accepted {
+    result.build is some(build) and includes(build, bundle.choices)
+  }
+
+  claim if result.build is some(build) {
+    every part: Text {
+      build.get(part) == start.get(part)
+        or any bundle in result.accepted { bundle.choices.has(part) }
+    }
+  }
+
+  // A chair only lacks a build if it came in breaking a rule, and nothing on offer repairs it.
+  claim if result.build is none {
+    not recorded.is_empty() and has_no_workable_set(rules, start, bundles)
   }
 
   // No bundle is dropped, and none is made up.
@@ -68,24 +106,24 @@ pub fn merge(rules: [Rule], start: Choices, bundles: [Bundle]) -> Outcome {
   // A bundle is held only if no workable set has both it and all the accepted bundles above it.
   claim is_best(result.accepted, rules, start, bundles)
 
-  // A bundle is held only for clashes with the final build, and it names them.
+  // A bundle is held only for clashes with the final build, or if there's none, with the chair as
+  // it came in. It names them.
   claim every held in result.held {
     not held.clashes.is_empty()
-      and every clash in held.clashes { explains(clash, held.bundle, rules, result) }
+      and every clash in held.clashes { explains(clash, held.bundle, rules, start, result) }
   }
 
   // What counts as chosen, here and below, is just what the accepted bundles chose. They're the
   // bundles whose choices were all made, and both lists keep the priority order.
-  spec expected = settle(rules, start, [], bundles)
-  claim identical(result.build, expected.build) and includes(expected.build, expected.chosen)
+  spec expected = settle(rules, start, broken_rules(rules, start), bundles)
+  claim identical(result.build else start, expected.build)
+  claim (result.build is not none) == expected.broken.is_empty()
+  claim includes(expected.build, expected.chosen)
   claim is_whole_bundles(expected.chosen, result.accepted)
-  claim identical(
-    result.accepted,
-    bundles.filter(bundle => includes(expected.chosen, bundle.choices)),
-  )
+  claim identical(result.accepted, bundles.filter(bundle => accepts(expected, bundle)))
   claim identical(
     result.held.map(held => held.bundle),
-    bundles.filter(bundle => not includes(expected.chosen, bundle.choices)),
+    bundles.filter(bundle => not accepts(expected, bundle)),
   )
 
   // No reason for holding a bundle is left out.
@@ -105,18 +143,16 @@ pub fn merge(rules: [Rule], start: Choices, bundles: [Bundle]) -> Outcome {
     result.accepted.first() == top
   }
 
-  standing = settle(rules, start, [], bundles)
+  came_in_breaking = broken_rules(rules, start)
+  standing = settle(rules, start, came_in_breaking, bundles)
   proof only_chosen_changes(standing, rules, start, bundles)
   proof first_gets_in(standing, rules, start, bundles)
   var accepted = List<Bundle>(), held = List<Held>()
   for at, bundle in bundles {
-    invariant identical(
-      accepted,
-      bundles[..at].filter(each => includes(expected.chosen, each.choices)),
-    )
+    invariant identical(accepted, bundles[..at].filter(each => accepts(expected, each)))
     invariant identical(
       held.map(each => each.bundle),
-      bundles[..at].filter(each => not includes(expected.chosen, each.choices)),
+      bundles[..at].filter(each => not accepts(expected, each)),
     )
 
     invariant every each in held {
@@ -126,7 +162,7 @@ pub fn merge(rules: [Rule], start: Choices, bundles: [Bundle]) -> Outcome {
 
     clashes = standing.clashes(rules, bundle.choices)
     proof fits_if_chosen(at, standing, rules, start, bundles)
-    prove clashes.is_empty() == includes(expected.chosen, bundle.choices)
+    prove clashes.is_empty() == accepts(expected, bundle)
     if clashes.is_empty() { accepted.push(bundle) } else { held.push(Held { bundle, clashes }) }
   }
 
@@ -135,13 +171,13 @@ pub fn merge(rules: [Rule], start: Choices, bundles: [Bundle]) -> Outcome {
     any taken in accepted { taken.choices.get(part) == value }
   }
 
-  prove every each in held {
-    every clash in each.clashes {
-      explains(clash, each.bundle, rules, Outcome { build: standing.build, accepted, held })
-    }
+  build: Choices? = if standing.broken.is_empty() { standing.build } else { none }
+  outcome = Outcome { came_in_breaking, build, accepted, held }
+  prove every each in outcome.held {
+    every clash in each.clashes { explains(clash, each.bundle, rules, start, outcome) }
   }
 
-  Outcome { build: standing.build, accepted, held }
+  outcome
 }
 
 // Lower bundles only take from what the first `count` would get by themselves to let in a bundle
@@ -152,7 +188,7 @@ pub proof fn lower_only_displaces_for_higher(
   bundles: [Bundle],
   count: Size,
 ) {
-  require count <= bundles.size, rules.all(rule => rule.allows(start))
+  require count <= bundles.size, rules.all(rule => rule.can_judge(start))
   claim if merge(rules, start, bundles[..count]) returns alone
       and merge(rules, start, bundles) returns together {
     every at, bundle in bundles {
@@ -164,8 +200,8 @@ pub proof fn lower_only_displaces_for_higher(
     }
   }
 
-  if merge(rules, start, bundles[..count]) returns alone {
-    prove is_workable(alone.accepted, alone.build, rules, start)
+  if merge(rules, start, bundles[..count]) returns alone and alone.build is some(build) {
+    prove is_workable(alone.accepted, build, rules, start)
     prove every member in alone.accepted { bundles.has(member) }
   }
 }
@@ -187,7 +223,7 @@ proof fn first_gets_in(standing: Standing, rules: [Rule], start: Choices, bundle
   claim if bundles.size > 0
       and overlay(start, bundles[0].choices) returns build
       and every rule in rules { satisfies(build, rule) } {
-    includes(standing.chosen, bundles[0].choices)
+    accepts(standing, bundles[0])
   }
 
   if bundles.size > 0
@@ -207,7 +243,7 @@ proof fn fits_if_chosen(
   require is_settled(standing, rules, start, bundles), 0 <= at < bundles.size
 
   spec wanted = bundles[at].choices
-  claim if would_fit(wanted, rules, standing) { includes(standing.chosen, wanted) }
+  claim if would_fit(wanted, rules, standing) { accepts(standing, bundles[at]) }
 
   only_chosen_changes(standing, rules, start, bundles)
   if would_fit(wanted, rules, standing) {
@@ -229,12 +265,13 @@ proof fn chosen_are_best(
   bundles: [Bundle],
 ) {
   require is_settled(standing, rules, start, bundles)
-  require identical(accepted, bundles.filter(bundle => includes(standing.chosen, bundle.choices)))
+  require identical(accepted, bundles.filter(bundle => accepts(standing, bundle)))
   claim is_best(accepted, rules, start, bundles)
   claim is_whole_bundles(standing.chosen, accepted)
+  claim standing.broken.is_empty() or has_no_workable_set(rules, start, bundles)
 
   prove every bundle in bundles {
-    if includes(standing.chosen, bundle.choices) { accepted.has(bundle) }
+    if accepts(standing, bundle) { accepted.has(bundle) }
   }
 
   prove every set: List<Bundle> {

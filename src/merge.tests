@@ -3,19 +3,19 @@ import ./samples { choices, hip_room, seat_fits_frame }
 fn start() -> Choices { choices(`{"frame": "standard", "seat": 400, "hips": 380}`) }
 
 // Each bundle is named by its position.
-fn merged(wishes: [Choices]) -> Outcome {
+fn merged(wishes: [Choices], came_in: Choices = start()) -> Outcome {
   var bundles = List<Bundle>()
   for at, wanted in wishes {
     bundles.push(Bundle { name: "{at}", author: "fitter", chair: "A", rank: 0, choices: wanted })
   }
 
-  merge([seat_fits_frame(), hip_room()], start(), bundles)
+  merge([seat_fits_frame(), hip_room()], came_in, bundles)
 }
 
 fn Outcome.held_names(self) -> List<Text> { @held.map(held => held.bundle.name) }
 
 test "with no bundles, the build is the one that the chair came with" {
-  expect merged([]) == Outcome { build: start(), accepted: [], held: [] }
+  expect merged([]) == Outcome { came_in_breaking: [], build: start(), accepted: [], held: [] }
 }
 
 test "of a wider seat and a narrower frame, the first is accepted" {
@@ -62,6 +62,21 @@ test "two bundles that only fit together are both accepted" {
 test "a bundle that confirms a starting value protects it" {
   outcome = merged([choices(`{"seat": 400}`), choices(`{"seat": 440}`)])
   expect outcome.build == start() and outcome.held_names() == ["1"]
+}
+
+fn donated() -> Choices { choices(`{"frame": "narrow", "seat": 440, "hips": 440}`) }
+
+test "a repaired chair keeps the record of what it broke" {
+  outcome = merged([choices(`{"hips": 400}`), choices(`{"frame": "wide"}`)], donated())
+  expect outcome.build == choices(`{"frame": "wide", "seat": 440, "hips": 400}`)
+  expect outcome.came_in_breaking == [0, 1] and outcome.held.is_empty()
+}
+
+test "a chair that's only partly repaired has no build, and every bundle is held" {
+  outcome = merged([choices(`{"frame": "wide"}`), Map()], donated())
+  expect outcome.build is none and outcome.accepted.is_empty()
+  expect outcome.came_in_breaking == [0, 1]
+  expect outcome.held.map(held => held.clashes.size) == [1, 2]
 }
 
 // A slow model of the same two rules, which shares no code with the merge.

@@ -1,6 +1,6 @@
 // The tablets and the messages on their way between them. The caller chooses what happens next, so
 // what holds here holds for every order of deliveries, losses and crashes.
-import ./compatibility { satisfies }
+import ./compatibility { has_parts }
 import ./edits { Edit, Log, outcomes }
 import ./tablet { Excerpt, Tablet, is_faithful }
 import ./workshop { Workshop }
@@ -37,7 +37,7 @@ spec fn own_log(tablets: [Tablet], id: Size) -> [Edit] {
 // same builds and hold back the same bundles.
 pub proof fn same_edits_same_builds(workshop: Workshop, network: Network, a: Size, b: Size) {
   require every _, start in workshop.chairs {
-    every rule in workshop.rules { satisfies(start, rule) }
+    every rule in workshop.rules { has_parts(start, rule) }
   }
 
   require a < network.tablets.size, b < network.tablets.size

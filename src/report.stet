@@ -7,7 +7,8 @@ import ./parts { Choices, Range, Value }
 import ./ways { Ways }
 import ./workshop { Workshop }
 
-// What the lines about one chair are drawn from.
+// What the lines about one chair are drawn from. With no build, clashes are with the chair as it
+// came in.
 data Sheet { workshop: read Workshop, build: read Choices, choosers: Map<Text, List<Text>> }
 
 // If there are `ways`, they're for the outcome's held bundles, in the same order.
@@ -22,12 +23,13 @@ pub fn describe_chair(
     for part, _ in bundle.choices { choosers.get_or_insert(part, []).push(label(bundle)) }
   }
 
-  sheet = Sheet { workshop, build: outcome.build, choosers }
-  rows = sheet.in_order(outcome.build).map(((part, value)) => {
-    sheet.row(part, value, choosers.get(part).map(all => all.join(", ")) else as_it_came)
-  })
+  var text = "Chair {chair}\n"
+  for at in outcome.came_in_breaking {
+    text += "  came in breaking \"{workshop.rules[at].name()}\"\n"
+  }
 
-  var text = "Chair {chair}\n" + indented(2, rows)
+  sheet = Sheet { workshop, build: outcome.build else workshop.chairs[chair], choosers }
+  text += if outcome.build is none { no_build } else { sheet.describe_build() }
   for at, held in outcome.held {
     text += "\n" + sheet.describe_held(held)
     if ways is some(all) { text += sheet.describe_ways(all[at]) }
@@ -37,11 +39,20 @@ pub fn describe_chair(
 }
 
 const as_it_came = "as it came in"
+const no_build = "  no build yet: no set of bundles repairs it\n"
 
 fn label(bundle: Bundle) -> Text { "\"{bundle.name}\" ({bundle.author})" }
 
 fn indented(width: Size, rows: [List<Text>]) -> Text {
   unicode.format_table(rows, []).lines().map(line => "{" ".repeat(width)}{line}\n").join("")
+}
+
+fn Sheet.describe_build(self) -> Text {
+  rows = @in_order(@build).map(((part, value)) => {
+    @row(part, value, @choosers.get(part).map(all => all.join(", ")) else as_it_came)
+  })
+
+  indented(2, rows)
 }
 
 fn Sheet.describe_held(self, held: Held) -> Text {

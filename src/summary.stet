@@ -8,17 +8,18 @@ import ./tablet { Tablet }
 import ./ways { Ways, all_ways }
 import ./workshop { Workshop }
 
-// All is settled if every edit is saved, every tablet has it, and no bundle is held.
+// All is settled if every edit is saved, every tablet has it, every chair has a build, and no
+// bundle is held.
 pub data Summary { text: Text, is_settled: Bool }
 
-// The tablet has every edit that any tablet's user has asked for, and holds no bundle back.
+// The tablet has every edit that any tablet's user has asked for, and no chair needs anything.
 spec fn is_settled_on(tablet: Tablet, workshop: Workshop, simulation: Simulation) -> Bool {
   identical(tablet.logs, simulation.devices.map(device => device.asked))
-    and holds_nothing(outcomes(workshop, tablet.logs))
+    and needs_nothing(outcomes(workshop, tablet.logs))
 }
 
-spec fn holds_nothing(chairs: Map<Text, Outcome>) -> Bool {
-  every _, outcome in chairs { outcome.held.is_empty() }
+spec fn needs_nothing(chairs: Map<Text, Outcome>) -> Bool {
+  every _, outcome in chairs { outcome.build is not none and outcome.held.is_empty() }
 }
 
 pub fn summarize(workshop: Workshop, simulation: Simulation, shows_ways: Bool) -> Summary {
@@ -30,7 +31,7 @@ pub fn summarize(workshop: Workshop, simulation: Simulation, shows_ways: Bool) -
   groups = simulation.network.groups()
   for at, tablets in groups {
     invariant is_settled == every group in groups[..at] {
-      every tablet in group { holds_nothing(outcomes(workshop, tablet.logs)) }
+      every tablet in group { needs_nothing(outcomes(workshop, tablet.logs)) }
     }
 
     shown = summarize_group(workshop, simulation, tablets, shows_ways)
@@ -38,10 +39,10 @@ pub fn summarize(workshop: Workshop, simulation: Simulation, shows_ways: Bool) -
     if not shown.is_settled { is_settled = false }
   }
 
-  spec nothing_held = is_settled
+  spec nothing_needed = is_settled
   var closing = ""
   for id, name in workshop.tablets {
-    invariant is_settled == (nothing_held and every done in 0..id { is_saved(simulation, done) })
+    invariant is_settled == (nothing_needed and every done in 0..id { is_saved(simulation, done) })
 
     unsaved = simulation.unsaved(id)
     for change in unsaved {
@@ -74,7 +75,7 @@ fn summarize_group(
   proved require tablets.size > 0
     and every tablet in tablets { identical(tablet.logs, tablets[0].logs) }
   claim every tablet in tablets {
-    result.is_settled == holds_nothing(outcomes(workshop, tablet.logs))
+    result.is_settled == needs_nothing(outcomes(workshop, tablet.logs))
   }
 
   // A build that's shown under a tablet's name is the one that its own edits give.
@@ -94,11 +95,11 @@ fn summarize_group(
     text += "\n" + describe_chair(workshop, chair, outcome, ways.get(chair))
   }
 
-  Summary { text, is_settled: held == 0 }
+  Summary { text, is_settled: held == 0 and chairs.all((_, outcome) => outcome.build is not none) }
 }
 
 fn count_held(chairs: Map<Text, Outcome>) -> Int {
-  claim (result == 0) == holds_nothing(chairs)
+  claim (result == 0) == every _, outcome in chairs { outcome.held.is_empty() }
 
   chairs.map((_, outcome) => outcome.held.size).sum()
 }

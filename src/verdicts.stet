@@ -6,7 +6,7 @@ import ./parts { Choices, includes }
 import ./search { has_no_way_in, is_possible, is_settled, is_whole_bundles }
 
 pub spec fn accepts(standing: Standing, bundle: Bundle) -> Bool {
-  includes(standing.chosen, bundle.choices)
+  standing.broken.is_empty() and includes(standing.chosen, bundle.choices)
 }
 
 // The build has each of these bundles that is accepted.
