@@ -1,8 +1,9 @@
 // Finds the simple ways in for each held bundle.
 import ./clashes { Standing }
+import ./compatibility { broken_rules }
 import ./edits { Log, queues }
 import ./merge { Bundle }
-import ./parts { Choices, has_all, overlay }
+import ./parts { Choices, overlay }
 import ./revisions { Revision, are_revisions, revisions }
 import ./search { is_settled, settle }
 import ./verdicts { accepts, is_chosen_by }
@@ -41,9 +42,9 @@ pub spec fn are_ways(
 }
 
 fn ways_in(workshop: Workshop, start: Choices, queue: [Bundle]) -> List<Ways> {
-  require workshop.rules.all(rule => rule.allows(start))
+  require workshop.rules.all(rule => rule.can_judge(start))
 
-  spec expected = settle(workshop.rules, start, [], queue)
+  spec expected = settle(workshop.rules, start, broken_rules(workshop.rules, start), queue)
   claim is_settled(expected, workshop.rules, start, queue)
   claim every ways in result { are_ways(ways, expected, workshop, start, queue) }
 
@@ -53,10 +54,11 @@ fn ways_in(workshop: Workshop, start: Choices, queue: [Bundle]) -> List<Ways> {
     queue.filter(bundle => not accepts(expected, bundle)),
   )
 
-  standing = settle(workshop.rules, start, [], queue)
-  if queue.all(bundle => has_all(standing.chosen, bundle.choices)) { return [] }
+  broken = broken_rules(workshop.rules, start)
+  standing = settle(workshop.rules, start, broken, queue)
+  if queue.all(bundle => standing.accepts(bundle.choices)) { return [] }
 
-  candidates = withdrawals(workshop.rules, start, queue, standing)
+  candidates = withdrawals(workshop.rules, start, broken, queue, standing)
   var found = List<Ways>(), above: Choices = Map()
   for at, bundle in queue {
     invariant is_chosen_by(above, queue[..at], standing)
@@ -65,7 +67,7 @@ fn ways_in(workshop: Workshop, start: Choices, queue: [Bundle]) -> List<Ways> {
       queue[..at].filter(each => not accepts(standing, each)),
     )
 
-    if has_all(standing.chosen, bundle.choices) {
+    if standing.accepts(bundle.choices) {
       above = overlay(above, bundle.choices)
     } else {
       ways = Ways {

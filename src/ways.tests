@@ -68,6 +68,22 @@ test "withdrawing a lower bundle helps if a higher one needs it" {
   ]
 }
 
+fn on_sand_tyres() -> Text { workshop_file.replace(`"tyres": "road"`, `"tyres": "sand"`) }
+
+test "until a chair is repaired, a way in has to make the repair" {
+  expect last_ways([`{"colour": "red"}`], on_sand_tyres())
+    == ["gets in if revised to tyres = road", "gets in if revised to brakes = extended"]
+  expect last_ways([`{"seat width": 480}`], on_sand_tyres()) == ["no simple way in"]
+}
+
+test "withdrawing the only repair lets nothing in" {
+  (repair, green) = (`{"brakes": "extended", "colour": "red"}`, `{"colour": "green"}`)
+  revise = "gets in if revised to colour = red"
+  expect last_ways([repair, green], on_sand_tyres()) == [revise]
+  expect last_ways([repair, green, `{"tyres": "road"}`], on_sand_tyres())
+    == [revise, `gets in if "0" (fitter) is withdrawn`]
+}
+
 // A workshop with one measurement, which is in one of two ranges and comes in at the first's end.
 fn two_ranges(first: (Int, Int), second: (Int, Int)) -> Text {
   """

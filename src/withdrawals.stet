@@ -1,6 +1,6 @@
 // What would come of withdrawing one accepted bundle.
 import ./clashes { Standing }
-import ./compatibility { Rule, satisfies }
+import ./compatibility { Rule, are_broken }
 import ./merge { Bundle }
 import ./parts { Choices, has_all, overlay }
 import ./search { is_settled, settle }
@@ -51,14 +51,15 @@ pub spec fn misses_none(
 
 // The withdrawals that could change anything, in the agreed order. A bundle that only repeats the
 // choices of accepted ones above it makes no difference, so there's at most one search for each
-// part, however many bundles there are.
+// part, however many bundles there are. `broken` is as for `settle`.
 pub fn withdrawals(
   rules: [Rule],
   start: Choices,
+  broken: [Size],
   queue: [Bundle],
   standing: Standing,
 ) -> List<Frozen<Withdrawal>> {
-  proved require every rule in rules { satisfies(start, rule) }
+  proved require are_broken(broken, rules, start)
   proved require is_settled(standing, rules, start, queue)
   claim every withdrawal in result { is_true(withdrawal, standing, rules, start, queue) }
   claim misses_none(result, queue.size, standing, rules, start, queue)
@@ -71,7 +72,7 @@ pub fn withdrawals(
     // Each bundle that's skipped is held already, or is shown below to make no difference.
     invariant misses_none(found, at, standing, rules, start, queue)
 
-    if not has_all(standing.chosen, bundle.choices) { continue }
+    if not standing.accepts(bundle.choices) { continue }
     if has_all(above, bundle.choices) {
       proof repeat_is_spare(at, above, standing, rules, start, queue)
       continue
@@ -80,10 +81,9 @@ pub fn withdrawals(
     above = overlay(above, bundle.choices)
     var rest = copy queue
     rest.remove(at)
-    after = settle(rules, start, [], rest)
-    would_hold = rest.filter(each => {
-      has_all(standing.chosen, each.choices) and not has_all(after.chosen, each.choices)
-    })
+    after = settle(rules, start, broken, rest)
+    would_hold =
+      rest.filter(each => standing.accepts(each.choices) and not after.accepts(each.choices))
 
     found.push(Frozen.of(Withdrawal { at, bundle, after, would_hold }))
   }
@@ -94,7 +94,7 @@ pub fn withdrawals(
 pub fn letting_in(held: Bundle, candidates: [Frozen<Withdrawal>]) -> List<Frozen<Withdrawal>> {
   claim identical(result, candidates.filter(withdrawal => accepts(withdrawal.after, held)))
 
-  candidates.filter(withdrawal => has_all(withdrawal.after.chosen, held.choices))
+  candidates.filter(withdrawal => withdrawal.after.accepts(held.choices))
 }
 
 // Each one that's listed gets the held bundle accepted, and each one that does is listed.

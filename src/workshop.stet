@@ -1,7 +1,7 @@
 // What every tablet is given before the day starts: the parts, the rules, the chairs as they came
 // in, and the agreed order.
 import json { Json }
-import ./compatibility { Cell, Limit, Rule, Table, satisfies }
+import ./compatibility { Cell, Limit, Rule, Table }
 import ./marks { without_marks }
 import ./parts { Choices, Name, Value }
 
@@ -26,7 +26,7 @@ pub fn refuse(message: Str) -> never { fail Mistake { message } }
 pub fn Workshop.read(source: [u8]) -> Workshop {
   claim if succeeds {
     every _, start in result.chairs {
-      every rule in result.rules { satisfies(start, rule) }
+      every name, _ in result.parts { start.has(name) }
     }
   }
 
@@ -81,20 +81,15 @@ fn Workshop.check_value(self, name: Str, value: Value) {
   }
 }
 
+// A chair may break rules as it comes in, since bundles can repair it.
 fn Workshop.check_start(self, start: Choices) {
   claim if succeeds {
-    every rule in @rules { satisfies(start, rule) }
+    every name, _ in @parts { start.has(name) }
   }
 
   @check_choices(start)
   for name, _ in @parts {
     if not start.has(name) { refuse("\"{name}\" is missing") }
-  }
-
-  for rule in @rules {
-    if not rule.allows(start) {
-      refuse("it breaks the rule \"{rule.name()}\" before any edit")
-    }
   }
 }
 

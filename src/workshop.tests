@@ -13,9 +13,12 @@ test "the sample workshop is read" {
   expect workshop.parts.get("seat width") == :measured_in("mm")
 }
 
-test "a chair has to come in with a whole build that satisfies the rules" {
-  expect mistake_after(`"seat width": 360`, `"seat width": 410`)
-    == `chair "Zarqa 4": it breaks the rule "the seat fits the frame" before any edit`
+test "a chair has to come in with a known value for each part, though they may break rules" {
+  expect mistake_after(`"seat width": 360`, `"seat width": 410`) == "nothing"
+  expect mistake_after(`"hip width": 330,`, `"hip width": 330, "bell": 1,`)
+    == `chair "Zarqa 4": there's no part "bell"`
+  expect mistake_after(`"frame": "narrow"`, `"frame": "bent"`)
+    == `chair "Zarqa 4": "frame" has no option "bent"`
   expect mistake_after(`"hip width": 330,`, "") == `chair "Zarqa 4": "hip width" is missing`
   expect mistake_after(`"frame": "narrow"`, `"frame": 3`)
     == `chair "Zarqa 4": "frame" takes one of its options, not a number`
