@@ -1,9 +1,11 @@
 // These tests run the real main on a simulated machine.
+import json
 import random
 import server/scenarios { CommandResult, run_command, write_file }
 import ./model { World }
+import ./parts
 import ./printout
-import ./samples { day_file, workshop_file }
+import ./samples { choices, day_file, sample_workshop, workshop_file }
 import ./worlds
 
 fn with_tool(scene: fn()) {
@@ -683,6 +685,271 @@ test "a withdrawal names the bundles that it would hold, and there may be no way
 
   with_tool(() => {
     expect run_events(events, options: "--ways") == CommandResult { exit_code: 1, stdout: printed }
+  })
+}
+
+// The sample's first chair, but for these differences.
+fn donated(differences: Str) -> Text {
+  json.encode(parts.overlay(sample_workshop().chairs["Irbid 17"], choices(differences)))
+}
+
+// Plays the events with no faults, with Mafraq 9 in place of the sample's first chair. The second
+// is only there if an event is for it.
+fn run_donated(came_in: Str, events: [Text], options: Str = "") -> CommandResult {
+  day = "[{events.join(", ")}]".replace("Irbid 17", "Mafraq 9")
+  zarqa = json.encode(sample_workshop().chairs["Zarqa 4"])
+  second = if day.contains("Zarqa 4") { ", \"Zarqa 4\": {zarqa}" } else { "" }
+  opening = workshop_file.cut_text(`"Irbid 17"`).0
+  write_file("workshop.json", "{opening}\"Mafraq 9\": {came_in}{second}}}")
+  write_file("day.json", day)
+  run_day("--drop 0 --crash 0 {options}")
+}
+
+const sand_tyres = `{"tyres": "sand"}`
+
+test "a repaired chair says what it came in breaking, and the day is settled" with scenarios {
+  events: List<Text> = [
+    bundle("09:00", "mechanic", "long levers", `{"brakes": "extended"}`),
+    bundle("09:10", "front desk", "green", `{"colour": "green"}`).replace("Irbid 17", "Zarqa 4"),
+  ]
+
+  printed = """
+    == fitter, mechanic, front desk: 2 edits, 0 bundles held
+
+    Chair Mafraq 9
+      came in breaking "the brakes reach the tyres"
+      frame       standard  as it came in
+      seat width  400 mm    as it came in
+      hip width   380 mm    as it came in
+      tyres       sand      as it came in
+      brakes      extended  "long levers" (mechanic)
+      colour      black     as it came in
+
+    Chair Zarqa 4
+      frame       narrow    as it came in
+      seat width  360 mm    as it came in
+      hip width   330 mm    as it came in
+      tyres       road      as it came in
+      brakes      extended  as it came in
+      colour      green     "green" (front desk)
+
+    All tablets have the same edits.
+    Simulated 47 messages, 0 dropped, and 0 crashes.
+
+    """
+
+  with_tool(() => {
+    expect run_donated(donated(sand_tyres), events)
+      == CommandResult { exit_code: 0, stdout: printed }
+  })
+}
+
+test "several bundles repair several rules, which are named in the workshop's order"
+    with scenarios {
+  events: List<Text> = [
+    bundle("09:00", "mechanic", "road tyres", `{"tyres": "road"}`),
+    bundle("09:05", "front desk", "red", `{"colour": "red"}`),
+    bundle("09:10", "fitter", "standard frame", `{"frame": "standard"}`),
+  ]
+
+  printed = """
+    == fitter, mechanic, front desk: 3 edits, 0 bundles held
+
+    Chair Mafraq 9
+      came in breaking "the seat fits the frame"
+      came in breaking "the brakes reach the tyres"
+      frame       standard  "standard frame" (fitter)
+      seat width  440 mm    as it came in
+      hip width   380 mm    as it came in
+      tyres       road      "road tyres" (mechanic)
+      brakes      push      as it came in
+      colour      red       "red" (front desk)
+
+    All tablets have the same edits.
+    Simulated 62 messages, 0 dropped, and 0 crashes.
+
+    """
+
+  with_tool(() => {
+    expect run_donated(donated(`{"frame": "narrow", "seat width": 440, "tyres": "sand"}`), events)
+      == CommandResult { exit_code: 0, stdout: printed }
+  })
+}
+
+test "two bundles share the repair of a limit" with scenarios {
+  events: List<Text> = [
+    bundle("09:00", "fitter", "wide seat", `{"seat width": 490}`),
+    bundle("09:20", "mechanic", "wide frame", `{"frame": "wide"}`),
+  ]
+
+  printed = """
+    == fitter, mechanic, front desk: 2 edits, 0 bundles held
+
+    Chair Mafraq 9
+      came in breaking "room at the hips"
+      frame       wide    "wide frame" (mechanic)
+      seat width  490 mm  "wide seat" (fitter)
+      hip width   470 mm  as it came in
+      tyres       road    as it came in
+      brakes      push    as it came in
+      colour      black   as it came in
+
+    All tablets have the same edits.
+    Simulated 86 messages, 0 dropped, and 0 crashes.
+
+    """
+
+  with_tool(() => {
+    expect run_donated(donated(`{"hip width": 470}`), events)
+      == CommandResult { exit_code: 0, stdout: printed }
+  })
+}
+
+test "a low repair displaces a higher bundle that's in its way" with scenarios {
+  events: List<Text> = [
+    bundle("09:00", "fitter", "keep the brakes", `{"brakes": "push"}`),
+    bundle("09:05", "mechanic", "long levers", `{"brakes": "extended"}`),
+  ]
+
+  printed = """
+    == fitter, mechanic, front desk: 2 edits, 1 bundle held
+
+    Chair Mafraq 9
+      came in breaking "the brakes reach the tyres"
+      frame       standard  as it came in
+      seat width  400 mm    as it came in
+      hip width   380 mm    as it came in
+      tyres       sand      as it came in
+      brakes      extended  "long levers" (mechanic)
+      colour      black     as it came in
+
+      HELD "keep the brakes" (fitter): brakes = push
+        breaks the rule that a part has one value
+          brakes  push      this bundle
+          brakes  extended  "long levers" (mechanic)
+        breaks "the brakes reach the tyres"
+          brakes  push  this bundle
+          tyres   sand  as it came in
+        gets in, ahead of lower bundles, if revised to tyres = road
+        gets in if revised to brakes = extended
+
+    All tablets have the same edits.
+    Simulated 38 messages, 0 dropped, and 0 crashes.
+
+    """
+
+  with_tool(() => {
+    expect run_donated(donated(sand_tyres), events, "--ways")
+      == CommandResult { exit_code: 1, stdout: printed }
+  })
+}
+
+test "a revision may change the repair, which has its ways in like any bundle" with scenarios {
+  events: List<Text> = [
+    bundle("09:00", "mechanic", "wide frame", `{"frame": "wide"}`),
+    bundle("09:05", "fitter", "new frame", `{"frame": "wide"}`),
+    revision("09:30", "fitter", "new frame", `{"frame": "standard"}`),
+  ]
+
+  printed = """
+    == fitter, mechanic, front desk: 3 edits, 1 bundle held
+
+    Chair Mafraq 9
+      came in breaking "the seat fits the frame"
+      frame       standard  "new frame" (fitter)
+      seat width  440 mm    as it came in
+      hip width   380 mm    as it came in
+      tyres       road      as it came in
+      brakes      push      as it came in
+      colour      black     as it came in
+
+      HELD "wide frame" (mechanic): frame = wide
+        breaks the rule that a part has one value
+          frame  wide      this bundle
+          frame  standard  "new frame" (fitter)
+        gets in if revised to frame = standard
+        gets in if "new frame" (fitter) is withdrawn
+
+    All tablets have the same edits.
+    Simulated 117 messages, 0 dropped, and 0 crashes.
+
+    """
+
+  with_tool(() => {
+    expect run_donated(donated(`{"frame": "narrow", "seat width": 440}`), events, "--ways")
+      == CommandResult { exit_code: 1, stdout: printed }
+  })
+}
+
+test "a donated chair with a part missing is still a mistake" with scenarios {
+  came_in =
+    `{"frame": "standard", "seat width": 400, "hip width": 380, "tyres": "sand", "brakes": "push"}`
+  events: List<Text> = [bundle("09:00", "mechanic", "long levers", `{"brakes": "extended"}`)]
+  with_tool(() => {
+    expect run_donated(came_in, events)
+      == refusal(`workshop.json: chair "Mafraq 9": "colour" is missing`)
+  })
+}
+
+test "a chair that nobody has repaired has no build, and the day isn't settled" with scenarios {
+  events: List<Text> = [
+    bundle("09:10", "front desk", "green", `{"colour": "green"}`).replace("Irbid 17", "Zarqa 4"),
+  ]
+
+  printed = """
+    == fitter, mechanic, front desk: 1 edit, 0 bundles held
+
+    Chair Mafraq 9
+      came in breaking "the brakes reach the tyres"
+      no build yet: no set of bundles repairs it
+
+    Chair Zarqa 4
+      frame       narrow    as it came in
+      seat width  360 mm    as it came in
+      hip width   330 mm    as it came in
+      tyres       road      as it came in
+      brakes      extended  as it came in
+      colour      green     "green" (front desk)
+
+    All tablets have the same edits.
+
+    """
+
+  with_tool(() => {
+    ended = run_donated(donated(sand_tyres), events, each("", "--ways"))
+    expect without_tally(ended.stdout) == printed and ended.exit_code == 1 and ended.stderr == ""
+  })
+}
+
+test "once its only repair is withdrawn, a chair's other bundles are held" with scenarios {
+  events: List<Text> = [
+    bundle("09:00", "mechanic", "long levers", `{"brakes": "extended"}`),
+    bundle("09:05", "front desk", "red", `{"colour": "red"}`),
+    withdrawal("10:00", "mechanic", "long levers"),
+  ]
+
+  printed = """
+    == fitter, mechanic, front desk: 3 edits, 1 bundle held
+
+    Chair Mafraq 9
+      came in breaking "the brakes reach the tyres"
+      no build yet: no set of bundles repairs it
+
+      HELD "red" (front desk): colour = red
+        breaks "the brakes reach the tyres"
+          tyres   sand  as it came in
+          brakes  push  as it came in
+        gets in if revised to tyres = road
+        gets in if revised to brakes = extended
+
+    All tablets have the same edits.
+
+    """
+
+  with_tool(() => {
+    expect run_donated(donated(sand_tyres), events, "--until 09:50").exit_code == 0
+    ended = run_donated(donated(sand_tyres), events, "--ways")
+    expect without_tally(ended.stdout) == printed and ended.exit_code == 1
   })
 }
 
