@@ -994,3 +994,32 @@ test "for any day, faults and stop, the report and the exit code are the model's
     }
   )
 }
+
+// What's printed for each of the other chairs, in each group of tablets.
+fn other_chairs(world: World, chair: Int, options: Str) -> List<Text> {
+  write_file("workshop.json", worlds.workshop_json(world))
+  write_file("day.json", worlds.day_json(world))
+  var sections = List<Text>(), is_other = false
+  for block in run_day(options).stdout.split_text("\n\n") {
+    if not block.starts_with("  HELD ") {
+      is_other = block.starts_with("Chair ") and not block.starts_with("Chair chair {chair}\n")
+    }
+
+    if is_other { sections.push(block) }
+  }
+
+  sections
+}
+
+test "however one chair comes in, the others are printed the same" (seed: Int) with scenarios {
+  var rng = random.stream(seed, 1)
+  with_tool(
+    () => for world in worlds.drawn(seed, 5) {
+      chair = rng.below(world.chairs.size)
+      options = "--ways --until {worlds.clock(worlds.first_minute + rng.below(90))}"
+      others = other_chairs(world, chair, options)
+      expect others.size >= world.chairs.size - 1
+      expect other_chairs(worlds.with_donation(edit rng, world, chair), chair, options) == others
+    }
+  )
+}

@@ -68,7 +68,8 @@ pub fn World.edits(self, tablet: Int, until: Int = 24 * 60) -> List<Step> {
   own.map(event => event.step).filter(step => step is :propose(_) | :revise(_, _) | :withdraw(_))
 }
 
-pub data Verdict { build: Levels, accepted: List<Bundle>, held: List<Bundle> }
+// If no set is workable, `build` is the chair as it came in, and mustn't be shown.
+pub data Verdict { is_workable: Bool, build: Levels, accepted: List<Bundle>, held: List<Bundle> }
 
 // What a tablet that knows of these edits makes of a chair.
 pub fn World.verdict(self, chair: Int, edits: [Step]) -> Verdict {
@@ -86,9 +87,10 @@ pub fn World.verdict(self, chair: Int, edits: [Step]) -> Verdict {
 
 // `open` is in the agreed order.
 pub fn World.verdict_on(self, chair: Int, open: [Bundle]) -> Verdict {
-  accepted = @best_set(chair, [], open) else panic("the empty set is workable")
+  best = @best_set(chair, [], open)
+  accepted = best else []
   held = open.filter(bundle => not accepted.has(bundle))
-  Verdict { build: @build_with(chair, accepted), accepted, held }
+  Verdict { is_workable: best is not none, build: @build_with(chair, accepted), accepted, held }
 }
 
 fn as_revised(bundle: Bundle, edits: [Step]) -> Bundle {

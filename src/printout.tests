@@ -46,6 +46,7 @@ pub fn check(output: Str, world: World, until: Int, counts: [List<Int>], shows_w
     )
     for chair, verdict in verdicts { printout.check_chair(world, chair, verdict, shows_ways) }
     if held > 0 or known.size < asked.sum(edits => edits.size) { exit_code = 1 }
+    if verdicts.any(verdict => not verdict.is_workable) { exit_code = 1 }
   }
 
   for id in ids {
@@ -68,15 +69,27 @@ pub fn check(output: Str, world: World, until: Int, counts: [List<Int>], shows_w
 
 fn Printout.check_chair(edit self, world: World, chair: Int, verdict: Verdict, shows_ways: Bool) {
   @expect_line("Chair chair {chair}")
-  for part in 0..world.parts.size {
-    all = choosers(world, verdict, part)
-    source = if all.is_empty() { "as it came in" } else { all.join(", ") }
-    @expect_line(row(world, part, verdict.build[part], source))
+  for at, rule in world.rules {
+    if not rule.holds(world.chairs[chair]) { @expect_line("came in breaking \"rule {at}\"") }
+  }
+
+  if verdict.is_workable {
+    @check_build(world, verdict)
+  } else {
+    @expect_line("no build yet: no set of bundles repairs it")
   }
 
   for bundle in verdict.held {
     @check_held(world, verdict, bundle)
     if shows_ways { @check_ways(world, verdict, bundle) }
+  }
+}
+
+fn Printout.check_build(edit self, world: World, verdict: Verdict) {
+  for part in 0..world.parts.size {
+    all = choosers(world, verdict, part)
+    source = if all.is_empty() { "as it came in" } else { all.join(", ") }
+    @expect_line(row(world, part, verdict.build[part], source))
   }
 }
 
@@ -148,6 +161,7 @@ fn Printout.check_held(edit self, world: World, verdict: Verdict, bundle: Bundle
     detail = if rule is :limit(sum) { ": {sum_in_words(world, sum, trial)}" } else { "" }
     @expect_line("breaks \"rule {at}\"{detail}")
     blamed = @read_blame(world, verdict, bundle)
+    if rule.holds(verdict.build) { expect blamed.any((part, _) => bundle.levels.has(part)) }
     check_blame(rule, blamed, bundle)
     check_others_blamed(rule, blamed, bundle, verdict)
   }
@@ -172,7 +186,6 @@ fn Printout.read_blame(edit self, world: World, verdict: Verdict, bundle: Bundle
 }
 
 fn check_blame(rule: Rule, blamed: Levels, bundle: Bundle) {
-  expect blamed.any((part, _) => bundle.levels.has(part))
   match rule {
     :limit(sum) => expect blamed.keys().sorted() == (sum.add + sum.subtract).sorted()
     :table(parts, _) => {

@@ -40,7 +40,8 @@ pub fn expect_final(world: World, outcomes: Map<Text, Outcome>) {
       == verdict.accepted.map(each => (world.tablets[each.tablet], each.name()))
     expect outcome.held.map(each => (each.bundle.author, each.bundle.name))
       == verdict.held.map(each => (world.tablets[each.tablet], each.name()))
-    expect outcome.build == choices(levels_json(world, verdict.build))
+    build = choices(levels_json(world, verdict.build))
+    expect outcome.build == if verdict.is_workable { build } else { none }
   }
 }
 
@@ -56,8 +57,19 @@ fn draw(edit rng: Rng) -> World {
   chairs = List.filled_by(1 + rng.below(3), _ => draw_levels(edit rng, parts.size, parts.size))
   rules = List.filled_by(rng.below(5), _ => draw_rule(edit rng, parts, chairs))
   var world = World { tablets, parts, rules, chairs, events: [] }
+  for chair in 0..chairs.size {
+    if rng.chance(0.4) { world = with_donation(edit rng, world, chair) }
+  }
+
   world.events = draw_events(edit rng, world)
   world
+}
+
+// The chair comes in with some other levels, which may break rules.
+pub fn with_donation(edit rng: Rng, world: World, chair: Int) -> World {
+  var chairs = copy world.chairs
+  chairs[chair] = model.changed(chairs[chair], draw_choices(edit rng, world))
+  World { ..world, chairs }
 }
 
 fn positions(count: Int) -> List<Int> { List.filled_by(count, at => Int(at)) }
@@ -72,7 +84,7 @@ fn draw_choices(edit rng: Rng, world: World) -> Levels {
   draw_levels(edit rng, world.parts.size, size)
 }
 
-// Every chair satisfies the rule as it comes in.
+// Each of these chairs satisfies the rule.
 fn draw_rule(edit rng: Rng, parts: [Part], chairs: [Levels]) -> Rule {
   unit = parts[rng.below(parts.size)].unit
   if unit is none or rng.chance(0.3) { return draw_table(edit rng, parts.size, chairs) }
