@@ -225,9 +225,7 @@ fn Search.find(
     if not @narrow(edit domains) { return none }
 
     guess = domains.nearest(known)
-    flawed = @flawed_parts(guess, known, broken)
-    if flawed.is_empty() { return guess }
-
+    flawed = @flawed_parts(guess, known, broken) else return guess
     part = @part_to_try(domains, flawed, dead_ends) else {
       // The guess was the only build left.
       prove every build: Choices { not (@allows(build) and is_within(build, domains)) } by {
@@ -257,24 +255,31 @@ proof fn same_verdict(a: Choices, b: Choices, rules: [Rule], start: Choices, bun
   }
 }
 
-// The parts of the rules that a guess breaks, or if there are none, its unchosen changes.
-fn Search.flawed_parts(self, guess: Choices, known: Choices, broken: [Size]) -> Set<Text> {
+// The parts of the rules that a guess breaks, or if there are none, its unchosen changes. It's none
+// if nothing is wrong.
+fn Search.flawed_parts(self, guess: Choices, known: Choices, broken: [Size]) -> Set<Text>? {
   proved require are_broken(broken, @rules, known)
-  claim result.is_empty() == @allows(guess)
+  claim (result is none) == @allows(guess)
 
   // A table can be long, so it's only searched if the guess has changed one of its parts.
   claim before Rule.allows(rule, _) {
     any part: Text { reads(rule, part) and guess.get(part) != known.get(part) }
   }
 
-  var flawed = Set<Text>()
+  var flawed = Set<Text>(), is_sound = true
   for at, rule in @rules {
-    invariant flawed.is_empty() == every done in @rules[..at] { satisfies(guess, done) }
+    invariant is_sound == every done in @rules[..at] { satisfies(guess, done) }
 
-    if not rule.now_allows(known, not broken.has(at), guess) { flawed.extend(rule.parts()) }
+    if not rule.now_allows(known, not broken.has(at), guess) {
+      is_sound = false
+      flawed.extend(rule.parts())
+    }
   }
 
-  if flawed.is_empty() { @unchosen_changes(guess) } else { flawed }
+  if not is_sound { return flawed }
+
+  unchosen = @unchosen_changes(guess)
+  if unchosen.is_empty() { none } else { unchosen }
 }
 
 // The parts that a guess changes without having all of any bundle that chose them.

@@ -64,3 +64,8 @@ test "with no whole repair, nothing is chosen and the rule stays broken" {
   expect standing(not_over_zero, over_by_two, wishes)
     == Standing { build: choices(over_by_two), chosen: Map(), broken: [0] }
 }
+
+test "a rule that nothing can satisfy leaves no build, even if it reads no part" {
+  rules = `[{"type": "table", "name": "r", "parts": [], "rows": []}]`
+  expect standing(rules, `{"a": 0}`, [`{"a": 1}`]).broken == [0]
+}
