@@ -21,16 +21,14 @@ spec fn explains(
   clash: Clash,
   bundle: Bundle,
   rules: [Rule],
-  start: Choices,
-  outcome: Outcome,
+  build: Choices,
+  accepted: [Bundle],
 ) -> Bool {
   match clash {
     :breaks(at, choices) => at < rules.size
       and excludes(choices, rules[at])
-      and every part, value in choices {
-        (bundle.choices.get(part) else (outcome.build else start).get(part)) == value
-      }
-    :already_chosen(part) => bundle.choices.has(part) and any other in outcome.accepted {
+      and every part, value in choices { (bundle.choices.get(part) else build.get(part)) == value }
+    :already_chosen(part) => bundle.choices.has(part) and any other in accepted {
       other.choices.has(part) and other.choices.get(part) != bundle.choices.get(part)
     }
   }
@@ -109,13 +107,14 @@ pub fn merge(rules: [Rule], start: Choices, bundles: [Bundle]) -> Outcome {
   // A bundle is held only for clashes with the final build, or if there's none, with the chair as
   // it came in. It names them.
   claim every held in result.held {
-    not held.clashes.is_empty()
-      and every clash in held.clashes { explains(clash, held.bundle, rules, start, result) }
+    not held.clashes.is_empty() and every clash in held.clashes {
+      explains(clash, held.bundle, rules, result.build else start, result.accepted)
+    }
   }
 
   // What counts as chosen, here and below, is just what the accepted bundles chose. They're the
   // bundles whose choices were all made, and both lists keep the priority order.
-  spec expected = settle(rules, start, broken_rules(rules, start), bundles)
+  spec expected = settle(rules, start, recorded, bundles)
   claim identical(result.build else start, expected.build)
   claim (result.build is not none) == expected.broken.is_empty()
   claim includes(expected.build, expected.chosen)
@@ -149,10 +148,10 @@ pub fn merge(rules: [Rule], start: Choices, bundles: [Bundle]) -> Outcome {
   proof first_gets_in(standing, rules, start, bundles)
   var accepted = List<Bundle>(), held = List<Held>()
   for at, bundle in bundles {
-    invariant identical(accepted, bundles[..at].filter(each => accepts(expected, each)))
+    invariant identical(accepted, bundles[..at].filter(each => accepts(standing, each)))
     invariant identical(
       held.map(each => each.bundle),
-      bundles[..at].filter(each => not accepts(expected, each)),
+      bundles[..at].filter(each => not accepts(standing, each)),
     )
 
     invariant every each in held {
@@ -162,7 +161,7 @@ pub fn merge(rules: [Rule], start: Choices, bundles: [Bundle]) -> Outcome {
 
     clashes = standing.clashes(rules, bundle.choices)
     proof fits_if_chosen(at, standing, rules, start, bundles)
-    prove clashes.is_empty() == accepts(expected, bundle)
+    prove clashes.is_empty() == accepts(standing, bundle)
     if clashes.is_empty() { accepted.push(bundle) } else { held.push(Held { bundle, clashes }) }
   }
 
@@ -171,13 +170,14 @@ pub fn merge(rules: [Rule], start: Choices, bundles: [Bundle]) -> Outcome {
     any taken in accepted { taken.choices.get(part) == value }
   }
 
-  build: Choices? = if standing.broken.is_empty() { standing.build } else { none }
-  outcome = Outcome { came_in_breaking, build, accepted, held }
-  prove every each in outcome.held {
-    every clash in each.clashes { explains(clash, each.bundle, rules, start, outcome) }
+  prove every each in held {
+    every clash in each.clashes {
+      explains(clash, each.bundle, rules, standing.build, accepted)
+    }
   }
 
-  outcome
+  build: Choices? = if standing.broken.is_empty() { standing.build } else { none }
+  Outcome { came_in_breaking, build, accepted, held }
 }
 
 // Lower bundles only take from what the first `count` would get by themselves to let in a bundle
@@ -213,8 +213,10 @@ proof fn only_chosen_changes(standing: Standing, rules: [Rule], start: Choices, 
     standing.build.get(part) == (standing.chosen.get(part) else start.get(part))
   }
 
-  prove every bundle in bundles {
-    if includes(standing.build, bundle.choices) { includes(standing.chosen, bundle.choices) }
+  if standing.broken.is_empty() {
+    prove every bundle in bundles {
+      if includes(standing.build, bundle.choices) { includes(standing.chosen, bundle.choices) }
+    }
   }
 }
 

@@ -25,7 +25,7 @@ pub spec fn is_chosen_by(chosen: Choices, bundles: [Bundle], standing: Standing)
 
 // A bundle whose choices are all in the build is accepted.
 proof fn accepts_what_it_has(standing: Standing, rules: [Rule], start: Choices, queue: [Bundle]) {
-  require is_settled(standing, rules, start, queue)
+  require is_settled(standing, rules, start, queue), standing.broken.is_empty()
   claim every bundle in queue {
     includes(standing.build, bundle.choices) == accepts(standing, bundle)
   }
@@ -70,7 +70,9 @@ pub proof fn only_one_verdict(
   require is_settled(a, rules, start, queue), is_settled(b, rules, start, queue)
   claim every bundle in queue { accepts(a, bundle) == accepts(b, bundle) }
 
-  verdicts_match(queue.size, a, queue, b, queue, a.build, rules, start)
+  if a.broken.is_empty() and b.broken.is_empty() {
+    verdicts_match(queue.size, a, queue, b, queue, a.build, rules, start)
+  }
 }
 
 // A changed bundle is accepted if some possible build has both it and all that were accepted above
@@ -112,6 +114,7 @@ pub proof fn repeat_is_spare(
   queue: [Bundle],
 ) {
   require 0 <= gone < queue.size, is_settled(standing, rules, start, queue)
+  require standing.broken.is_empty()
   require is_chosen_by(above, queue[..gone], standing), includes(above, queue[gone].choices)
   claim is_settled(standing, rules, start, queue.without(gone))
 

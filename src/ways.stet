@@ -1,6 +1,6 @@
 // Finds the simple ways in for each held bundle.
 import ./clashes { Standing }
-import ./compatibility { broken_rules }
+import ./compatibility { are_broken, broken_rules }
 import ./edits { Log, queues }
 import ./merge { Bundle }
 import ./parts { Choices, overlay }
@@ -19,7 +19,8 @@ pub fn all_ways(workshop: Workshop, logs: [Log]) -> Map<Text, List<Ways>> {
   by_chair = queues(logs)
   var found = Map<Text, List<Ways>>()
   for chair, start in workshop.chairs {
-    found[chair] = ways_in(workshop, start, by_chair.get(chair) else [])
+    broken = broken_rules(workshop.rules, start)
+    found[chair] = ways_in(workshop, start, broken, by_chair.get(chair) else [])
   }
 
   found
@@ -41,10 +42,11 @@ pub spec fn are_ways(
     and are_withdrawals(ways.withdrawals, held, standing, workshop.rules, start, queue)
 }
 
-fn ways_in(workshop: Workshop, start: Choices, queue: [Bundle]) -> List<Ways> {
-  require workshop.rules.all(rule => rule.can_judge(start))
+// `broken` is as for `settle`.
+fn ways_in(workshop: Workshop, start: Choices, broken: [Size], queue: [Bundle]) -> List<Ways> {
+  proved require are_broken(broken, workshop.rules, start)
 
-  spec expected = settle(workshop.rules, start, broken_rules(workshop.rules, start), queue)
+  spec expected = settle(workshop.rules, start, broken, queue)
   claim is_settled(expected, workshop.rules, start, queue)
   claim every ways in result { are_ways(ways, expected, workshop, start, queue) }
 
@@ -54,7 +56,6 @@ fn ways_in(workshop: Workshop, start: Choices, queue: [Bundle]) -> List<Ways> {
     queue.filter(bundle => not accepts(expected, bundle)),
   )
 
-  broken = broken_rules(workshop.rules, start)
   standing = settle(workshop.rules, start, broken, queue)
   if queue.all(bundle => standing.accepts(bundle.choices)) { return [] }
 

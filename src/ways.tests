@@ -14,9 +14,8 @@ fn last_ways(wishes: [Str], file: Str = workshop_file) -> List<Text> {
   })
 
   outcome = merge.merge(workshop.rules, start, queue)
-  sections = describe_chair(workshop, chair, outcome, ways_in(workshop, start, queue))
-    .split_text("  HELD ")
-    .list()
+  ways = ways_in(workshop, start, outcome.came_in_breaking, queue)
+  sections = describe_chair(workshop, chair, outcome, ways).split_text("  HELD ").list()
   sections[sections.size - 1].lines()
     .filter(line => line.starts_with("    gets in") or line.starts_with("    no "))
     .map(line => Text(line.trim()))
