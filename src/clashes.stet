@@ -109,6 +109,7 @@ pub fn Standing.clashes(self, rules: [Rule], wanted: Choices) -> List<Clash> {
         not satisfies(@build, rules[at])
       }
     } by {
+      // They're excluded by the rule, and the build includes them.
       if clash is :breaks(at, choices) { no_build_has(choices, rules[at], @build) }
     }
   }

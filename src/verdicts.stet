@@ -124,7 +124,6 @@ pub proof fn repeat_is_spare(
     any bundle in rest { accepts(standing, bundle) and bundle.choices.has(part) }
   }
 
-  prove is_possible(standing.build, rules, start, rest)
   prove every at, bundle in rest {
     accepts(standing, bundle) or has_no_way_in(at, standing.chosen, rules, start, rest)
   } by {

@@ -81,7 +81,6 @@ fn ways_in(workshop: Workshop, start: Choices, broken: [Size], queue: [Bundle]) 
         lists_all(ways.withdrawals, candidates, bundle, standing, workshop.rules, start, queue)
       }
 
-      prove are_ways(ways, standing, workshop, start, queue)
       found.push(ways)
     }
   }
