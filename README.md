@@ -24,8 +24,27 @@ the same builds:
     tmp/main examples/workshop.json examples/day.json --until 10:30
     tmp/main examples/workshop.json examples/day.json --drop 70 --crash 10 --seed 2
 
-It exits with 0 if all is settled, 1 if a bundle is held or some tablet lacks an edit, 2 for a
-mistake in a file or an option, and 3 if the output was lost.
+It exits with 0 if all is settled, 1 if a bundle is held, a chair has no build or some tablet lacks an
+edit, 2 for a mistake in a file or an option, and 3 if the output was lost.
+
+## Chairs that arrive needing work
+
+A chair may break rules as it comes in, and ordinary bundles repair it. A line under its name records
+each rule that it broke, in the workshop's order, and stays after the repair:
+
+    Chair Mafraq 9
+      came in breaking "the brakes reach the tyres"
+      frame       standard  as it came in
+      ...
+      brakes      extended  "long levers" (mechanic)
+
+A build that breaks a rule is never shown. So until some set of its bundles repairs the chair
+completely, this line takes the place of its build:
+
+      no build yet: no set of bundles repairs it
+
+All its bundles are then held, for their clashes with the chair as it came in, and the exit code is 1.
+The other chairs are printed as usual.
 
 ## Ways in
 
@@ -57,7 +76,7 @@ don't show that.** The revised bundle is accepted all the same.
 | `parts` | For each part, a list of its options, or the unit that it's measured in. |
 | `rider` | If it's there, a list of the parts that are the rider's own, such as hip width. They can be chosen and revised, but no way in proposes a value for one. |
 | `rules` | A `table` lists the rows that go together. A cell is an option, a list of options, or `{"min": …, "max": …}`. A `limit` keeps the measurements in `add`, less any in `subtract`, within `min`, `max` or both. |
-| `chairs` | Each chair's build as it came in. |
+| `chairs` | Each chair as it came in, with a value for every part. It may break rules. |
 
 [The day](examples/day.json) is a list of events, each with `at` (HH:MM), `tablet` and `do`:
 
@@ -81,13 +100,16 @@ A set of a chair's bundles is *workable* if no two choose different values for a
 with all their choices made satisfies every rule. Of two workable sets, the better one has the first
 bundle in the agreed order that only one of them has. The best set is accepted, and every other
 bundle is held. So a wide seat and the wide frame that it needs get in together, and a low bundle can
-displace a middle one, but only if a high one has no other way in. NOTES.md has the finer points.
+displace a middle one, but only if a high one has no other way in, or the chair no other repair.
+NOTES.md has the finer points.
 
 Finding that set takes a search (src/search.stet), which never settles for a worse one. It's quick on
 ordinary days, but **a contrived day can make it take hours or longer**, as the problem is NP-hard.
 That takes many bundles for one chair that each set several of dozens of linked parts. For example,
 if one bundle needs a total to come down by 21, and 20 others each take 2 off one of its parts and
 add 1 to another, it takes a second to find that they fall short. Each further one about doubles that.
+A repair can be as hard: with 20 of a chair's 40 linked parts wrong, and 300 bundles that each set
+three at random, it takes more than 10 seconds. Nothing is printed until every chair is worked out.
 
 `--ways` repeats that search once for each chair. If a bundle is held, it searches again without each
 accepted bundle that's the first to choose some part (src/withdrawals.stet). That's at most seven more
@@ -99,13 +121,17 @@ revise to come straight from the rules (src/revisions.stet).
 The proofs are about runs that finish. That the command never panics or hangs is only tested.
 
 Proved of the merge, for any rules and bundles:
-- The build satisfies every supplied rule. That the chair came in satisfying them is checked when
-  the file is read, and again on every merge.
+- The build satisfies every supplied rule. That the chair came in with each part that they read is
+  checked when the file is read, and again on every merge.
+- A chair has no build just if no set of its bundles is workable, and then every bundle is held.
+- The rules that it's recorded as breaking are all those that it broke as it came in, and no others,
+  each once and in the workshop's order.
 - Each bundle is either accepted or held. All of an accepted bundle's choices are in the build, and
   a part that no accepted bundle chose is as it came in.
 - Each held bundle names at least one clash, and each clash is real. It is either a rule with
   choices, from the bundle and the final build, that no valid build can have, or a part for which an
   accepted bundle chose another value. Every rule that it would break is named, and every such part.
+  If there's no build, the chair as it came in stands in for it.
 - A clash with a table names an accepted bundle's choice only if it's needed. Without it, the held
   bundle, the parts that nobody chose and the other named choices wouldn't break the table.
   Withdrawing that bundle may still not be enough: see NOTES.md.
@@ -120,6 +146,7 @@ Proved of what goes into the merge, for any logs:
 - It's merged as one bundle, with the revisions in its own tablet's log and no others. The latest
   revision of a part wins, and its other choices, name, chair and priority stay as they were.
 - A chair's bundles go by priority, then by tablet, then oldest first, revised or not.
+- Every chair gets an outcome, which comes from the rules, its own bundles and how it came in alone.
 
 Proved of the ways in that are found, for any rules and any order of a chair's bundles:
 - Revising the held bundle to any value that's given gets it accepted. The value is one that the part
@@ -143,13 +170,16 @@ Proved of the command's steps, starting from the events as they were read:
 - Every tablet is in a group, a group's tablets have the very same edits, and each outcome that is
   put into words for a group is the one that those edits give.
 - A played day exits with 0 just when every tablet has every edit up to `--until`, none holds a
-  bundle back, and the report was written. Otherwise it exits with 1, or 3 if the write failed.
+  bundle back or lacks a chair's build, and the report was written. Otherwise it exits with 1, or 3
+  if the write failed.
 
 Only tested, against a separate model on drawn workshops, days and faults (src/model.tests):
 - That the files and options mean what this page says, including which priority a bundle has, and
   that the command hands each step's result to the next.
-- The report's words: the tablets in each heading, each build and who chose its parts, and each held
-  bundle's rules, sums, values and choosers. Every line is checked but the count of faults.
+- The report's words: the tablets in each heading, the `came in breaking` lines, each build and who
+  chose its parts, and each held bundle's rules, sums, values and choosers. Every line is checked but
+  the count of faults.
+- That what's printed for the other chairs stays the same when one comes in differently (src/main.tests).
 - The words and the order of the lines of `--ways`, that they're under the right bundle, and that the
   option changes no other line. Also that adding a line's edit to its author's log gets the bundle
   accepted (src/ways.tests): the proofs start from the chair's bundles with that one changed or gone.
@@ -163,5 +193,6 @@ Only tested by examples: refusing mistakes in the files, the report's layout, an
 faults and their count. test/run.sh plays 20,000 bundles on 20 tablets, and test/tables.sh plays
 2,000 against 60 tables of 4,000 rows. test/search.sh plays days whose bundles need each other, such
 as 500 for one sample chair, or 300 that only fit all together. test/ways.sh plays 500 bundles
-for one sample chair, and 20,000 for 2,000 such chairs, with `--ways`. Each day takes about a second
-or less.
+for one sample chair, and 20,000 for 2,000 such chairs, with `--ways`. test/repairs.sh plays 20,000
+for 2,000 chairs that come in breaking rules, and chairs with up to 300 rules to mend. Each day takes
+about a second or less.
