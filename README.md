@@ -118,20 +118,22 @@ revise to come straight from the rules (src/revisions.stet).
 
 ## What's proved and what's tested
 
-The proofs are about runs that finish. That the command never panics or hangs is only tested.
+The proofs are about the answers that are worked out, in runs that finish. Reading the files, printing
+the answers and never panicking are only tested. Nothing is proved about how long a run takes, and one
+slow chair holds up the report for all of them (see REVIEWS.md).
 
 Proved of the merge, for any rules and bundles:
-- The build satisfies every supplied rule. That the chair came in with each part that they read is
-  checked when the file is read, and again on every merge.
-- A chair has no build just if no set of its bundles is workable, and then every bundle is held.
-- The rules that it's recorded as breaking are all those that it broke as it came in, and no others,
-  each once and in the workshop's order.
+- The build satisfies every supplied rule. This assumes that the chair has every part that the rules
+  name, which is checked when the file is read, and again on every merge.
+- A chair has a build if any set of its bundles is workable, even the empty set. Otherwise it has
+  none, and every bundle is held.
+- Every rule that a chair broke as it came in is recorded once, in the workshop's order. No other is.
 - Each bundle is either accepted or held. All of an accepted bundle's choices are in the build, and
   a part that no accepted bundle chose is as it came in.
-- Each held bundle names at least one clash, and each clash is real. It is either a rule with
-  choices, from the bundle and the final build, that no valid build can have, or a part for which an
-  accepted bundle chose another value. Every rule that it would break is named, and every such part.
-  If there's no build, the chair as it came in stands in for it.
+- Each held bundle has at least one clash. Its clashes name every rule that it would break if it were
+  added to the build, and every part for which an accepted bundle chose another value. If there's no
+  build, the chair as it came in is used.
+- Each clash is real. No build that has the choices named under a rule can satisfy that rule.
 - A clash with a table names an accepted bundle's choice only if it's needed. Without it, the held
   bundle, the parts that nobody chose and the other named choices wouldn't break the table.
   Withdrawing that bundle may still not be enough: see NOTES.md.
@@ -151,10 +153,12 @@ Proved of what goes into the merge, for any logs:
 Proved of the ways in that are found, for any rules and any order of a chair's bundles:
 - Revising the held bundle to any value that's given gets it accepted. The value is one that the part
   can have, and the part isn't the rider's.
-- Outside the rider's parts, the first kind of line has every value that makes the bundle workable
-  with all the accepted bundles. The second has every other value that does so with just those above.
-- A withdrawal is given just if it's of an accepted bundle and gets the held one accepted. It names
-  just the other accepted bundles that would then be held, in the agreed order.
+- Outside the rider's parts, `gets in` has every value that makes the bundle workable with all the
+  accepted bundles. `gets in, ahead of lower bundles` has every other value that does so with just
+  those above it. A value that also needs another held bundle isn't given. So a bundle that shares a
+  repair may show `no simple way in`, though revising one part would get it accepted.
+- Every accepted bundle whose withdrawal alone gets the held one accepted is given, and no other. With
+  it come exactly the other accepted bundles that would then be held, in the agreed order.
 
 Proved of the tablets, for any order of deliveries, repeats, drops and crashes, taking it that a
 save happens whole or not at all:
@@ -165,10 +169,10 @@ save happens whole or not at all:
 
 Proved of the command's steps, starting from the events as they were read:
 - The events are in order of time, and each bundle is for one of the workshop's chairs.
-- What a tablet has saved of its own is its edits up to `--until`, or the first of them. None is
-  skipped, repeated or out of order, even when a crash has them entered again.
-- Every tablet is in a group, a group's tablets have the very same edits, and each outcome that is
-  put into words for a group is the one that those edits give.
+- A tablet saves its user's edits up to `--until` in order, and skips or repeats none, even when a
+  crash has them entered again. The latest ones may still be unsaved when the run ends.
+- Every tablet is put in a group for the report, and a group's tablets have the very same edits.
+  Its builds and held bundles are the ones that those edits give.
 - A played day exits with 0 just when every tablet has every edit up to `--until`, none holds a
   bundle back or lacks a chair's build, and the report was written. Otherwise it exits with 1, or 3
   if the write failed.
