@@ -77,3 +77,77 @@ Each of these follows README.md or NOTES.md, but could hurt a user. All use the 
    "green" is held. Should the line warn of that?
 5. **Nobody can withdraw a lost tablet's bundle.** Another tablet's attempt is refused. So if that
    bundle can't be made to fit, the day can never exit with 0.
+
+## 2027-01-08, second review, at 48f4284
+
+One more bug of speed, milder than the first, which is still there to be fixed. I saw no wrong answer,
+lost edit or panic.
+
+### What I tried
+- 400 drawn days on 2 to 31 tablets, stopped midway by `--until`, with `--ways`. Each of the 1,606 groups
+  of tablets printed what its own bundles give on a calm day. Played to the end, 301 days matched the calm
+  day. The other 99 had `--crash 50`, or `--drop 80 --crash 20`, didn't catch up in 24 hours, and said so.
+- Files as other programs write them: a byte order mark, CRLF, UTF-16, Windows Arabic, `410.0`, `null`,
+  odd times, fields from another kind of event, and names with joiners, vowel marks, emoji or quotes.
+  Each was read rightly or refused.
+- About 1,500 drawn chairs, sound and donated, with 10 to 30 parts under tables or two-sided limits,
+  and 30 to 500 bundles. The slowest took 3 s.
+- A search for the slowest day of 500 bundles for a sample chair, which found the bug.
+
+### Bug: 500 bundles for one sample chair take 26 s with `--ways`, or 72 s if tablets are apart
+Irbid 17 comes in with hips of 400 mm, too wide for its seat. Only the last bundle repairs it, and that
+keeps it black. Above it are 313 requests for red, and 181 pairs of seat and hips that don't fit.
+
+```python
+import json, sys
+w = json.load(open("examples/workshop.json"))
+w["chairs"]["Irbid 17"]["hip width"] = int(sys.argv[1])
+json.dump(w, open("w.json", "w"))
+extra = [{}, {"brakes": "extended"}, {"tyres": "sand"}]
+choices = [{"colour": "red"}] * 313
+choices += [{"seat width": s, "hip width": s - (5 if s % 2 else 90)} | extra[(s - 1) % 3]
+            for s in range(340, 521)]
+choices += [{"tyres": "road"}, {"brakes": "push"}]
+choices += [{"frame": f} for f in ("standard", "narrow", "wide")]
+choices += [{"seat width": 420, "hip width": 400, "colour": "black"}]
+day = [{"at": "09:00", "tablet": "fitter", "do": "bundle", "name": f"b{i}", "chair": "Irbid 17",
+        "priority": "posture", "choices": c} for i, c in enumerate(choices)]
+for t in sys.argv[2:]:
+    day += [{"at": "12:00", "tablet": t, "do": "go_offline"},
+            {"at": "12:05", "tablet": t, "do": "bundle", "name": "paint", "chair": "Zarqa 4",
+             "priority": "preference", "choices": {"colour": "green"}}]
+json.dump(day, open("d.json", "w"))
+```
+
+Save that as gen.py, and run `python3 gen.py 400 && tmp/main w.json d.json --ways`.
+
+**The right answer** is a black chair with a 420 mm seat and 496 bundles held, in "seconds at most".
+The tickets at 31b43ca and adc23ca set that limit for 500 bundles on one sample chair, without and with
+`--ways`. README.md says that a slow day takes "dozens of linked parts", and this chair has six parts.
+
+**The program** gives that answer, but prints nothing for either chair until these times have passed:
+
+| Arguments of gen.py | The day | Plain | `--ways` |
+|-|-|-|-|
+| `380` | The chair comes in sound | 0.01 s | 0.02 s |
+| `400` | It needs the repair | 5 s | 26 s |
+| `400 mechanic "front desk"` | And two tablets go offline, each with an edit to the other chair | 15 s | 72 s |
+
+The day is contrived, and no workshop is likely to have it. It counts because it's within the owner's
+limit. It has no total of many parts, so a cure for the first bug may miss it. A like day for the
+sound chair, with requests for a wide frame in place of red, took 8 s, or 15 s with `--ways`.
+
+### For the owner to decide
+These follow README.md or NOTES.md too, and carry on from the list above.
+
+6. **A part can be given a negative weight, and `--ways` proposes it.** A 13,000 g frame and a 600 g
+   cushion come in under a limit of 12,000 g. A held 400 g cushion is told `gets in if revised to
+   cushion = at most -1000 g`. A bundle with that value "repairs" the chair, with exit code 0. Only a
+   rule for each part would stop it. Should measurements below zero be refused unless they're asked for?
+7. **Names that look the same can differ.** A bundle for "Irbid 17" pasted with a no-break space stops
+   the day with `there's no chair "Irbid 17"`. So does إربد with its hamza as a separate character. And
+   a workshop may list "Irbid 17" twice, once with U+200B after it: both are printed, and only one gets
+   the bundles. Should these be read as one name, as with direction marks?
+8. **Work past midnight counts as the oldest.** The fitter chooses red at 23:50 and then green at 00:10,
+   listed in that order. Green is accepted and red is held, with no warning. `24:10` is refused. Should
+   an event be refused if it's earlier than the one before it on its tablet?
