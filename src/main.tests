@@ -127,10 +127,11 @@ fn revision(at: Str, tablet: Str, name: Str, choices: Str) -> Text {
     """
 }
 
+fn first_chair_only() -> Text { workshop_file.cut_text(",\n    \"Zarqa 4\"").0 + "}}" }
+
 // Plays the events with no faults, in the sample workshop less its second chair.
 fn run_events(events: [Text], chair: Str = "Irbid 17", options: Str = "") -> CommandResult {
-  one_chair = workshop_file.cut_text(",\n    \"Zarqa 4\"").0 + "}}"
-  write_file("workshop.json", one_chair.replace("Irbid 17", chair))
+  write_file("workshop.json", first_chair_only().replace("Irbid 17", chair))
   write_file("day.json", "[{events.join(", ")}]")
   run_day("--drop 0 --crash 0 {options}")
 }
@@ -555,6 +556,7 @@ test "each held bundle's ways in follow its clashes" with scenarios {
           seat width  440 mm  "wider seat" (fitter)
         gets in if revised to frame = standard or wide
         gets in if "wider seat" (fitter) is withdrawn
+          but the rider's hip width would go from 415 mm to 380 mm
 
       HELD "desert tyres" (mechanic): tyres = sand
         breaks "the brakes reach the tyres"
@@ -621,6 +623,7 @@ test "a bundle that's revised as its way in says is accepted" with scenarios {
           hip width   450 mm  "wide seat" (fitter)
         gets in if revised to seat width = 480 mm
         gets in if "wide seat" (fitter) is withdrawn
+          but the rider's hip width would go from 450 mm to 380 mm
 
     All tablets have the same edits.
     Simulated 209 messages, 0 dropped, and 0 crashes.
@@ -664,6 +667,7 @@ test "a withdrawal names the bundles that it would hold, and there may be no way
           hip width   450 mm  "wide seat" (fitter)
         gets in if revised to seat width = 480 mm
         gets in if "wide seat" (fitter) is withdrawn, which would hold "wide frame" (mechanic)
+          but the rider's hip width would go from 450 mm to 380 mm
         gets in if "wide frame" (mechanic) is withdrawn, which would hold "wide seat" (fitter)
 
       HELD "racer" (front desk): frame = narrow, tyres = sand
@@ -685,6 +689,118 @@ test "a withdrawal names the bundles that it would hold, and there may be no way
 
   with_tool(() => {
     expect run_events(events, options: "--ways") == CommandResult { exit_code: 1, stdout: printed }
+  })
+}
+
+test "a withdrawal shows each of its rider measurements that would change, in the parts' order"
+    with scenarios {
+  workshop = first_chair_only()
+    .replace(`"green"]`, `"green"], "thigh length": "mm"`)
+    .replace(`"rider": [`, `"rider": ["thigh length", `)
+    .replace(`"colour": "black"`, `"colour": "black", "thigh length": 450`)
+
+  old_form = `{"frame": "standard", "seat width": 420, "hip width": 400}`
+  events: List<Text> = [
+    bundle(
+      "09:00",
+      "fitter",
+      "refit",
+      `{"thigh length": 480, "seat width": 480, "hip width": 450}`,
+    ),
+    bundle("09:10", "mechanic", "wide frame", wide_frame),
+    bundle("09:20", "front desk", "old form", old_form),
+  ]
+
+  printed = """
+    == fitter, mechanic, front desk: 3 edits, 1 bundle held
+
+    Chair Irbid 17
+      frame         wide    "wide frame" (mechanic)
+      seat width    480 mm  "refit" (fitter)
+      hip width     450 mm  "refit" (fitter)
+      tyres         road    as it came in
+      brakes        push    as it came in
+      colour        black   as it came in
+      thigh length  480 mm  "refit" (fitter)
+
+      HELD "old form" (front desk): frame = standard, seat width = 420 mm, hip width = 400 mm
+        breaks the rule that a part has one value
+          frame  standard  this bundle
+          frame  wide      "wide frame" (mechanic)
+        breaks the rule that a part has one value
+          seat width  420 mm  this bundle
+          seat width  480 mm  "refit" (fitter)
+        breaks the rule that a part has one value
+          hip width  400 mm  this bundle
+          hip width  450 mm  "refit" (fitter)
+        gets in if "refit" (fitter) is withdrawn, which would hold "wide frame" (mechanic)
+          but the rider's hip width would go from 450 mm to 400 mm
+          but the rider's thigh length would go from 480 mm to 450 mm
+        gets in if "wide frame" (mechanic) is withdrawn, which would hold "refit" (fitter)
+
+    All tablets have the same edits.
+    Simulated 84 messages, 0 dropped, and 0 crashes.
+
+    """
+
+  with_tool(() => {
+    write_file("workshop.json", workshop)
+    write_file("day.json", "[{events.join(", ")}]")
+    expect run_day("--drop 0 --crash 0 --ways") == CommandResult { exit_code: 1, stdout: printed }
+  })
+}
+
+test "a rider measurement isn't shown if it stays, or the withdrawn bundle didn't choose it"
+    with scenarios {
+  new_rider = `{"frame": "standard", "seat width": 430, "hip width": 400}`
+  events: List<Text> = [
+    bundle("09:00", "fitter", "same hips", `{"seat width": 440, "hip width": 380}`),
+    bundle("09:10", "mechanic", "narrow frame", `{"frame": "narrow"}`),
+    bundle("09:20", "fitter", "keep the frame", `{"frame": "narrow"}`)
+      .replace("Irbid 17", "Zarqa 4"),
+    bundle("09:30", "mechanic", "new rider", new_rider).replace("Irbid 17", "Zarqa 4"),
+  ]
+
+  printed = """
+    == fitter, mechanic, front desk: 4 edits, 2 bundles held
+
+    Chair Irbid 17
+      frame       standard  as it came in
+      seat width  440 mm    "same hips" (fitter)
+      hip width   380 mm    "same hips" (fitter)
+      tyres       road      as it came in
+      brakes      push      as it came in
+      colour      black     as it came in
+
+      HELD "narrow frame" (mechanic): frame = narrow
+        breaks "the seat fits the frame"
+          frame       narrow  this bundle
+          seat width  440 mm  "same hips" (fitter)
+        gets in if revised to frame = standard or wide
+        gets in if "same hips" (fitter) is withdrawn
+
+    Chair Zarqa 4
+      frame       narrow    "keep the frame" (fitter)
+      seat width  360 mm    as it came in
+      hip width   330 mm    as it came in
+      tyres       road      as it came in
+      brakes      extended  as it came in
+      colour      black     as it came in
+
+      HELD "new rider" (mechanic): frame = standard, seat width = 430 mm, hip width = 400 mm
+        breaks the rule that a part has one value
+          frame  standard  this bundle
+          frame  narrow    "keep the frame" (fitter)
+        gets in if "keep the frame" (fitter) is withdrawn
+
+    All tablets have the same edits.
+    Simulated 128 messages, 0 dropped, and 0 crashes.
+
+    """
+
+  with_tool(() => {
+    write_file("day.json", "[{events.join(", ")}]")
+    expect run_day("--drop 0 --crash 0 --ways") == CommandResult { exit_code: 1, stdout: printed }
   })
 }
 
