@@ -117,6 +117,13 @@ fn Printout.check_ways(edit self, world: World, verdict: Verdict, held: Bundle) 
     }
 
     lines.push(line)
+    for at, part in world.parts {
+      (now, then) = (verdict.build[at], after.build[at])
+      if not part.is_rider or not withdrawn.levels.has(at) or now == then { continue }
+
+      change = "from {value(world, at, now)} to {value(world, at, then)}"
+      lines.push("but the rider's {part.name} would go {change}")
+    }
   }
 
   if lines.is_empty() { lines.push("no simple way in") }
