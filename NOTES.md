@@ -1,13 +1,9 @@
 # Notes
 
 ## Open questions about the spec
-- **What should a chair show until it's repaired?** The ticket for donated chairs says that one which
-  comes in breaking rules is "printed like any other chair". But until some set of its bundles is
-  workable, any build would break a rule, which SPEC.md and rule 1 forbid. So the rule is kept: the
-  chair gets its `came in breaking` lines and a line that says it has no build, and all its bundles
-  are held.
-- **Is a day settled while such a chair waits?** The ticket only gives the exit code after a repair.
-  For now it's 1, even if no bundle is held, so that 0 still means that every chair has a build that fits.
+- **Should a withdrawal also show a rider's measurement that another bundle would lose?** Withdrawing
+  a wide frame can hold the bundle that recorded the hips, which then go back too. The ticket asks
+  only for the withdrawn bundle's own parts, and its first case shows no line there, so there's none.
 
 ## Rules that must always hold
 1. The build that a tablet shows satisfies every rule that the workshop supplied. A chair with no
@@ -28,6 +24,8 @@
 10. `--ways` changes no other line, and no exit code.
 11. The state in which one chair arrives never hides or changes what's printed for another chair.
 12. A chair's `came in breaking` lines name all the rules that it broke as it came in, and no others.
+13. No withdrawal is offered without showing each of that bundle's rider measurements that it would
+    change.
 
 ## Other rules that a user would notice
 - Acceptance is never final. An edit that arrives late, a revision or a withdrawal can make an

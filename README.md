@@ -53,18 +53,21 @@ worked out from the edits that those tablets have. For the sample day:
 
         gets in if revised to frame = standard or wide
         gets in if "wider seat" (fitter) is withdrawn
+          but the rider's hip width would go from 415 mm to 380 mm
 
 | Line | What it gives |
 |-|-|
 | `gets in if revised to PART = VALUES` | Every value of that one part with which the bundle works beside all the accepted bundles. The part needn't be in the bundle yet. |
 | `gets in, ahead of lower bundles, if revised to PART = VALUES` | Every other value with which it works beside just the accepted bundles above it. Lower ones may then be held. |
 | `gets in if "A" (fitter) is withdrawn, which would hold "B" (mechanic)` | An accepted bundle whose withdrawal alone lets it in, and any other accepted bundles that would then be held. |
+| `but the rider's PART would go from OLD to NEW` | Under a withdrawal, each `rider` part that the withdrawn bundle chose and that would then change, in the workshop's order. |
 | `no simple way in` | There are none of those lines. It may still get in by revising several parts. |
 
 Measurements are given as `460 mm`, `390 to 460 mm`, `at most 460 mm` or `at least 390 mm`.
 
 Like any edit, a revision may also let in a higher held bundle that displaces others. **The lines
-don't show that.** The revised bundle is accepted all the same.
+don't show that.** The revised bundle is accepted all the same. Nor do they show a rider's measurement
+that would change because some other bundle is held or gets in, so look at those under `which would hold`.
 
 ## The two files
 
@@ -187,6 +190,7 @@ Only tested, against a separate model on drawn workshops, days and faults (src/m
 - The words and the order of the lines of `--ways`, that they're under the right bundle, and that the
   option changes no other line. Also that adding a line's edit to its author's log gets the bundle
   accepted (src/ways.tests): the proofs start from the chair's bundles with that one changed or gone.
+- That a withdrawal shows each of its bundle's rider measurements that would change, and no others.
 - That a clash with a table names none of the held bundle's choices, and no part as it came in, that
   isn't needed to break it. One with a limit names all of the limit's measurements.
 - That direction marks in names make no difference (src/marks.tests), and that a bundle's name is

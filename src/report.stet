@@ -5,6 +5,7 @@ import ./compatibility { Cell, Limit }
 import ./merge { Bundle, Held, Outcome }
 import ./parts { Choices, Range, Value }
 import ./ways { Ways }
+import ./withdrawals { Withdrawal }
 import ./workshop { Workshop }
 
 // What the lines about one chair are drawn from. With no build, clashes are with the chair as it
@@ -102,13 +103,24 @@ fn Sheet.describe_ways(self, ways: Ways) -> Text {
     )
   }
 
-  for withdrawal in ways.withdrawals {
-    others = withdrawal.would_hold.map(bundle => label(bundle))
-    ending = if others.is_empty() { "" } else { ", which would hold {others.join(", ")}" }
-    text += "    gets in if {label(withdrawal.bundle)} is withdrawn{ending}\n"
-  }
+  for withdrawal in ways.withdrawals { text += @describe_withdrawal(withdrawal) }
 
   if text.is_empty() { "    no simple way in\n" } else { text }
+}
+
+fn Sheet.describe_withdrawal(self, withdrawal: Withdrawal) -> Text {
+  others = withdrawal.would_hold.map(bundle => label(bundle))
+  ending = if others.is_empty() { "" } else { ", which would hold {others.join(", ")}" }
+  var text = "    gets in if {label(withdrawal.bundle)} is withdrawn{ending}\n"
+  for (part, now) in @in_order(withdrawal.bundle.choices) {
+    after = withdrawal.after.build[part]
+    if @workshop.rider.has(part) and after != now {
+      change = "from {@value_text(part, now)} to {@value_text(part, after)}"
+      text += "      but the rider's {part} would go {change}\n"
+    }
+  }
+
+  text
 }
 
 fn Sheet.revision_line(self, opening: Str, part: Str, values: [Cell]) -> Text {

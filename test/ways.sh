@@ -20,7 +20,8 @@ play() {
   done
 
   # The option changes no other line.
-  grep -v -e '^    gets in' -e '^    no simple way in$' out--ways | cmp - out
+  grep -v -e '^    gets in' -e '^      but the rider' -e '^    no simple way in$' out--ways |
+    cmp - out
 }
 
 expect_lines() {
@@ -39,6 +40,7 @@ awk 'BEGIN {
 }' | play "500 bundles, with long lists of those that would be held"
 expect_lines 250 '^    gets in if revised to seat width = 480 mm$'
 expect_lines 5 '^    gets in if "b1" (fitter) is withdrawn, which would hold "b252" .*"b500" (fitter)$'
+expect_lines 5 "^      but the rider's hip width would go from 450 mm to 380 mm$"
 expect_lines 5 '^    gets in if "b500" (fitter) is withdrawn, which would hold "b1" .*"b499" (fitter)$'
 
 # Each search has to rule out many pairs of a seat and hips, which disagree on the colour or brakes.
