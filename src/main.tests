@@ -1069,6 +1069,121 @@ test "once its only repair is withdrawn, a chair's other bundles are held" with 
   })
 }
 
+const overweight = """
+  \{"tablets": ["mechanic"], "priorities": ["mechanics"], "parts": \{"frame": "g", "cushion": "g"},
+   "rules": [\{"type": "limit", "name": "weight", "add": ["frame", "cushion"], "max": 12000}],
+   "chairs": \{"Ajloun 2": \{"frame": 13000, "cushion": 600},
+     "Karak 5": \{"frame": 12000, "cushion": 600}}}
+  """
+
+fn by_mechanic(chair: Str, name: Str, choices: Str) -> Text {
+  bundle("09:00", "mechanic", name, choices).replace("Irbid 17", chair)
+}
+
+fn run_in(workshop: Str, events: [Text]) -> CommandResult {
+  write_file("workshop.json", workshop)
+  write_file("day.json", "[{events.join(", ")}]")
+  run_day("--drop 0 --crash 0 --ways")
+}
+
+test "no way in goes below zero, though one may be zero itself" with scenarios {
+  events: List<Text> = [
+    by_mechanic("Ajloun 2", "light cushion", `{"cushion": 400}`),
+    by_mechanic("Karak 5", "foam cushion", `{"cushion": 400}`),
+  ]
+
+  printed = """
+    == mechanic: 2 edits, 2 bundles held
+
+    Chair Ajloun 2
+      came in breaking "weight"
+      no build yet: no set of bundles repairs it
+
+      HELD "light cushion" (mechanic): cushion = 400 g
+        breaks "weight": frame + cushion would be 13400 g, over the maximum of 12000
+          cushion  400 g    this bundle
+          frame    13000 g  as it came in
+        gets in if revised to frame = at most 11600 g
+
+    Chair Karak 5
+      came in breaking "weight"
+      no build yet: no set of bundles repairs it
+
+      HELD "foam cushion" (mechanic): cushion = 400 g
+        breaks "weight": frame + cushion would be 12400 g, over the maximum of 12000
+          cushion  400 g    this bundle
+          frame    12000 g  as it came in
+        gets in if revised to frame = at most 11600 g
+        gets in if revised to cushion = 0 g
+
+    All tablets have the same edits.
+    Simulated 0 messages, 0 dropped, and 0 crashes.
+
+    """
+
+  with_tool(() => {
+    expect run_in(overweight, events) == CommandResult { exit_code: 1, stdout: printed }
+  })
+}
+
+test "a measurement below zero is a mistake in a bundle, a revision or a chair" with scenarios {
+  with_tool(() => {
+    expect run_in(overweight, [by_mechanic("Ajloun 2", "light cushion", `{"cushion": -1000}`)])
+      == refusal(`day.json: 09:00, mechanic: "cushion" can't be below zero`)
+
+    expect run_in(overweight, [
+      by_mechanic("Ajloun 2", "light cushion", `{"cushion": 0}`),
+      revision("09:10", "mechanic", "light cushion", `{"cushion": -1}`),
+    ]) == refusal(`day.json: 09:10, mechanic: "cushion" can't be below zero`)
+
+    expect run_in(overweight.replace(`"frame": 12000`, `"frame": -1`), [])
+      == refusal(`workshop.json: chair "Karak 5": "frame" can't be below zero`)
+  })
+}
+
+test "a signed part may go below zero, and the others' runs begin there" with scenarios {
+  workshop = """
+    \{"tablets": ["mechanic"], "priorities": ["mechanics"],
+     "parts": \{"axle offset": "mm", "spacer": "mm"}, "signed": ["axle offset"],
+     "rules": [\{"type": "limit", "name": "balance", "add": ["axle offset", "spacer"],
+       "min": -30, "max": 20}],
+     "chairs": \{"Salt 3": \{"axle offset": -10, "spacer": 10},
+       "Madaba 8": \{"axle offset": -10, "spacer": 0}}}
+    """
+
+  events: List<Text> = [
+    by_mechanic("Salt 3", "long spacer", `{"spacer": 45}`),
+    by_mechanic("Madaba 8", "axle back", `{"axle offset": -25}`),
+  ]
+
+  printed = """
+    == mechanic: 2 edits, 1 bundle held
+
+    Chair Salt 3
+      axle offset  -10 mm  as it came in
+      spacer       10 mm   as it came in
+
+      HELD "long spacer" (mechanic): spacer = 45 mm
+        breaks "balance": axle offset + spacer would be 35 mm, over the maximum of 20
+          spacer       45 mm   this bundle
+          axle offset  -10 mm  as it came in
+        gets in if revised to axle offset = -75 to -25 mm
+        gets in if revised to spacer = at most 30 mm
+
+    Chair Madaba 8
+      axle offset  -25 mm  "axle back" (mechanic)
+      spacer       0 mm    as it came in
+
+    All tablets have the same edits.
+    Simulated 0 messages, 0 dropped, and 0 crashes.
+
+    """
+
+  with_tool(() => {
+    expect run_in(workshop, events) == CommandResult { exit_code: 1, stdout: printed }
+  })
+}
+
 // Runs the command on a drawn day, with and without its ways in, and checks all that it prints and
 // its exit code.
 fn check_day(world: World, faults: Faults, until: Time?) {

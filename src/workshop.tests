@@ -56,6 +56,22 @@ test "the rider's parts are known and distinct, and there may be none" {
   expect mistake_after(rider, each("", `"rider": [],`, `"rider": ["colour"],`)) == "nothing"
 }
 
+fn mistake_if_signed(names: Str) -> Text {
+  mistake_after(`"rider":`, "\"signed\": [{names}], \"rider\":")
+}
+
+test "the signed parts are known, distinct and measured, and there may be none" {
+  expect mistake_if_signed(`"hips"`) == `signed: there's no part "hips"`
+  expect mistake_if_signed(`"hip width", "hip width"`)
+    == `signed: the part "hip width" is listed twice`
+  expect mistake_if_signed(`"frame"`) == `signed: "frame" isn't a measurement`
+  expect mistake_if_signed(each("", `"seat width", "hip width"`)) == "nothing"
+}
+
+test "a rule's own numbers may be below zero" {
+  expect mistake_after(each(`"min": 340`, `"min": 10`), `"min": -5`) == "nothing"
+}
+
 test "a misspelled field is refused, so that no limit goes unnoticed" {
   expect mistake_after(`"max": 80`, `"maximum": 80`).contains("Did you mean max?")
 }
