@@ -2,7 +2,7 @@
 import format
 import json { Json }
 import time
-import ./edits { Edit }
+import ./edits { Edit, has_right_signs }
 import ./marks { without_marks }
 import ./merge { Bundle }
 import ./parts { Choices, Name }
@@ -61,6 +61,12 @@ pub fn read_events(workshop: Workshop, source: [u8]) -> List<Event> {
   // A bundle for any other chair would be in no build and no report.
   claim if succeeds {
     every event in result { is_for_known_chair(event, workshop) }
+  }
+
+  claim if succeeds {
+    every event in result {
+      if event.action is :make(change) { has_right_signs(change, workshop) }
+    }
   }
 
   lines = json.decode_strict<List<Line>>(without_marks(source)) catch e { refuse("{e}") }

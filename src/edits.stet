@@ -11,6 +11,14 @@ pub type Edit = bundle(Bundle) | revision(name: Text, choices: Choices) | withdr
 // of tablets, so nothing in it depends on the order in which the edits arrived.
 pub type Log = List<Edit>
 
+pub spec fn has_right_signs(change: Edit, workshop: Workshop) -> Bool {
+  match change {
+    :bundle(bundle) => workshop.has_right_signs(bundle.choices)
+    :revision(_, choices) => workshop.has_right_signs(choices)
+    :withdrawal(_) => true
+  }
+}
+
 spec fn withdraws(log: [Edit], name: Text) -> Bool {
   any change in log { change is :withdrawal(named) and named == name }
 }
@@ -193,4 +201,17 @@ proof fn chair_keeps_order(ordered: [Bundle], open: [Bundle], chair: Text) {
   claim is_in_order(for_chair(ordered, chair), open)
 
   if ordered.size > 0 { chair_keeps_order(ordered[..ordered.size - 1], open, chair) }
+}
+
+// A build only has a measurement below zero if the chair came in with it, or a bundle chose it.
+pub proof fn build_has_right_signs(workshop: Workshop, start: Choices, queue: [Bundle]) {
+  require workshop.rules.all(rule => rule.can_judge(start)), workshop.has_right_signs(start)
+  require every bundle in queue { workshop.has_right_signs(bundle.choices) }
+  claim if merge(workshop.rules, start, queue) returns outcome and outcome.build is some(build) {
+    workshop.has_right_signs(build)
+  }
+
+  if merge(workshop.rules, start, queue) returns outcome {
+    prove every bundle in outcome.accepted { workshop.has_right_signs(bundle.choices) }
+  }
 }

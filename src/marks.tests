@@ -9,8 +9,8 @@ const mark_codes = "061c 200e 200f 202a 202b 202c 202d 202e 2066 2067 2068 2069"
 
 // The strings in a drawn file that aren't names, apart from the times.
 const file_words = """
-  tablets priorities parts rider rules chairs type table limit name rows add subtract min max
-  at tablet do bundle revise withdraw go_offline go_online crash chair priority choices
+  tablets priorities parts rider signed rules chairs type table limit name rows add subtract min
+  max at tablet do bundle revise withdraw go_offline go_online crash chair priority choices
   """
 
 // Written plainly, or as an escape in either case.

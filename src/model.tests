@@ -4,7 +4,7 @@
 pub const level_count = 4
 
 // A part with no unit has options.
-pub data Part { name: Text, unit: Text?, is_rider: Bool }
+pub data Part { name: Text, unit: Text?, is_rider: Bool, is_signed: Bool }
 pub data Span { low: Int, high: Int }
 pub data Sum { add: List<Int>, subtract: List<Int>, min: Int? = none, max: Int? = none }
 pub type Rule = table(parts: List<Int>, rows: List<List<Span>>) | limit(Sum)
@@ -39,6 +39,11 @@ pub fn Bundle.place(self) -> (Int, Int, Int) { (@rank, @tablet, @number) }
 
 // Neighboring amounts, so that a bound that's off by one matters. The lowest is negative.
 pub fn amount(level: Int) -> Int { level - 1 }
+
+// A measurement that isn't signed begins at the level whose amount is 0.
+pub fn Part.lowest_level(self) -> Int {
+  if @unit is none { 0 } else if @is_signed { -farthest_level } else { 1 }
+}
 
 pub fn Part.option(self, level: Int) -> Text { "{@name} no. {level}" }
 
@@ -126,14 +131,9 @@ pub const farthest_level = 20
 
 // The levels of one part with which the held bundle and the others are a workable set.
 pub fn World.levels_that_work(self, held: Bundle, part: Int, others: [Bundle]) -> List<Int> {
-  (low, high) = if @parts[part].unit is none {
-    (0, level_count - 1)
-  } else {
-    (-farthest_level, farthest_level)
-  }
-
+  high = if @parts[part].unit is none { level_count - 1 } else { farthest_level }
   var revised = copy held, levels = List<Int>()
-  for level in low..=high {
+  for level in @parts[part].lowest_level()..=high {
     revised.levels[part] = level
     if @best_set(held.chair, others + [revised], []) is not none { levels.push(level) }
   }

@@ -135,12 +135,13 @@ fn values_in_words(world: World, part: Int, levels: [Int]) -> Text {
     return levels.map(level => value(world, part, level)).join(" or ")
   }
 
+  lowest = world.parts[part].lowest_level()
   firsts = levels.filter(level => not levels.has(level - 1))
   lasts = levels.filter(level => not levels.has(level + 1))
   runs = List.filled_by(firsts.size, i => match (firsts[i], lasts[i]) {
-    (first, last) if first == -farthest_level => "at most {value(world, part, last)}"
-    (first, last) if last == farthest_level => "at least {value(world, part, first)}"
     (first, last) if first == last => value(world, part, first)
+    (first, last) if first == lowest => "at most {value(world, part, last)}"
+    (first, last) if last == farthest_level => "at least {value(world, part, first)}"
     (first, last) => "{amount(first)} to {value(world, part, last)}"
   })
 

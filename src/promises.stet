@@ -36,6 +36,7 @@ pub proof fn each_value_gets_in(
   require is_revision_of(queue[ways.at], revised, part, value)
   require is_settled(after, workshop.rules, start, queue.with_item_at(ways.at, revised))
   claim accepts(after, revised) and may_propose(part, value, workshop)
+  claim not workshop.is_wrongly_negative(part, value)
 
   spec (rules, at, held) = (workshop.rules, ways.at, queue[ways.at])
   spec changed = queue.with_item_at(at, revised)

@@ -86,7 +86,7 @@ test "withdrawing the only repair lets nothing in" {
 // A workshop with one measurement, which is in one of two ranges and comes in at the first's end.
 fn two_ranges(first: (Int, Int), second: (Int, Int)) -> Text {
   """
-    \{"tablets": ["fitter"], "priorities": ["posture"], "parts": \{"a": "mm"},
+    \{"tablets": ["fitter"], "priorities": ["posture"], "parts": \{"a": "mm"}, "signed": ["a"],
      "rules": [\{"type": "table", "name": "r", "parts": ["a"], "rows": [
        [\{"min": {second.0}, "max": {second.1}}], [\{"min": {first.0}, "max": {first.1}}]]}],
      "chairs": \{"c": \{"a": {first.1}}}}

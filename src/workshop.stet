@@ -9,7 +9,8 @@ pub data Workshop is Json {
   tablets: List<Name>,     // Earlier ones win a tie.
   priorities: List<Name>,  // The most important is first.
   parts: Map<Name, Part>,
-  rider: List<Text> = [],  // Parts of the rider, which can't be changed to suit a chair.
+  rider: List<Text> = [],   // Parts of the rider, which can't be changed to suit a chair.
+  signed: List<Text> = [],  // Measurements that may be below zero, such as offsets and angles.
   rules: List<Rule>,
   chairs: Map<Name, Choices>,
 }
@@ -17,6 +18,14 @@ pub data Workshop is Json {
 pub type Part = options(List<Name>) | measured_in(Name)
 
 pub Part is Json { tag = :untagged }
+
+pub spec fn Workshop.is_wrongly_negative(self, part: Text, value: Value) -> Bool {
+  value is :amount(amount) and amount < 0 and not @signed.has(part)
+}
+
+pub spec fn Workshop.has_right_signs(self, choices: Choices) -> Bool {
+  every part, value in choices { not @is_wrongly_negative(part, value) }
+}
 
 // A mistake in a file, in words for the person who wrote it.
 pub data Mistake { message: Text }
@@ -28,6 +37,10 @@ pub fn Workshop.read(source: [u8]) -> Workshop {
     every _, start in result.chairs {
       every name, _ in result.parts { start.has(name) }
     }
+  }
+
+  claim if succeeds {
+    every _, start in result.chairs { result.has_right_signs(start) }
   }
 
   workshop = json.decode_strict<Workshop>(without_marks(source)) catch e { refuse("{e}") }

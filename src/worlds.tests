@@ -48,13 +48,12 @@ pub fn expect_final(world: World, outcomes: Map<Text, Outcome>) {
 fn draw(edit rng: Rng) -> World {
   tablets = copy tablet_names[..1 + rng.below(4)]
   units: List<Text?> = [none, none, "mm", "mm", "mm", "kg"]
-  parts = part_names[..2 + rng.below(4)].map(name => Part {
-    name,
-    unit: units[rng.below(6)],
-    is_rider: rng.chance(0.2),
+  parts = part_names[..2 + rng.below(4)].map(name => {
+    unit = units[rng.below(6)]
+    Part { name, unit, is_rider: rng.chance(0.2), is_signed: unit is not none and rng.chance(0.5) }
   })
 
-  chairs = List.filled_by(1 + rng.below(3), _ => draw_levels(edit rng, parts.size, parts.size))
+  chairs = List.filled_by(1 + rng.below(3), _ => draw_levels(edit rng, parts, parts.size))
   rules = List.filled_by(rng.below(5), _ => draw_rule(edit rng, parts, chairs))
   var world = World { tablets, parts, rules, chairs, events: [] }
   for chair in 0..chairs.size {
@@ -74,20 +73,22 @@ pub fn with_donation(edit rng: Rng, world: World, chair: Int) -> World {
 
 fn positions(count: Int) -> List<Int> { List.filled_by(count, at => Int(at)) }
 
-fn draw_levels(edit rng: Rng, part_count: Int, size: Int) -> Levels {
-  parts = rng.sample(positions(part_count), size)
-  Map.of_pairs(parts.map(part => (part, rng.below(level_count))))
+fn draw_levels(edit rng: Rng, parts: [Part], size: Int) -> Levels {
+  Map.of_pairs(rng.sample(positions(parts.size), size).map(at => {
+    lowest = max(parts[at].lowest_level(), 0)
+    (at, lowest + rng.below(level_count - lowest))
+  }))
 }
 
 fn draw_choices(edit rng: Rng, world: World) -> Levels {
   size = min(world.parts.size, [1, 1, 2, 3][rng.below(4)])
-  draw_levels(edit rng, world.parts.size, size)
+  draw_levels(edit rng, world.parts, size)
 }
 
 // Each of these chairs satisfies the rule.
 fn draw_rule(edit rng: Rng, parts: [Part], chairs: [Levels]) -> Rule {
   unit = parts[rng.below(parts.size)].unit
-  if unit is none or rng.chance(0.3) { return draw_table(edit rng, parts.size, chairs) }
+  if unit is none or rng.chance(0.3) { return draw_table(edit rng, parts, chairs) }
 
   alike = positions(parts.size).filter(part => parts[part].unit == unit)
   terms = rng.sample(alike, min(alike.size, 1 + rng.below(4)))
@@ -100,9 +101,9 @@ fn draw_rule(edit rng: Rng, parts: [Part], chairs: [Levels]) -> Rule {
   :limit(sum)
 }
 
-fn draw_table(edit rng: Rng, part_count: Int, chairs: [Levels]) -> Rule {
-  parts = rng.sample(positions(part_count), min(part_count, 1 + rng.below(3)))
-  others = List.filled_by(rng.below(3), _ => draw_levels(edit rng, part_count, part_count))
+fn draw_table(edit rng: Rng, all: [Part], chairs: [Levels]) -> Rule {
+  parts = rng.sample(positions(all.size), min(all.size, 1 + rng.below(3)))
+  others = List.filled_by(rng.below(3), _ => draw_levels(edit rng, all, all.size))
   rows = (others + chairs).map(build => parts.map(part => Span {
     low: max(build[part] - rng.below(2), 0),
     high: min(build[part] + rng.below(2), level_count - 1),
@@ -169,6 +170,7 @@ pub fn workshop_json(world: World) -> Text {
     ("priorities", array(priorities.map(quoted))),
     ("parts", object(parts)),
     ("rider", array(world.parts.filter(part => part.is_rider).map(part => quoted(part.name)))),
+    ("signed", array(world.parts.filter(part => part.is_signed).map(part => quoted(part.name)))),
     ("rules", array(List.filled_by(world.rules.size, at => rule_json(world, at)))),
     ("chairs", object(chairs)),
   ])

@@ -43,12 +43,14 @@ awk 'BEGIN {
   }
 }' | expect_held "500 bundles that nearly fit a sample chair" 498
 
-# Each line of input is a rule about the measurements m0 to m299, which all come in at 0.
+# Each line of input is a rule about the signed measurements m0 to m299, which all come in at 0.
 workshop() {
   awk 'BEGIN {
     printf "{\"priorities\": [\"posture\"], \"tablets\": [\"fitter\"], \"parts\": {\"m0\": \"mm\""
     for (p = 1; p < 300; p++) printf ", \"m%d\": \"mm\"", p
-    printf "}, \"chairs\": {\"Irbid 17\": {\"m0\": 0"
+    printf "}, \"signed\": [\"m0\""
+    for (p = 1; p < 300; p++) printf ", \"m%d\"", p
+    printf "], \"chairs\": {\"Irbid 17\": {\"m0\": 0"
     for (p = 1; p < 300; p++) printf ", \"m%d\": 0", p
     printf "}}, \"rules\": ["
   }
