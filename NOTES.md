@@ -20,12 +20,13 @@
    the held bundle accepted.
 9. `--ways` leaves out no value of one part that makes the held bundle workable with all the accepted
    bundles, or with just those above it, and no accepted bundle whose withdrawal alone lets it in.
-   But it never proposes a value for one of the `rider` parts.
+   But it never proposes a value for one of the `rider` parts, or one that rule 14 forbids.
 10. `--ways` changes no other line, and no exit code.
 11. The state in which one chair arrives never hides or changes what's printed for another chair.
 12. A chair's `came in breaking` lines name all the rules that it broke as it came in, and no others.
 13. No withdrawal is offered without showing each of that bundle's rider measurements that it would
     change.
+14. No build or way in has a measurement below zero, unless its part is signed.
 
 ## Other rules that a user would notice
 - Acceptance is never final. An edit that arrives late, a revision or a withdrawal can make an
@@ -51,13 +52,14 @@
   in, and may name none of its own choices. Withdrawing the only repair puts the chair back there.
 - A chair with a missing or unknown part, an unknown option or the wrong kind of value is a mistake in
   the workshop file. So is a bundle that names an unknown part or option in the day's file. A
-  measurement past a limit is just held.
+  measurement past a limit is just held. One that's wrongly below zero is a mistake even if its bundle
+  is later revised or withdrawn.
 - Direction marks (U+061C, U+200E, U+200F, U+202A to U+202E and U+2066 to U+2069) are dropped from
   every name and unit, and then names are compared exactly. A mark anywhere else, as in a time or a
   field such as `tablet`, is refused. A column in a message doesn't count the dropped marks.
 - Two tablets may give bundles the same name. One tablet can't use a name again that day, even once
   it's withdrawn, or for another chair.
-- Measurements are whole numbers that fit in 32 bits, and a limit can't mix units.
+- A limit can't mix units.
 - A crashed tablet restarts five minutes later, and its user enters again what it hadn't saved.
   Another crash in those minutes does nothing.
 - After the last event the tablets get up to 24 simulated hours to catch up. Those with the same

@@ -63,7 +63,8 @@ worked out from the edits that those tablets have. For the sample day:
 | `but the rider's PART would go from OLD to NEW` | Under a withdrawal, each `rider` part that the withdrawn bundle chose and that would then change, in the workshop's order. |
 | `no simple way in` | There are none of those lines. It may still get in by revising several parts. |
 
-Measurements are given as `460 mm`, `390 to 460 mm`, `at most 460 mm` or `at least 390 mm`.
+Measurements are given as `460 mm`, `390 to 460 mm`, `at most 460 mm` or `at least 390 mm`. Unless
+a part is signed, zero is its low end, so `at most 30 mm` means 0 to 30.
 
 Like any edit, a revision may also let in a higher held bundle that displaces others. **The lines
 don't show that.** The revised bundle is accepted all the same. Nor do they show a rider's measurement
@@ -78,10 +79,15 @@ that would change because some other bundle is held or gets in, so look at those
 | `priorities`, `tablets` | The agreed order. Bundles go by priority, then by tablet, then oldest first. |
 | `parts` | For each part, a list of its options, or the unit that it's measured in. |
 | `rider` | If it's there, a list of the parts that are the rider's own, such as hip width. They can be chosen and revised, but no way in proposes a value for one. |
+| `signed` | If it's there, a list of the measurements that may be below zero, such as offsets and angles. |
 | `rules` | A `table` lists the rows that go together. A cell is an option, a list of options, or `{"min": …, "max": …}`. A `limit` keeps the measurements in `add`, less any in `subtract`, within `min`, `max` or both. |
 | `chairs` | Each chair as it came in, with a value for every part. It may break rules. |
 
-[The day](examples/day.json) is a list of events, each with `at` (HH:MM), `tablet` and `do`:
+A measurement is a whole number from 0 to 2,147,483,647, or from -2,147,483,648 if its part is signed.
+Any other in a chair, a bundle or a revision is a mistake. A rule's own numbers may be negative.
+
+[The day](examples/day.json) is a list of events, each with `at` (HH:MM), `tablet` and `do`. They're
+played in order of time, within one day from 00:00 to 23:59, so work at 00:10 comes before work at 23:50.
 
 | `do` | What happens |
 |-|-|
@@ -132,7 +138,8 @@ Proved of the merge, for any rules and bundles:
   none, and every bundle is held.
 - Every rule that a chair broke as it came in is recorded once, in the workshop's order. No other is.
 - Each bundle is either accepted or held. All of an accepted bundle's choices are in the build, and
-  a part that no accepted bundle chose is as it came in.
+  a part that no accepted bundle chose is as it came in. So a build has no unsigned measurement below
+  zero, unless the chair or a bundle had one.
 - Each held bundle has at least one clash. Its clashes name every rule that it would break if it were
   added to the build, and every part for which an accepted bundle chose another value. If there's no
   build, the chair as it came in is used.
@@ -155,8 +162,8 @@ Proved of what goes into the merge, for any logs:
 
 Proved of the ways in that are found, for any rules and any order of a chair's bundles:
 - Revising the held bundle to any value that's given gets it accepted. The value is one that the part
-  can have, and the part isn't the rider's.
-- Outside the rider's parts, `gets in` has every value that makes the bundle workable with all the
+  can have, so it isn't below zero unless the part is signed, and the part isn't the rider's.
+- Outside the rider's parts, `gets in` has every such value that makes the bundle workable with all the
   accepted bundles. `gets in, ahead of lower bundles` has every other value that does so with just
   those above it. A value that also needs another held bundle isn't given. So a bundle that shares a
   repair may show `no simple way in`, though revising one part would get it accepted.
@@ -172,6 +179,7 @@ save happens whole or not at all:
 
 Proved of the command's steps, starting from the events as they were read:
 - The events are in order of time, and each bundle is for one of the workshop's chairs.
+- No chair, bundle or revision that's read has a measurement below zero, unless its part is signed.
 - A tablet saves its user's edits up to `--until` in order, and skips or repeats none, even when a
   crash has them entered again. The latest ones may still be unsaved when the run ends.
 - Every tablet is put in a group for the report, and a group's tablets have the very same edits.

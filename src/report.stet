@@ -137,7 +137,7 @@ fn Sheet.revision_line(self, opening: Str, part: Str, values: [Cell]) -> Text {
 
 fn Sheet.run_text(self, part: Str, run: Range) -> Text {
   if run.min == run.max { return @amount_text(part, run.min) }
-  if run.min == i32.min_value() { return "at most {@amount_text(part, run.max)}" }
+  if run.min == @workshop.least_amount(part) { return "at most {@amount_text(part, run.max)}" }
   if run.max == i32.max_value() { return "at least {@amount_text(part, run.min)}" }
   "{run.min} to {@amount_text(part, run.max)}"
 }

@@ -50,7 +50,10 @@ pub spec fn works(
 }
 
 pub spec fn may_propose(part: Text, value: Value, workshop: Workshop) -> Bool {
-  not workshop.rider.has(part) and workshop.parts.get(part) is some(kind) and can_be(kind, value)
+  not workshop.rider.has(part)
+    and not workshop.is_wrongly_negative(part, value)
+    and workshop.parts.get(part) is some(kind)
+    and can_be(kind, value)
 }
 
 pub spec fn gives_with_all(listed: [Revision], part: Text, value: Value) -> Bool {
@@ -118,8 +121,9 @@ pub fn revisions(
 
     if workshop.rider.has(part) { continue }
 
-    with_all = beside_all.values_for(part, kind, except: [])
-    ahead_of_lower = beside_above.values_for(part, kind, except: with_all)
+    too_low = amounts_below(workshop.least_amount(part))
+    with_all = beside_all.values_for(part, kind, except: too_low)
+    ahead_of_lower = beside_above.values_for(part, kind, except: too_low + with_all)
     prove every value: Value {
       is_among(value, with_all) == works(part, value, wanted, standing.chosen, workshop, start)
     }
@@ -253,6 +257,15 @@ fn with_value(build: Choices, part: Text, value: Value) -> Choices {
   var changed = copy build
   if edit changed.get(part) is some(place) { place = value }
   changed
+}
+
+fn amounts_below(least: i32) -> Values {
+  claim every value: Value {
+    is_among(value, result) == (value is :amount(amount) and amount < least)
+  }
+
+  if least == i32.min_value() { return [] }
+  [:between(Range { min: i32.min_value(), max: least - 1 })]
 }
 
 fn just(value: Value) -> Cell {

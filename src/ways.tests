@@ -104,6 +104,20 @@ test "only a run of several that reaches an end is written as at most or at leas
   expect last_ways([`{"a": 0}`], two_ranges(first, second)) == ["gets in if revised to a = {words}"]
 }
 
+test "a run begins at zero unless the part is signed" {
+  (first, signed, unsigned) = each(
+    ((0, 3), "0 to 3 mm", "at most 3 mm"),
+    ((-2, 3), "-2 to 3 mm", "at most 3 mm"),
+    ((-2, 0), "-2 to 0 mm", "0 mm"),
+    ((1, 3), "1 to 3 mm", "1 to 3 mm"),
+  )
+
+  file = two_ranges(first, (9, 9))
+  expect last_ways([`{"a": 5}`], file) == ["gets in if revised to a = {signed} or 9 mm"]
+  expect last_ways([`{"a": 5}`], file.replace(`"signed": ["a"],`, ""))
+    == ["gets in if revised to a = {unsigned} or 9 mm"]
+}
+
 // Each option, and both ends of each run.
 fn ends_of(cell: Cell) -> List<Value> {
   match cell {

@@ -50,6 +50,7 @@ pub fn Workshop.read(source: [u8]) -> Workshop {
   check_distinct("priority", workshop.priorities)
   check_distinct("rule", workshop.rules.map(rule => Text(rule.name())))
   workshop.check_rider() catch e { refuse("rider: {e.message}") }
+  workshop.check_signed() catch e { refuse("signed: {e.message}") }
 
   for rule in workshop.rules {
     workshop.check_rule(rule) catch e { refuse("rule \"{rule.name()}\": {e.message}") }
@@ -78,9 +79,30 @@ fn Workshop.check_rider(self) {
   check_distinct("part", @rider)
 }
 
+fn Workshop.check_signed(self) {
+  for name in @signed { @check_measured(name) }
+  check_distinct("part", @signed)
+}
+
+fn Workshop.check_measured(self, name: Str) {
+  if @part(name) is :options(_) { refuse("\"{name}\" isn't a measurement") }
+}
+
+// The low end of what a measurement can be.
+pub fn Workshop.least_amount(self, part: Text) -> i32 {
+  if @signed.has(part) { i32.min_value() } else { 0 }
+}
+
 // Checks that each part exists and can have that value. Whether they fit is for the rules to say.
 pub fn Workshop.check_choices(self, choices: Choices) {
-  for name, value in choices { @check_value(name, value) }
+  claim if succeeds { @has_right_signs(choices) }
+
+  for name, value in choices {
+    @check_value(name, value)
+    if value is :amount(amount) and amount < @least_amount(name) {
+      refuse("\"{name}\" can't be below zero")
+    }
+  }
 }
 
 fn Workshop.check_value(self, name: Str, value: Value) {
@@ -138,7 +160,7 @@ fn Workshop.check_limit(self, limit: Limit) {
   }
 
   for name in limit.add + limit.subtract {
-    if @part(name) is :options(_) { refuse("\"{name}\" isn't a measurement") }
+    @check_measured(name)
     if @part(name) != @part(first) { refuse("\"{first}\" and \"{name}\" have different units") }
   }
 }
