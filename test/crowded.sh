@@ -1,0 +1,59 @@
+#!/bin/sh
+# Runs the built program on days of 500 bundles for one sample chair, which were made to waste the
+# search's time. Most of the bundles look as if they could help each other in, and none can.
+set -eu
+
+# Irbid 17 comes in as this sed script changes it.
+comes_in() { sed "$1" "$(dirname "$0")/../examples/workshop.json" > workshop.json; }
+
+# Each line of input has the choices of one bundle, in the agreed order. Two tablets then go offline
+# with an edit each, so the chair is worked out three times. Every day needs under a second. The limit
+# is on processor time, which a busy machine doesn't use up.
+play() {
+  awk 'BEGIN {
+    split("mechanic,front desk", tablets, ",")
+    for (t = 1; t <= 2; t++) {
+      printf "%s{\"at\": \"12:00\", \"tablet\": \"%s\", ", (t > 1 ? "," : "["), tablets[t]
+      printf "\"do\": \"go_offline\"}, {\"at\": \"12:05\", \"tablet\": \"%s\", ", tablets[t]
+      printf "\"do\": \"bundle\", \"name\": \"paint\", \"chair\": \"Zarqa 4\", "
+      print "\"priority\": \"preference\", \"choices\": {\"colour\": \"green\"}}"
+    }
+  } {
+    printf ",{\"at\": \"09:00\", \"tablet\": \"fitter\", \"do\": \"bundle\", \"name\": \"b%d\", ", NR
+    printf "\"chair\": \"Irbid 17\", \"priority\": \"posture\", \"choices\": {%s}}\n", $0
+  } END { print "]" }' > day.json
+
+  code=0
+  (ulimit -t 4 && exec "$PROGRAM" workshop.json day.json --ways > out) || code=$?
+  [ "$code" = 1 ] || { echo "$1: expected exit code 1 within 4 seconds, but got $code"; exit 1; }
+}
+
+# Each of the three tablets prints this line.
+expect_line() {
+  count=$(grep -c "$1" out || true)
+  [ "$count" = 3 ] || { echo "expected 3 lines like $1, but got $count"; exit 1; }
+}
+
+# 313 requests for one choice, 181 pairs of a seat and hips that don't fit, and then six that can.
+requests_then_misfits() {
+  awk -v request="$1" 'BEGIN {
+    for (b = 0; b < 313; b++) print request
+    extra[1] = ", \"brakes\": \"extended\""; extra[2] = ", \"tyres\": \"sand\""
+    for (s = 340; s <= 520; s++) {
+      printf "\"seat width\": %d, \"hip width\": %d%s\n", s, s - (s % 2 ? 5 : 90), extra[(s - 1) % 3]
+    }
+  }'
+  printf '%s\n' '"tyres": "road"' '"brakes": "push"' '"frame": "standard"' '"frame": "narrow"' \
+    '"frame": "wide"' '"seat width": 420, "hip width": 400, "colour": "black"'
+}
+
+comes_in 's/"hip width": 380/"hip width": 400/'
+requests_then_misfits '"colour": "red"' | play "only the last bundle repairs it"
+expect_line '^== .* 496 bundles held$'
+expect_line '^  seat width  420 mm  *"b500"'
+expect_line '^  colour      black  *"b500"'
+
+comes_in ''
+requests_then_misfits '"frame": "wide"' | play "a sound chair"
+expect_line '^== .* 496 bundles held$'
+expect_line '^  frame       standard  *"b497"'
