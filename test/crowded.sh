@@ -57,3 +57,43 @@ comes_in ''
 requests_then_misfits '"frame": "wide"' | play "a sound chair"
 expect_line '^== .* 496 bundles held$'
 expect_line '^  frame       standard  *"b497"'
+
+# Draws a day for a chair on sand tyres and push brakes, whose seat and hips are both wrong. Only the
+# last bundle repairs it, in black. Above that are requests for other colours, which may name a seat or
+# hips as well, and decoys. Those can't make a repair, in one of these ways:
+#   misfit  Each has a seat and hips that don't fit.
+#   hips    A repair needs a wide frame and extended brakes, and those come with different hips.
+#   seat    They come with different seats.
+#   both    They come with different pairs of a seat and hips.
+draw() {
+  awk -v decoy="$1" -v names="$2" -v seed="$3" '
+    function below(n) { seed = seed * 16807 % 2147483647; return seed % n }
+    function seat(s) { return "\"seat width\": " s }
+    function hips(h) { return "\"hip width\": " h }
+    BEGIN {
+      split("\"colour\": \"red\"|\"colour\": \"green\"", colour, "|")
+      split("\"frame\": \"wide\"|\"brakes\": \"extended\"", need, "|")
+      requests = 200 + below(150)
+      for (b = 1; b < 500; b++) {
+        s = 461 + below(60); h = 400 + below(100); gap = 20 + below(6)
+        if (b <= requests) {
+          printf "%s%s", colour[1 + below(2)], (below(2) ? ", \"tyres\": \"sand\"" : "")
+          print (names == "seat" ? ", " seat(s) : names == "hips" ? ", " hips(h) : "")
+        }
+        else if (decoy == "misfit") print seat(s) ", " hips(s - (s % 2 ? 5 : 90)) ", " need[1 + b % 2]
+        else if (decoy == "both") print seat(s) ", " hips(s - gap) ", " need[1 + gap % 2]
+        else if (decoy == "hips") print (b % 4 ? hips(h) ", " need[1 + h % 2] : seat(s))
+        else print (b % 4 ? seat(s) ", " need[1 + s % 2] : hips(h))
+      }
+      print seat(400) ", " hips(380) ", \"tyres\": \"road\", \"colour\": \"black\""
+    }'
+}
+
+comes_in '/"hip width": 380/ { s/400/600/; s/380/600/; n; s/road/sand/; }'
+for seed in 1 2 3; do
+  for kind in misfit:none hips:none hips:seat seat:none seat:hips both:none both:seat both:hips; do
+    draw "${kind%:*}" "${kind#*:}" "$seed" | play "$kind, seed $seed"
+    expect_line '^== .* 499 bundles held$'
+    expect_line '^  colour      black  *"b500"'
+  done
+done
