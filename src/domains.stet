@@ -26,7 +26,7 @@ pub fn Domains.can_have(self, choices: Choices) -> Bool {
     if is_within(build, self) and includes(build, choices) { result }
   }
 
-  choices.all((part, value) => @values[part].has(value))
+  choices.all((part, value) => @values.get(part) is some(values) and values.has(value))
 }
 
 // A build within the domains, with the known one's values where they're still open.
@@ -63,6 +63,29 @@ pub fn Domains.keep(edit self, part: Text, is_kept: fn(Value?) -> Bool) -> Bool 
   values.retain(value => is_kept(value))
   if values.size < size { @changed.add(part) }
   not values.is_empty()
+}
+
+// Drops values that go with none of the alternatives, and returns false if a part has none left.
+pub fn Domains.narrow_to_any(edit self, alternatives: [Choices]) -> Bool {
+  claim every build: Choices {
+    if is_within(build, self) { is_within(build, old self) }
+  }
+
+  claim every build: Choices {
+    if is_within(build, old self) and any choices in alternatives { includes(build, choices) } {
+      result and is_within(build, self)
+    }
+  }
+
+  first = alternatives.first() else return false
+  for part, _ in first {
+    if not alternatives.all(choices => choices.has(part)) { continue }
+
+    values = Set.of(alternatives.map(choices => choices.get(part)))
+    if not @keep(part, value => values.has(value)) { return false }
+  }
+
+  true
 }
 
 // Drops values that can't satisfy the rule, whatever the other parts get. Returns false if that

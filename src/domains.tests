@@ -1,5 +1,5 @@
 import json
-import ./samples { hip_room, seat_fits_frame }
+import ./samples { choices, hip_room, seat_fits_frame }
 
 fn domains(text: Str) -> Domains {
   lists = json.decode_strict<Map<Text, List<Value?>>>(text)
@@ -28,6 +28,13 @@ test "a limit keeps the amounts that the others could make up for, up to both of
   expect narrowed(`{"seat":[400,420],"hips":[319,320,410,411]}`, hip_room())
     == `{"seat":[400,420],"hips":[320,410]}`
   expect narrowed(`{"seat":[400,420],"hips":[450]}`, hip_room()) == "nothing"
+}
+
+test "a part is narrowed to the alternatives' values only if they all have it" {
+  var left = domains(`{"a":[1,2,3],"b":[1,2,3]}`)
+  expect left.narrow_to_any([choices(`{"a": 1, "b": 1}`), choices(`{"a": 3}`)])
+  expect json.encode(left.values) == `{"a":[1,3],"b":[1,2,3]}`
+  expect not left.narrow_to_any([choices(`{"a": 2}`)]) and not left.narrow_to_any([])
 }
 
 test "the largest measurements and bounds don't overflow" {

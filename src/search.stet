@@ -3,7 +3,7 @@
 // It searches builds, since far fewer of those than of sets need trying. A build stands for the set
 // of all the bundles whose choices it has, and is *possible* if that set is workable and makes it.
 import ./clashes { Standing }
-import ./compatibility { Rule, are_broken, reads, satisfies }
+import ./compatibility { Rule, are_broken, excludes, no_build_has, reads, satisfies }
 import ./domains { Domains, is_within, only_build }
 import ./merge { Bundle }
 import ./parts { Choices, Value, has_all, includes, overlay }
@@ -79,6 +79,12 @@ pub spec fn is_settled(
 
 spec fn Search.allows(self, build: Choices) -> Bool { is_possible(build, @rules, @start, @bundles) }
 
+spec fn Search.has_none_with(self, choices: Choices, domains: Domains) -> Bool {
+  every build: Choices {
+    not (@allows(build) and is_within(build, domains) and includes(build, choices))
+  }
+}
+
 // No build was gained, and no possible one was lost.
 spec fn Search.narrows(self, before: Domains, after: Domains, is_left: Bool) -> Bool {
   (every build: Choices {
@@ -96,8 +102,8 @@ pub fn settle(rules: [Rule], start: Choices, broken: [Size], bundles: [Bundle]) 
   proved require are_broken(broken, rules, start)
   claim is_settled(result, rules, start, bundles)
 
-  search = Search { rules, start, bundles }
-  var chosen: Choices = Map(), domains = search.all_values()
+  search = Search { rules, start, bundles: usable(bundles, rules, start) }
+  var chosen: Choices = Map(), refused = List<Choices>(), domains = search.all_values()
   var build = search.first_build(edit domains, broken)
     else return Standing { build: start, chosen, broken }
 
@@ -108,6 +114,7 @@ pub fn settle(rules: [Rule], start: Choices, broken: [Size], bundles: [Bundle]) 
       if search.allows(other) { is_within(other, domains) == includes(other, chosen) }
     }
 
+    invariant every choices in refused { search.has_none_with(choices, domains) }
     invariant every done in 0..at {
       includes(chosen, bundles[done].choices) or has_no_way_in(done, chosen, rules, start, bundles)
     }
@@ -119,14 +126,13 @@ pub fn settle(rules: [Rule], start: Choices, broken: [Size], bundles: [Bundle]) 
       }
     }
 
-    if has_all(chosen, wanted) or not domains.can_have(wanted) { continue }
+    if has_all(chosen, wanted) { continue }
 
-    var trial = copy domains
-    trial.fix(wanted)
-    if not search.narrow(edit trial) { continue }
+    build = search.admit(wanted, build, edit domains, edit refused) else {
+      prove has_no_way_in(at, chosen, rules, start, bundles)
+      continue
+    }
 
-    var dead_ends: DeadEnds = Map()
-    build = search.find(trial, build, [], edit dead_ends) else continue
     prove includes(build, chosen) and includes(build, wanted)
     spec before = chosen
     chosen = overlay(chosen, wanted)
@@ -138,11 +144,67 @@ pub fn settle(rules: [Rule], start: Choices, broken: [Size], bundles: [Bundle]) 
     prove every each in bundles {
       if includes(before, each.choices) { includes(chosen, each.choices) }
     }
-
-    domains = trial
   }
 
   Standing { build, chosen }
+}
+
+// Narrows the domains to the wanted choices and returns a possible build within them, if there is
+// one. `known` is a possible build, and `refused` has the choices that were searched for in vain.
+fn Search.admit(
+  self,
+  wanted: Choices,
+  known: Choices,
+  edit domains: Domains,
+  edit refused: List<Choices>,
+) -> Choices? {
+  proved require @allows(known)
+  proved require every choices in refused { @has_none_with(choices, domains) }
+  claim every choices in refused { @has_none_with(choices, domains) }
+  claim if result is some(build) {
+    @allows(build) and is_within(build, domains) and every other: Choices {
+      if @allows(other) {
+        is_within(other, domains) == (is_within(other, old domains) and includes(other, wanted))
+      }
+    }
+  } else {
+    identical(domains, old domains) and @has_none_with(wanted, domains)
+  }
+
+  if not domains.can_have(wanted) { return none }
+
+  // A search that fails is the slowest kind, and asking for more would only fail again.
+  if refused.any(choices => has_all(wanted, choices)) { return none }
+
+  var trial = copy domains
+  trial.fix(wanted)
+  if not @narrow(edit trial) { return none }
+
+  var dead_ends: DeadEnds = Map()
+  found = @find(trial, known, [], edit dead_ends)
+  if found is none { refused.push(wanted) } else { domains = trial }
+  found
+}
+
+// A bundle whose own choices break a rule is in no build, so its values needn't be tried.
+fn usable(bundles: [Bundle], rules: [Rule], start: Choices) -> List<Bundle> {
+  claim every build: Choices {
+    is_possible(build, rules, start, result) == is_possible(build, rules, start, bundles)
+  }
+
+  prove every build: Choices {
+    every bundle in bundles {
+      every rule in rules {
+        if excludes(bundle.choices, rule) and includes(build, bundle.choices) {
+          not satisfies(build, rule)
+        }
+      }
+    }
+  } by {
+    no_build_has(bundle.choices, rule, build)
+  }
+
+  bundles.filter(bundle => not rules.any(rule => rule.rules_out(bundle.choices)))
 }
 
 // Each part stays as it came in, or has a value that a bundle chose. The value it came with is
@@ -234,6 +296,13 @@ fn Search.find(
       }
 
       return none
+    }
+
+    // Most guesses are mended with no dead end, so the slower narrowing waits until there's been
+    // one.
+    if not dead_ends.is_empty() {
+      if not @narrow_to_choosers(edit domains, flawed) { return none }
+      if not domains.changed.is_empty() { continue }
     }
 
     value = guess.get(part)
@@ -384,6 +453,31 @@ fn Search.narrow_to_bundles(self, edit domains: Domains) -> Bool {
     })
 
     if not is_left { return false }
+  }
+
+  true
+}
+
+// A part that can't stay as it came in needs all of one of the bundles that choose it. So if they
+// all choose another part too, that has to take one of their values.
+fn Search.narrow_to_choosers(self, edit domains: Domains, names: Set<Text>) -> Bool {
+  claim @narrows(old domains, domains, result)
+
+  for part in names {
+    invariant @narrows(old domains, domains, true)
+
+    if domains.values[part].has(@start.get(part)) { continue }
+
+    choosers = @bundles
+      .filter(bundle => bundle.choices.has(part) and domains.can_have(bundle.choices))
+      .map(bundle => bundle.choices)
+    prove every build: Choices {
+      if is_within(build, domains) and @allows(build) {
+        any choices in choosers { includes(build, choices) }
+      }
+    }
+
+    if not domains.narrow_to_any(choosers) { return false }
   }
 
   true

@@ -45,6 +45,20 @@ test "a part that the chair lacks is added only by an accepted bundle" {
     == choices(`{"a": 1, "b": 1}`)
 }
 
+test "a bundle that breaks a rule by itself helps no other in, and adds no part" {
+  rules = `[{"type": "limit", "name": "r", "add": ["a", "b"], "min": 0, "max": 0}]`
+  wishes = [`{"a": 1}`, `{"a": 2, "b": -1, "c": 0}`, `{"a": 2}`, `{"b": -2}`]
+  expect settled(rules, `{"a": 0, "b": 0}`, wishes) == choices(`{"a": 2, "b": -2}`)
+}
+
+test "a bundle may get in with just some of the choices of one that couldn't" {
+  rules = `[{"type": "limit", "name": "r", "add": ["a", "b", "c", "d"], "min": 0, "max": 0}]`
+  refused = `{"a": -16, "e": 1}`
+  wishes = [refused, refused, `{"e": 1}`, `{"b": 10}`, `{"c": 10}`, `{"d": 10}`, `{"b": 3}`]
+  expect settled(rules, `{"a": 0, "b": 0, "c": 0, "d": 0, "e": 0}`, wishes)
+    == choices(`{"a": 0, "b": 0, "c": 0, "d": 0, "e": 1}`)
+}
+
 const not_over_zero = `[{"type": "limit", "name": "r", "add": ["a", "b"], "max": 0}]`
 const over_by_two = `{"a": 1, "b": 1, "c": 0}`
 
