@@ -193,6 +193,13 @@ fn Domains.narrow_to_limit(edit self, limit: Limit) -> Bool {
   true
 }
 
+// The least and the greatest that the limit's total could be.
+pub fn Domains.span(self, limit: Limit) -> (Int, Int)? {
+  ranges = try @ranges(limit.add + limit.subtract)
+  (added, subtracted) = (bounds(ranges, limit.add), bounds(ranges, limit.subtract))
+  (added.0 - subtracted.1, added.1 - subtracted.0)
+}
+
 // For each part, from the least amount that it could have to the greatest.
 fn Domains.ranges(self, names: [Text]) -> Map<Text, Range>? {
   claim every build: Choices {

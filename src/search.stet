@@ -5,8 +5,10 @@
 import ./clashes { Standing }
 import ./compatibility { Rule, are_broken, excludes, no_build_has, reads, satisfies }
 import ./domains { Domains, is_within, only_build }
+import ./groups { Offers }
 import ./merge { Bundle }
 import ./parts { Choices, Value, has_all, includes, overlay }
+import ./totals { may_keep_both, tightest_bounds }
 
 data Search { rules: [Rule], start: read Choices, bundles: [Bundle] }
 
@@ -303,6 +305,7 @@ fn Search.find(
     if not dead_ends.is_empty() {
       if not @narrow_to_choosers(edit domains, flawed) { return none }
       if not domains.changed.is_empty() { continue }
+      if not @may_keep_limits(domains) { return none }
     }
 
     value = guess.get(part)
@@ -467,17 +470,43 @@ fn Search.narrow_to_choosers(self, edit domains: Domains, names: Set<Text>) -> B
     invariant @narrows(old domains, domains, true)
 
     if domains.values[part].has(@start.get(part)) { continue }
+    if not domains.narrow_to_any(@choosers(part, domains)) { return false }
+  }
 
-    choosers = @bundles
-      .filter(bundle => bundle.choices.has(part) and domains.can_have(bundle.choices))
-      .map(bundle => bundle.choices)
-    prove every build: Choices {
-      if is_within(build, domains) and @allows(build) {
-        any choices in choosers { includes(build, choices) }
-      }
+  true
+}
+
+// The choices of each bundle that could still set the part.
+fn Search.choosers(self, part: Text, domains: Domains) -> List<Choices> {
+  claim every build: Choices {
+    if is_within(build, domains) and @allows(build) and build.get(part) != @start.get(part) {
+      any choices in result { choices.has(part) and includes(build, choices) }
     }
+  }
 
-    if not domains.narrow_to_any(choosers) { return false }
+  @bundles
+    .filter(bundle => bundle.choices.has(part) and domains.can_have(bundle.choices))
+    .map(bundle => bundle.choices)
+}
+
+// It's false if two of the tightest bounds are found to leave no possible build between them.
+fn Search.may_keep_limits(self, domains: Domains) -> Bool {
+  claim every build: Choices {
+    if is_within(build, domains) and @allows(build) { result }
+  }
+
+  bounds = tightest_bounds(@rules, domains)
+  names = bounds.flat_map(bound => bound.add + bound.subtract)
+  choosers = Map.of(names, part => (part, @choosers(part, domains)))
+  groups = Offers { start: @start, domains, choosers }.groups()
+
+  // A lone bound is still worth weighing, since a bundle may both add to its total and take away.
+  if bounds is [only] { return may_keep_both(only, only, groups) }
+
+  for at, first in bounds {
+    for second in bounds[at + 1..] {
+      if not may_keep_both(first, second, groups) { return false }
+    }
   }
 
   true

@@ -1,5 +1,6 @@
 import json
-import ./compatibility { broken_rules }
+import random { Rng }
+import ./compatibility { Limit, broken_rules }
 import ./samples { choices }
 
 fn standing(rules_json: Str, start: Str, wishes: [Str]) -> Standing {
@@ -82,4 +83,50 @@ test "with no whole repair, nothing is chosen and the rule stays broken" {
 test "a rule that nothing can satisfy leaves no build, even if it reads no part" {
   rules = `[{"type": "table", "name": "r", "parts": [], "rows": []}]`
   expect standing(rules, `{"a": 0}`, [`{"a": 1}`]).broken == [0]
+}
+
+// The build of the best workable set that adds some of `rest` to what's chosen, by trying every
+// set.
+fn best_build(rules: [Rule], start: Choices, chosen: Choices, rest: [Bundle]) -> Choices? {
+  next = rest.first() else {
+    build = overlay(start, chosen)
+    return if rules.all(rule => rule.allows(build)) { build } else { none }
+  }
+
+  more = overlay(chosen, next.choices)
+  if has_all(more, chosen) and best_build(rules, start, more, rest[1..]) is some(build) {
+    return build
+  }
+
+  best_build(rules, start, chosen, rest[1..])
+}
+
+const measurements: List<Text> = ["a", "b", "c", "d", "e", "f", "g", "h"]
+
+// It may name a part twice. Amounts come in steps of `unit`, which may take them near their ends.
+fn draw_long_limit(edit rng: Rng, unit: Int) -> Rule {
+  terms = List.filled_by(4 + rng.below(4), _ => measurements[rng.below(8)])
+  cut = 1 + rng.below(terms.size)
+  low = (rng.below(9) - 4) * unit
+  var limit = Limit { name: "r", add: terms[..cut], subtract: terms[cut..] }
+  bounds = rng.below(3)
+  if bounds != 0 { limit.min = low }
+  if bounds != 1 { limit.max = low + rng.below(3) * unit }
+  :limit(limit)
+}
+
+test "under several long limits, the build is the one that trying every set gives" (seed: Int) {
+  var rng = random.new(seed)
+  unit = [1, 500_000_000][rng.below(2)]
+  start: Choices = Map.of(measurements, part => (part, Value.amount(0)))
+  rules = List.filled_by(1 + rng.below(4), _ => draw_long_limit(edit rng, unit))
+  bundles = List.filled_by(11, at => {
+    names = rng.sample(measurements, 1 + rng.below(3))
+    wanted = Map.of_pairs(names.map(part => (part, Value.amount(i32((rng.below(9) - 4) * unit)))))
+    Bundle { name: "{at}", author: "fitter", chair: "A", rank: 0, choices: wanted }
+  })
+
+  result = settle(rules, start, broken_rules(rules, start), bundles)
+  expect best_build(rules, start, Map(), bundles)
+    == if result.broken.is_empty() { result.build } else { none }
 }
