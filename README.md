@@ -112,13 +112,20 @@ bundle is held. So a wide seat and the wide frame that it needs get in together,
 displace a middle one, but only if a high one has no other way in, or the chair no other repair.
 NOTES.md has the finer points.
 
-Finding that set takes a search (src/search.stet), which never settles for a worse one. It's quick on
-ordinary days, but **a contrived day can make it take hours or longer**, as the problem is NP-hard.
-That takes many bundles for one chair that each set several of dozens of linked parts. For example,
-if one bundle needs a total to come down by 21, and 20 others each take 2 off one of its parts and
-add 1 to another, it takes a second to find that they fall short. Each further one about doubles that.
-A repair can be as hard: with 20 of a chair's 40 linked parts wrong, and 300 bundles that each set
-three at random, it takes more than 10 seconds. Nothing is printed until every chair is worked out.
+Finding that set takes a search (src/search.stet), which never settles for a worse one. If it meets a
+dead end, it weighs long limits against each other two at a time (src/totals.stet). So lightening 20
+components on a budget, with two swaps for each, takes a second or two at most, even with `--ways`.
+The slowest day that we've found of 500 bundles for a sample chair takes under a second.
+
+But the problem is NP-hard, and **some days can still take minutes, hours or longer**. Nothing is printed
+until every chair is worked out, and that's done again for each group of tablets with different edits.
+These are the slow days that we know of, and a real workshop could have the first two:
+
+| One chair has | Measured |
+|-|-|
+| Three or more long limits that pull against each other, and can only just be met or only just can't | Over a minute for 20 components under limits on weight, cost and hours, where the cheap swaps are the slow ones |
+| Far more than 20 components to lighten on a budget | 0.3 s for 40, or 10 s with `--ways`. 2 s for 60, or over a minute with `--ways`. Over a minute for 30, if weights and prices have six digits and are in proportion |
+| Dozens of linked parts, and many bundles that each set several | From a second to over a minute, with 20 of 40 linked parts wrong, and 300 bundles that each set three at random |
 
 `--ways` repeats that search once for each chair. If a bundle is held, it searches again without each
 accepted bundle that's the first to choose some part (src/withdrawals.stet). That's at most seven more
@@ -129,7 +136,7 @@ revise to come straight from the rules (src/revisions.stet).
 
 The proofs are about the answers that are worked out, in runs that finish. Reading the files, printing
 the answers and never panicking are only tested. Nothing is proved about how long a run takes, and one
-slow chair holds up the report for all of them (see REVIEWS.md).
+slow chair holds up the report for all of them.
 
 Proved of the merge, for any rules and bundles:
 - The build satisfies every supplied rule. This assumes that the chair has every part that the rules
@@ -210,5 +217,6 @@ faults and their count. test/run.sh plays 20,000 bundles on 20 tablets, and test
 2,000 against 60 tables of 4,000 rows. test/search.sh plays days whose bundles need each other, such
 as 500 for one sample chair, or 300 that only fit all together. test/ways.sh plays 500 bundles
 for one sample chair, and 20,000 for 2,000 such chairs, with `--ways`. test/repairs.sh plays 20,000
-for 2,000 chairs that come in breaking rules, and chairs with up to 300 rules to mend. Each day takes
-about a second or less.
+for 2,000 chairs that come in breaking rules, and chairs with up to 300 rules to mend. test/crowded.sh
+draws days of 500 bundles that waste the search's time, and test/budget.sh draws chairs to lighten on a
+budget and checks them against a plain model. Each day takes about a second or less.
