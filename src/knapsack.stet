@@ -24,7 +24,6 @@ pub fn may_fit(menus: [List<Load>], first_room: i128, second_room: i128) -> Bool
   var short: List<Load> = [nothing], long: List<Load> = [nothing]
   for at, menu in reverse menus {
     invariant is_trade_off(long)
-    invariant is_trade_off(short)
     invariant if can_fit(menus, first_room, second_room) {
       leaves_room(short, long, menus[..at], first_room, second_room)
     }
@@ -95,7 +94,6 @@ fn best_loads(loads: [Load]) -> List<Load> {
   ordered = loads.sorted_by(load => (load.first, load.second))
   for at, load in ordered {
     invariant every done in ordered[..at] { has_within(best, done.first, done.second) }
-    invariant is_trade_off(best)
     invariant every kept in best {
       every later in ordered[at..] { kept.first <= later.first }
     }

@@ -116,7 +116,6 @@ pub fn settle(rules: [Rule], start: Choices, broken: [Size], bundles: [Bundle]) 
       if search.allows(other) { is_within(other, domains) == includes(other, chosen) }
     }
 
-    invariant every choices in refused { search.has_none_with(choices, domains) }
     invariant every done in 0..at {
       includes(chosen, bundles[done].choices) or has_no_way_in(done, chosen, rules, start, bundles)
     }

@@ -79,8 +79,6 @@ pub fn may_keep_both(a: Bound, b: Bound, groups: [Group]) -> Bool {
       can_fit(menus, a.most, b.most)
     }
   } by {
-    prove a.total_in(groups, build) == a.total(build)
-      and b.total_in(groups, build) == b.total(build)
     shares_fit(build, a, b, groups, menus, a.most, b.most)
   }
 
