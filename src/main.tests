@@ -1,21 +1,74 @@
 // These tests run the real main on a simulated machine.
 import json
 import random
-import server/scenarios { CommandResult, run_command, write_file }
+import server/scenarios { CommandResult, run_command }
 import ./model { World }
-import ./parts
+import ./parts { Choices, Name, overlay }
 import ./printout
 import ./samples { choices, day_file, sample_workshop, workshop_file }
 import ./worlds
 
-fn with_tool(scene: fn()) {
-  files = [("workshop.json", workshop_file), ("day.json", day_file)]
-  scenarios.run(main, autostart: false, files: files.map(x => (x.0, x.1.bytes)), scene)
+// Runs the real main on a simulated machine that has just these files.
+fn run_tool(arguments: Str, files: [(Str, [u8])]) -> CommandResult {
+  var ended: CommandResult? = none
+  scenarios.run(main, autostart: false, files: files, () => { ended = run_command(arguments) })
+  ended else panic("the scene has run")
 }
 
-fn run_day(options: Str) -> CommandResult { run_command("workshop.json day.json {options}") }
+// Plays a day, given the text of its two files.
+fn run_day(workshop: Str, day: Str, options: Str = "") -> CommandResult {
+  run_tool("workshop.json day.json {options}", [
+    ("workshop.json", workshop.bytes),
+    ("day.json", day.bytes),
+  ])
+}
+
+// Plays the events with no random drops or crashes.
+fn run_calm(workshop: Str, events: [Text], options: Str = "") -> CommandResult {
+  run_day(workshop, "[{events.join(", ")}]", "--drop 0 --crash 0 {options}")
+}
 
 fn without_tally(output: Str) -> Text { output.cut_text("Simulated ").0 }
+
+fn refusal(message: Str) -> CommandResult {
+  CommandResult { exit_code: 2, stderr: "wheelchairs: {message}\n" }
+}
+
+const irbid = "Irbid 17"
+const zarqa = "Zarqa 4"
+
+fn sample_chair(name: Name) -> (Name, Choices) { (name, sample_workshop().chairs[name]) }
+
+// The sample workshop's file, with these chairs in place of its own.
+fn sample_with(chairs: [(Name, Choices)]) -> Text {
+  json.encode(Workshop { ..sample_workshop(), chairs: Map.of_pairs(chairs) })
+}
+
+fn irbid_alone() -> Text { sample_with([sample_chair(irbid)]) }
+
+// Each tablet gives the priority that suits its user.
+fn bundle(at: Str, tablet: Str, name: Str, chair: Str, choices: Str) -> Text {
+  priority = match tablet {
+    "fitter" => "posture"
+    "mechanic" => "mechanics"
+    else => "preference"
+  }
+
+  """
+    \{"at": "{at}", "tablet": "{tablet}", "do": "bundle", "name": "{name}",
+      "chair": "{chair}", "priority": "{priority}", "choices": {choices}}
+    """
+}
+
+fn withdrawal(at: Str, tablet: Str, name: Str) -> Text {
+  "\{\"at\": \"{at}\", \"tablet\": \"{tablet}\", \"do\": \"withdraw\", \"name\": \"{name}\"}"
+}
+
+fn revision(at: Str, tablet: Str, name: Str, choices: Str) -> Text {
+  """
+    \{"at": "{at}", "tablet": "{tablet}", "do": "revise", "name": "{name}", "choices": {choices}}
+    """
+}
 
 const end_of_day = """
   == fitter, mechanic, front desk: 5 edits, 1 bundle held
@@ -47,93 +100,46 @@ const end_of_day = """
 
 test "the sample day ends the same way, whatever the faults" with scenarios {
   options = each("", "--drop 0 --crash 0", "--drop 70 --seed 2", "--crash 20 --seed -3")
-  with_tool(() => {
-    ended = run_day(options)
-    expect without_tally(ended.stdout) == end_of_day
-    expect ended.exit_code == 1 and ended.stderr == ""
-  })
+  ended = run_day(workshop_file, day_file, options)
+  expect without_tally(ended.stdout) == end_of_day
+  expect ended.exit_code == 1 and ended.stderr == ""
 }
 
 test "while the mechanic is offline, each side's bundles fit" with scenarios {
-  with_tool(() => {
-    midway = run_day("--until 10:30")
-    expect midway.stdout.lines().filter(line => line.starts_with("==")) == [
-      "== fitter, front desk: 2 edits, 0 bundles held",
-      "== mechanic (offline): 2 edits, 0 bundles held",
-    ]
-    expect midway.stdout.contains("The tablets have different edits") and midway.exit_code == 1
-  })
+  midway = run_day(workshop_file, day_file, "--until 10:30")
+  expect midway.stdout.lines().filter(line => line.starts_with("==")) == [
+    "== fitter, front desk: 2 edits, 0 bundles held",
+    "== mechanic (offline): 2 edits, 0 bundles held",
+  ]
+  expect midway.stdout.contains("The tablets have different edits") and midway.exit_code == 1
 }
 
 test "an edit that was never saved is reported" with scenarios {
-  with_tool(() => {
-    ended = run_day("--crash 100")
-    expect ended.stdout.contains("Not saved yet on fitter: the bundle \"wider seat\".\n")
-    expect ended.exit_code == 1
-  })
+  ended = run_day(workshop_file, day_file, "--crash 100")
+  expect ended.stdout.contains("Not saved yet on fitter: the bundle \"wider seat\".\n")
+  expect ended.exit_code == 1
 }
 
 test "once every clash is resolved, the exit code is 0" with scenarios {
-  last = `{"at": "14:00", "tablet": "mechanic", "do": "withdraw", "name": "narrow frame"}`
-  with_tool(() => {
-    write_file("day.json", day_file.replace("[", "[{last},"))
-    ended = run_day("")
-    expect ended.exit_code == 0 and not ended.stdout.contains("HELD")
-  })
+  last = withdrawal("14:00", "mechanic", "narrow frame")
+  ended = run_day(workshop_file, day_file.replace("[", "[{last},"))
+  expect ended.exit_code == 0 and not ended.stdout.contains("HELD")
 }
 
 test "a seed repeats its faults, and another gives others" with scenarios {
-  with_tool(() => {
-    expect run_day("--seed 5") == run_day("--seed 5")
-    expect run_day("--seed 5") != run_day("--seed 6")
-  })
-}
-
-fn refusal(message: Str) -> CommandResult {
-  CommandResult { exit_code: 2, stderr: "wheelchairs: {message}\n" }
+  expect run_day(workshop_file, day_file, "--seed 5")
+    == run_day(workshop_file, day_file, "--seed 5")
+  expect run_day(workshop_file, day_file, "--seed 5")
+    != run_day(workshop_file, day_file, "--seed 6")
 }
 
 test "a mistake in a file or an option is named, and nothing is printed" with scenarios {
-  with_tool(() => {
-    expect run_command("nowhere day.json") == refusal("nowhere: no such file or folder")
-    expect run_day("--drop 101") == refusal("--drop must be 0 to 100 (see --help)")
-
-    write_file("day.json", day_file.replace("red", "blue"))
-    expect run_day("") == refusal(`day.json: 09:10, mechanic: "colour" has no option "blue"`)
-  })
-}
-
-// Events for the sample's first chair. Each tablet gives the priority that suits its user.
-fn bundle(at: Str, tablet: Str, name: Str, choices: Str) -> Text {
-  priority = match tablet {
-    "fitter" => "posture"
-    "mechanic" => "mechanics"
-    else => "preference"
-  }
-
-  """
-    \{"at": "{at}", "tablet": "{tablet}", "do": "bundle", "name": "{name}",
-      "chair": "Irbid 17", "priority": "{priority}", "choices": {choices}}
-    """
-}
-
-fn withdrawal(at: Str, tablet: Str, name: Str) -> Text {
-  "\{\"at\": \"{at}\", \"tablet\": \"{tablet}\", \"do\": \"withdraw\", \"name\": \"{name}\"}"
-}
-
-fn revision(at: Str, tablet: Str, name: Str, choices: Str) -> Text {
-  """
-    \{"at": "{at}", "tablet": "{tablet}", "do": "revise", "name": "{name}", "choices": {choices}}
-    """
-}
-
-fn first_chair_only() -> Text { workshop_file.cut_text(",\n    \"Zarqa 4\"").0 + "}}" }
-
-// Plays the events with no faults, in the sample workshop less its second chair.
-fn run_events(events: [Text], chair: Str = "Irbid 17", options: Str = "") -> CommandResult {
-  write_file("workshop.json", first_chair_only().replace("Irbid 17", chair))
-  write_file("day.json", "[{events.join(", ")}]")
-  run_day("--drop 0 --crash 0 {options}")
+  expect run_tool("nowhere day.json", [("day.json", day_file.bytes)])
+    == refusal("nowhere: no such file or folder")
+  expect run_day(workshop_file, day_file, "--drop 101")
+    == refusal("--drop must be 0 to 100 (see --help)")
+  expect run_day(workshop_file, day_file.replace("red", "blue"))
+    == refusal(`day.json: 09:10, mechanic: "colour" has no option "blue"`)
 }
 
 const wide_seat = `{"seat width": 480, "hip width": 450}`
@@ -163,11 +169,11 @@ const still_black = "black   as it came in"
 
 test "a posture bundle gets in with the frame that it needs, and keeps its seat" with scenarios {
   both = [
-    bundle("09:00", "fitter", "wider seat", wide_seat),
-    bundle("09:10", "mechanic", "wide frame", wide_frame),
+    bundle("09:00", "fitter", "wider seat", irbid, wide_seat),
+    bundle("09:10", "mechanic", "wide frame", irbid, wide_frame),
   ]
 
-  slim_seat = bundle("09:20", "front desk", "slim seat", `{"seat width": 420}`)
+  slim_seat = bundle("09:20", "front desk", "slim seat", irbid, `{"seat width": 420}`)
   choosers = (`"wide frame" (mechanic)`, by_fitter, by_fitter)
   held = """
 
@@ -184,43 +190,39 @@ test "a posture bundle gets in with the frame that it needs, and keeps its seat"
 
     """
 
-  with_tool(() => {
-    expect run_events([both[0], both[1], slim_seat]) == CommandResult {
-      exit_code: 1,
-      stdout: report("3 edits, 1 bundle", choosers, still_black, held, 84),
-    }
+  expect run_calm(irbid_alone(), [both[0], both[1], slim_seat]) == CommandResult {
+    exit_code: 1,
+    stdout: report("3 edits, 1 bundle", choosers, still_black, held, 84),
+  }
 
-    expect run_events(both) == CommandResult {
-      exit_code: 0,
-      stdout: report("2 edits, 0 bundles", choosers, still_black, "", 48),
-    }
-  })
+  expect run_calm(irbid_alone(), both) == CommandResult {
+    exit_code: 0,
+    stdout: report("2 edits, 0 bundles", choosers, still_black, "", 48),
+  }
 }
 
 test "three bundles that only fit all together are accepted" with scenarios {
   choosers = (`"wide frame" (mechanic)`, `"wider seat" (front desk)`, `"new hips" (fitter)`)
-  with_tool(() => {
-    ended = run_events([
-      bundle("09:00", "fitter", "new hips", `{"hip width": 450}`),
-      bundle("09:10", "mechanic", "wide frame", wide_frame),
-      bundle("09:20", "front desk", "wider seat", `{"seat width": 480}`),
-    ])
+  ended = run_calm(irbid_alone(), [
+    bundle("09:00", "fitter", "new hips", irbid, `{"hip width": 450}`),
+    bundle("09:10", "mechanic", "wide frame", irbid, wide_frame),
+    bundle("09:20", "front desk", "wider seat", irbid, `{"seat width": 480}`),
+  ])
 
-    expect ended == CommandResult {
-      exit_code: 0,
-      stdout: report("3 edits, 0 bundles", choosers, still_black, "", 84),
-    }
-  })
+  expect ended == CommandResult {
+    exit_code: 0,
+    stdout: report("3 edits, 0 bundles", choosers, still_black, "", 84),
+  }
 }
 
 test "a low bundle displaces a middle one only as a high one's last way in" with scenarios {
   three = [
-    bundle("09:00", "fitter", "wider seat", wide_seat),
-    bundle("09:10", "mechanic", "red paint", `{"colour": "red"}`),
-    bundle("09:20", "front desk", "wide in green", `{"frame": "wide", "colour": "green"}`),
+    bundle("09:00", "fitter", "wider seat", irbid, wide_seat),
+    bundle("09:10", "mechanic", "red paint", irbid, `{"colour": "red"}`),
+    bundle("09:20", "front desk", "wide in green", irbid, `{"frame": "wide", "colour": "green"}`),
   ]
 
-  other_way = bundle("09:30", "front desk", "wide in any colour", wide_frame)
+  other_way = bundle("09:30", "front desk", "wide in any colour", irbid, wide_frame)
   red_is_held = """
 
       HELD "red paint" (mechanic): colour = red
@@ -238,159 +240,140 @@ test "a low bundle displaces a middle one only as a high one's last way in" with
 
     """
 
-  with_tool(() => {
-    green = (`"wide in green" (front desk)`, by_fitter, by_fitter)
-    expect run_events(three) == CommandResult {
-      exit_code: 1,
-      stdout: report("3 edits, 1 bundle", green, "green   {green.0}", red_is_held, 84),
-    }
+  green = (`"wide in green" (front desk)`, by_fitter, by_fitter)
+  expect run_calm(irbid_alone(), three) == CommandResult {
+    exit_code: 1,
+    stdout: report("3 edits, 1 bundle", green, "green   {green.0}", red_is_held, 84),
+  }
 
-    red = (`"wide in any colour" (front desk)`, by_fitter, by_fitter)
-    expect run_events([three[0], three[1], three[2], other_way]) == CommandResult {
-      exit_code: 1,
-      stdout: report(
-        "4 edits, 1 bundle",
-        red,
-        `red     "red paint" (mechanic)`,
-        green_is_held,
-        117,
-      ),
-    }
-  })
+  red = (`"wide in any colour" (front desk)`, by_fitter, by_fitter)
+  expect run_calm(irbid_alone(), [three[0], three[1], three[2], other_way]) == CommandResult {
+    exit_code: 1,
+    stdout: report("4 edits, 1 bundle", red, `red     "red paint" (mechanic)`, green_is_held, 117),
+  }
 }
 
 test "two tablets can use one name, and each withdraws only its own" with scenarios {
-  with_tool(() => {
-    ended = run_events([
-      bundle("09:00", "fitter", "refit", wide_seat),
-      bundle("09:10", "mechanic", "refit", wide_frame),
-      withdrawal("10:00", "mechanic", "refit"),
-    ])
+  ended = run_calm(irbid_alone(), [
+    bundle("09:00", "fitter", "refit", irbid, wide_seat),
+    bundle("09:10", "mechanic", "refit", irbid, wide_frame),
+    withdrawal("10:00", "mechanic", "refit"),
+  ])
 
-    expect ended == CommandResult {
-      exit_code: 1,
-      stdout: """
-        == fitter, mechanic, front desk: 3 edits, 1 bundle held
+  expect ended == CommandResult {
+    exit_code: 1,
+    stdout: """
+      == fitter, mechanic, front desk: 3 edits, 1 bundle held
 
-        Chair Irbid 17
-          frame       standard  as it came in
-          seat width  400 mm    as it came in
-          hip width   380 mm    as it came in
-          tyres       road      as it came in
-          brakes      push      as it came in
-          colour      black     as it came in
+      Chair Irbid 17
+        frame       standard  as it came in
+        seat width  400 mm    as it came in
+        hip width   380 mm    as it came in
+        tyres       road      as it came in
+        brakes      push      as it came in
+        colour      black     as it came in
 
-          HELD "refit" (fitter): seat width = 480 mm, hip width = 450 mm
-            breaks "the seat fits the frame"
-              seat width  480 mm    this bundle
-              frame       standard  as it came in
+        HELD "refit" (fitter): seat width = 480 mm, hip width = 450 mm
+          breaks "the seat fits the frame"
+            seat width  480 mm    this bundle
+            frame       standard  as it came in
 
-        All tablets have the same edits.
-        Simulated 214 messages, 0 dropped, and 0 crashes.
+      All tablets have the same edits.
+      Simulated 214 messages, 0 dropped, and 0 crashes.
 
-        """,
-    }
-  })
+      """,
+  }
 }
 
 test "pasted Arabic names are read without their direction marks" with scenarios {
   events = [
-    bundle("09:00", "fitter", `\u202bمقعد أوسع\u202c`, `{"seat width\u200e": 420}`)
-      .replace("Irbid 17", "إربد"),
-    bundle("09:10", "mechanic", "طلاء", `{"colour": "\u2066red\u2069"}`)
-      .replace("Irbid 17", `إربد\u061c`),
+    bundle("09:00", "fitter", `\u202bمقعد أوسع\u202c`, "إربد", `{"seat width\u200e": 420}`),
+    bundle("09:10", "mechanic", "طلاء", `إربد\u061c`, `{"colour": "\u2066red\u2069"}`),
     withdrawal("09:20", "mechanic", `طلاء\u200f`),
   ]
 
-  with_tool(() => {
-    ended = run_events(events, chair: each(`\u200fإربد`, "\u{200f}إربد"))
-    expect ended == CommandResult {
-      exit_code: 0,
-      stdout: """
-        == fitter, mechanic, front desk: 3 edits, 0 bundles held
+  // The mark goes into the file's text, since no Workshop can hold one.
+  ended = run_calm(irbid_alone().replace(irbid, each(`\u200fإربد`, "\u{200f}إربد")), events)
+  expect ended == CommandResult {
+    exit_code: 0,
+    stdout: """
+      == fitter, mechanic, front desk: 3 edits, 0 bundles held
 
-        Chair إربد
-          frame       standard  as it came in
-          seat width  420 mm    "مقعد أوسع" (fitter)
-          hip width   380 mm    as it came in
-          tyres       road      as it came in
-          brakes      push      as it came in
-          colour      black     as it came in
+      Chair إربد
+        frame       standard  as it came in
+        seat width  420 mm    "مقعد أوسع" (fitter)
+        hip width   380 mm    as it came in
+        tyres       road      as it came in
+        brakes      push      as it came in
+        colour      black     as it came in
 
-        All tablets have the same edits.
-        Simulated 95 messages, 0 dropped, and 0 crashes.
+      All tablets have the same edits.
+      Simulated 95 messages, 0 dropped, and 0 crashes.
 
-        """,
-    }
-  })
+      """,
+  }
 }
 
 test "a direction mark doesn't make a withdrawn bundle's name new" with scenarios {
-  with_tool(() => {
-    ended = run_events([
-      bundle("09:00", "fitter", "refit", wide_seat),
-      withdrawal("09:30", "fitter", "refit"),
-      bundle("10:00", "fitter", `refit\u200f`, wide_seat),
-    ])
+  ended = run_calm(irbid_alone(), [
+    bundle("09:00", "fitter", "refit", irbid, wide_seat),
+    withdrawal("09:30", "fitter", "refit"),
+    bundle("10:00", "fitter", `refit\u200f`, irbid, wide_seat),
+  ])
 
-    expect ended == refusal(`day.json: 10:00, fitter: there's already a bundle "refit"`)
-  })
+  expect ended == refusal(`day.json: 10:00, fitter: there's already a bundle "refit"`)
 }
 
 test "each tablet revises its own bundle, which keeps its place" with scenarios {
-  with_tool(() => {
-    ended = run_events([
-      bundle("09:00", "fitter", "refit", `{"seat width": 420, "hip width": 400}`),
-      bundle("09:05", "fitter", "second look", `{"seat width": 430}`),
-      bundle("09:10", "mechanic", "refit", `{"tyres": "sand"}`),
-      revision("09:20", "fitter", "refit", `{"seat width": 440, "colour": "green"}`),
-      revision("09:20", "fitter", "refit", `{"seat width": 450}`),
-      revision("09:30", "mechanic", "refit", `{"brakes": "extended"}`),
-      withdrawal("09:40", "mechanic", "refit"),
-    ])
+  ended = run_calm(irbid_alone(), [
+    bundle("09:00", "fitter", "refit", irbid, `{"seat width": 420, "hip width": 400}`),
+    bundle("09:05", "fitter", "second look", irbid, `{"seat width": 430}`),
+    bundle("09:10", "mechanic", "refit", irbid, `{"tyres": "sand"}`),
+    revision("09:20", "fitter", "refit", `{"seat width": 440, "colour": "green"}`),
+    revision("09:20", "fitter", "refit", `{"seat width": 450}`),
+    revision("09:30", "mechanic", "refit", `{"brakes": "extended"}`),
+    withdrawal("09:40", "mechanic", "refit"),
+  ])
 
-    expect ended == CommandResult {
-      exit_code: 1,
-      stdout: """
-        == fitter, mechanic, front desk: 7 edits, 1 bundle held
+  expect ended == CommandResult {
+    exit_code: 1,
+    stdout: """
+      == fitter, mechanic, front desk: 7 edits, 1 bundle held
 
-        Chair Irbid 17
-          frame       standard  as it came in
-          seat width  450 mm    "refit" (fitter)
-          hip width   400 mm    "refit" (fitter)
-          tyres       road      as it came in
-          brakes      push      as it came in
-          colour      green     "refit" (fitter)
+      Chair Irbid 17
+        frame       standard  as it came in
+        seat width  450 mm    "refit" (fitter)
+        hip width   400 mm    "refit" (fitter)
+        tyres       road      as it came in
+        brakes      push      as it came in
+        colour      green     "refit" (fitter)
 
-          HELD "second look" (fitter): seat width = 430 mm
-            breaks the rule that a part has one value
-              seat width  430 mm  this bundle
-              seat width  450 mm  "refit" (fitter)
+        HELD "second look" (fitter): seat width = 430 mm
+          breaks the rule that a part has one value
+            seat width  430 mm  this bundle
+            seat width  450 mm  "refit" (fitter)
 
-        All tablets have the same edits.
-        Simulated 161 messages, 0 dropped, and 0 crashes.
+      All tablets have the same edits.
+      Simulated 161 messages, 0 dropped, and 0 crashes.
 
-        """,
-    }
-  })
+      """,
+  }
 }
 
 test "revising another tablet's bundle is a mistake" with scenarios {
   events = [
-    bundle("09:00", "fitter", "wide seat", wide_seat),
+    bundle("09:00", "fitter", "wide seat", irbid, wide_seat),
     revision("10:00", "mechanic", "wide seat", wide_frame),
   ]
 
-  with_tool(() => {
-    expect run_events(events, options: each("", "--ways"))
-      == refusal(`day.json: 10:00, mechanic: this tablet has no bundle "wide seat" to revise`)
-  })
+  expect run_calm(irbid_alone(), events, each("", "--ways"))
+    == refusal(`day.json: 10:00, mechanic: this tablet has no bundle "wide seat" to revise`)
 }
 
 test "a revision may get a bundle in ahead of lower ones" with scenarios {
   events: List<Text> = [
-    bundle("09:00", "fitter", "wide seat", `{"seat width": 480, "hip width": 450}`),
-    bundle("09:10", "front desk", "slim seat", `{"seat width": 420}`),
+    bundle("09:00", "fitter", "wide seat", irbid, `{"seat width": 480, "hip width": 450}`),
+    bundle("09:10", "front desk", "slim seat", irbid, `{"seat width": 420}`),
   ]
 
   printed = """
@@ -419,15 +402,14 @@ test "a revision may get a bundle in ahead of lower ones" with scenarios {
 
     """
 
-  with_tool(() => {
-    expect run_events(events, options: "--ways") == CommandResult { exit_code: 1, stdout: printed }
-  })
+  expect run_calm(irbid_alone(), events, "--ways")
+    == CommandResult { exit_code: 1, stdout: printed }
 }
 
 test "each group's ways in come from its own edits, and an unsaved revision is listed"
     with scenarios {
   events: List<Text> = [
-    bundle("09:00", "mechanic", "desert tyres", `{"tyres": "sand"}`),
+    bundle("09:00", "mechanic", "desert tyres", irbid, `{"tyres": "sand"}`),
     `{"at": "09:40", "tablet": "mechanic", "do": "go_offline"}`,
     revision("09:50", "mechanic", "desert tyres", `{"brakes": "extended"}`),
     revision("10:00", "mechanic", "desert tyres", `{"colour": "red"}`),
@@ -468,10 +450,8 @@ test "each group's ways in come from its own edits, and an unsaved revision is l
 
     """
 
-  with_tool(() => {
-    expect run_events(events, options: "--until 10:02 --ways")
-      == CommandResult { exit_code: 1, stdout: printed }
-  })
+  expect run_calm(irbid_alone(), events, "--until 10:02 --ways")
+    == CommandResult { exit_code: 1, stdout: printed }
 }
 
 test "measurements are proposed in the longest runs" with scenarios {
@@ -490,9 +470,8 @@ test "measurements are proposed in the longest runs" with scenarios {
     """
 
   events: List<Text> = [
-    bundle("09:00", "fitter", "deep seat", `{"seat depth": 440}`).replace("Irbid 17", "Mafraq 2"),
-    bundle("09:10", "mechanic", "tall back", `{"back height": 400}`)
-      .replace("Irbid 17", "Mafraq 2"),
+    bundle("09:00", "fitter", "deep seat", "Mafraq 2", `{"seat depth": 440}`),
+    bundle("09:10", "mechanic", "tall back", "Mafraq 2", `{"back height": 400}`),
   ]
 
   printed = """
@@ -523,20 +502,15 @@ test "measurements are proposed in the longest runs" with scenarios {
 
     """
 
-  with_tool(() => {
-    write_file("workshop.json", workshop)
-    write_file("day.json", "[{events.join(", ")}]")
-    expect run_day("--drop 0 --crash 0 --ways") == CommandResult { exit_code: 1, stdout: printed }
-  })
+  expect run_calm(workshop, events, "--ways") == CommandResult { exit_code: 1, stdout: printed }
 }
 
 test "each held bundle's ways in follow its clashes" with scenarios {
   events: List<Text> = [
-    bundle("09:10", "mechanic", "narrow frame", `{"frame": "narrow", "colour": "red"}`),
-    bundle("09:20", "fitter", "wider seat", `{"seat width": 440, "hip width": 415}`),
-    bundle("09:30", "mechanic", "desert tyres", `{"tyres": "sand"}`),
-    bundle("09:40", "fitter", "wider seat for Zarqa", `{"seat width": 420}`)
-      .replace("Irbid 17", "Zarqa 4"),
+    bundle("09:10", "mechanic", "narrow frame", irbid, `{"frame": "narrow", "colour": "red"}`),
+    bundle("09:20", "fitter", "wider seat", irbid, `{"seat width": 440, "hip width": 415}`),
+    bundle("09:30", "mechanic", "desert tyres", irbid, `{"tyres": "sand"}`),
+    bundle("09:40", "fitter", "wider seat for Zarqa", zarqa, `{"seat width": 420}`),
   ]
 
   printed = """
@@ -587,16 +561,14 @@ test "each held bundle's ways in follow its clashes" with scenarios {
 
     """
 
-  with_tool(() => {
-    write_file("day.json", "[{events.join(", ")}]")
-    expect run_day("--drop 0 --crash 0 --ways") == CommandResult { exit_code: 1, stdout: printed }
-  })
+  expect run_calm(workshop_file, events, "--ways")
+    == CommandResult { exit_code: 1, stdout: printed }
 }
 
 test "a bundle that's revised as its way in says is accepted" with scenarios {
   events: List<Text> = [
-    bundle("09:00", "fitter", "wide seat", `{"seat width": 480, "hip width": 450}`),
-    bundle("09:10", "front desk", "slim seat", `{"seat width": 420}`),
+    bundle("09:00", "fitter", "wide seat", irbid, `{"seat width": 480, "hip width": 450}`),
+    bundle("09:10", "front desk", "slim seat", irbid, `{"seat width": 420}`),
     revision("10:00", "fitter", "wide seat", `{"frame": "wide"}`),
   ]
 
@@ -630,18 +602,17 @@ test "a bundle that's revised as its way in says is accepted" with scenarios {
 
     """
 
-  with_tool(() => {
-    expect run_events(events, options: "--ways") == CommandResult { exit_code: 1, stdout: printed }
-  })
+  expect run_calm(irbid_alone(), events, "--ways")
+    == CommandResult { exit_code: 1, stdout: printed }
 }
 
 test "a withdrawal names the bundles that it would hold, and there may be no way in"
     with scenarios {
   events: List<Text> = [
-    bundle("09:00", "fitter", "wide seat", `{"seat width": 480, "hip width": 450}`),
-    bundle("09:05", "mechanic", "wide frame", `{"frame": "wide"}`),
-    bundle("09:10", "front desk", "slim seat", `{"seat width": 420}`),
-    bundle("09:20", "front desk", "racer", `{"frame": "narrow", "tyres": "sand"}`),
+    bundle("09:00", "fitter", "wide seat", irbid, `{"seat width": 480, "hip width": 450}`),
+    bundle("09:05", "mechanic", "wide frame", irbid, `{"frame": "wide"}`),
+    bundle("09:10", "front desk", "slim seat", irbid, `{"seat width": 420}`),
+    bundle("09:20", "front desk", "racer", irbid, `{"frame": "narrow", "tyres": "sand"}`),
   ]
 
   printed = """
@@ -687,17 +658,17 @@ test "a withdrawal names the bundles that it would hold, and there may be no way
 
     """
 
-  with_tool(() => {
-    expect run_events(events, options: "--ways") == CommandResult { exit_code: 1, stdout: printed }
-  })
+  expect run_calm(irbid_alone(), events, "--ways")
+    == CommandResult { exit_code: 1, stdout: printed }
 }
 
 test "a withdrawal shows each of its rider measurements that would change, in the parts' order"
     with scenarios {
-  workshop = first_chair_only()
-    .replace(`"green"]`, `"green"], "thigh length": "mm"`)
-    .replace(`"rider": [`, `"rider": ["thigh length", `)
-    .replace(`"colour": "black"`, `"colour": "black", "thigh length": 450`)
+  var workshop = sample_workshop()
+  workshop.parts["thigh length"] = :measured_in("mm")
+  workshop.rider = ["thigh length", "hip width"]
+  workshop.chairs.swap_remove(zarqa)
+  workshop.chairs[irbid]["thigh length"] = :amount(450)
 
   old_form = `{"frame": "standard", "seat width": 420, "hip width": 400}`
   events: List<Text> = [
@@ -705,10 +676,11 @@ test "a withdrawal shows each of its rider measurements that would change, in th
       "09:00",
       "fitter",
       "refit",
+      irbid,
       `{"thigh length": 480, "seat width": 480, "hip width": 450}`,
     ),
-    bundle("09:10", "mechanic", "wide frame", wide_frame),
-    bundle("09:20", "front desk", "old form", old_form),
+    bundle("09:10", "mechanic", "wide frame", irbid, wide_frame),
+    bundle("09:20", "front desk", "old form", irbid, old_form),
   ]
 
   printed = """
@@ -743,22 +715,18 @@ test "a withdrawal shows each of its rider measurements that would change, in th
 
     """
 
-  with_tool(() => {
-    write_file("workshop.json", workshop)
-    write_file("day.json", "[{events.join(", ")}]")
-    expect run_day("--drop 0 --crash 0 --ways") == CommandResult { exit_code: 1, stdout: printed }
-  })
+  expect run_calm(json.encode(workshop), events, "--ways")
+    == CommandResult { exit_code: 1, stdout: printed }
 }
 
 test "a rider measurement isn't shown if it stays, or the withdrawn bundle didn't choose it"
     with scenarios {
   new_rider = `{"frame": "standard", "seat width": 430, "hip width": 400}`
   events: List<Text> = [
-    bundle("09:00", "fitter", "same hips", `{"seat width": 440, "hip width": 380}`),
-    bundle("09:10", "mechanic", "narrow frame", `{"frame": "narrow"}`),
-    bundle("09:20", "fitter", "keep the frame", `{"frame": "narrow"}`)
-      .replace("Irbid 17", "Zarqa 4"),
-    bundle("09:30", "mechanic", "new rider", new_rider).replace("Irbid 17", "Zarqa 4"),
+    bundle("09:00", "fitter", "same hips", irbid, `{"seat width": 440, "hip width": 380}`),
+    bundle("09:10", "mechanic", "narrow frame", irbid, `{"frame": "narrow"}`),
+    bundle("09:20", "fitter", "keep the frame", zarqa, `{"frame": "narrow"}`),
+    bundle("09:30", "mechanic", "new rider", zarqa, new_rider),
   ]
 
   printed = """
@@ -798,35 +766,23 @@ test "a rider measurement isn't shown if it stays, or the withdrawn bundle didn'
 
     """
 
-  with_tool(() => {
-    write_file("day.json", "[{events.join(", ")}]")
-    expect run_day("--drop 0 --crash 0 --ways") == CommandResult { exit_code: 1, stdout: printed }
-  })
+  expect run_calm(workshop_file, events, "--ways")
+    == CommandResult { exit_code: 1, stdout: printed }
 }
 
-// The sample's first chair, but for these differences.
-fn donated(differences: Str) -> Text {
-  json.encode(parts.overlay(sample_workshop().chairs["Irbid 17"], choices(differences)))
-}
+const mafraq = "Mafraq 9"
 
-// Plays the events with no faults, with Mafraq 9 in place of the sample's first chair. The second
-// is only there if an event is for it.
-fn run_donated(came_in: Str, events: [Text], options: Str = "") -> CommandResult {
-  day = "[{events.join(", ")}]".replace("Irbid 17", "Mafraq 9")
-  zarqa = json.encode(sample_workshop().chairs["Zarqa 4"])
-  second = if day.contains("Zarqa 4") { ", \"Zarqa 4\": {zarqa}" } else { "" }
-  opening = workshop_file.cut_text(`"Irbid 17"`).0
-  write_file("workshop.json", "{opening}\"Mafraq 9\": {came_in}{second}}}")
-  write_file("day.json", day)
-  run_day("--drop 0 --crash 0 {options}")
+// Mafraq 9 comes in like Irbid 17, but for these differences.
+fn donated(differences: Str) -> (Name, Choices) {
+  (mafraq, overlay(sample_workshop().chairs[irbid], choices(differences)))
 }
 
 const sand_tyres = `{"tyres": "sand"}`
 
 test "a repaired chair says what it came in breaking, and the day is settled" with scenarios {
   events: List<Text> = [
-    bundle("09:00", "mechanic", "long levers", `{"brakes": "extended"}`),
-    bundle("09:10", "front desk", "green", `{"colour": "green"}`).replace("Irbid 17", "Zarqa 4"),
+    bundle("09:00", "mechanic", "long levers", mafraq, `{"brakes": "extended"}`),
+    bundle("09:10", "front desk", "green", zarqa, `{"colour": "green"}`),
   ]
 
   printed = """
@@ -854,18 +810,16 @@ test "a repaired chair says what it came in breaking, and the day is settled" wi
 
     """
 
-  with_tool(() => {
-    expect run_donated(donated(sand_tyres), events)
-      == CommandResult { exit_code: 0, stdout: printed }
-  })
+  expect run_calm(sample_with([donated(sand_tyres), sample_chair(zarqa)]), events)
+    == CommandResult { exit_code: 0, stdout: printed }
 }
 
 test "several bundles repair several rules, which are named in the workshop's order"
     with scenarios {
   events: List<Text> = [
-    bundle("09:00", "mechanic", "road tyres", `{"tyres": "road"}`),
-    bundle("09:05", "front desk", "red", `{"colour": "red"}`),
-    bundle("09:10", "fitter", "standard frame", `{"frame": "standard"}`),
+    bundle("09:00", "mechanic", "road tyres", mafraq, `{"tyres": "road"}`),
+    bundle("09:05", "front desk", "red", mafraq, `{"colour": "red"}`),
+    bundle("09:10", "fitter", "standard frame", mafraq, `{"frame": "standard"}`),
   ]
 
   printed = """
@@ -886,16 +840,14 @@ test "several bundles repair several rules, which are named in the workshop's or
 
     """
 
-  with_tool(() => {
-    expect run_donated(donated(`{"frame": "narrow", "seat width": 440, "tyres": "sand"}`), events)
-      == CommandResult { exit_code: 0, stdout: printed }
-  })
+  workshop = sample_with([donated(`{"frame": "narrow", "seat width": 440, "tyres": "sand"}`)])
+  expect run_calm(workshop, events) == CommandResult { exit_code: 0, stdout: printed }
 }
 
 test "two bundles share the repair of a limit" with scenarios {
   events: List<Text> = [
-    bundle("09:00", "fitter", "wide seat", `{"seat width": 490}`),
-    bundle("09:20", "mechanic", "wide frame", `{"frame": "wide"}`),
+    bundle("09:00", "fitter", "wide seat", mafraq, `{"seat width": 490}`),
+    bundle("09:20", "mechanic", "wide frame", mafraq, `{"frame": "wide"}`),
   ]
 
   printed = """
@@ -915,16 +867,14 @@ test "two bundles share the repair of a limit" with scenarios {
 
     """
 
-  with_tool(() => {
-    expect run_donated(donated(`{"hip width": 470}`), events)
-      == CommandResult { exit_code: 0, stdout: printed }
-  })
+  workshop = sample_with([donated(`{"hip width": 470}`)])
+  expect run_calm(workshop, events) == CommandResult { exit_code: 0, stdout: printed }
 }
 
 test "a low repair displaces a higher bundle that's in its way" with scenarios {
   events: List<Text> = [
-    bundle("09:00", "fitter", "keep the brakes", `{"brakes": "push"}`),
-    bundle("09:05", "mechanic", "long levers", `{"brakes": "extended"}`),
+    bundle("09:00", "fitter", "keep the brakes", mafraq, `{"brakes": "push"}`),
+    bundle("09:05", "mechanic", "long levers", mafraq, `{"brakes": "extended"}`),
   ]
 
   printed = """
@@ -954,16 +904,14 @@ test "a low repair displaces a higher bundle that's in its way" with scenarios {
 
     """
 
-  with_tool(() => {
-    expect run_donated(donated(sand_tyres), events, "--ways")
-      == CommandResult { exit_code: 1, stdout: printed }
-  })
+  expect run_calm(sample_with([donated(sand_tyres)]), events, "--ways")
+    == CommandResult { exit_code: 1, stdout: printed }
 }
 
 test "a revision may change the repair, which has its ways in like any bundle" with scenarios {
   events: List<Text> = [
-    bundle("09:00", "mechanic", "wide frame", `{"frame": "wide"}`),
-    bundle("09:05", "fitter", "new frame", `{"frame": "wide"}`),
+    bundle("09:00", "mechanic", "wide frame", mafraq, `{"frame": "wide"}`),
+    bundle("09:05", "fitter", "new frame", mafraq, `{"frame": "wide"}`),
     revision("09:30", "fitter", "new frame", `{"frame": "standard"}`),
   ]
 
@@ -991,26 +939,22 @@ test "a revision may change the repair, which has its ways in like any bundle" w
 
     """
 
-  with_tool(() => {
-    expect run_donated(donated(`{"frame": "narrow", "seat width": 440}`), events, "--ways")
-      == CommandResult { exit_code: 1, stdout: printed }
-  })
+  workshop = sample_with([donated(`{"frame": "narrow", "seat width": 440}`)])
+  expect run_calm(workshop, events, "--ways") == CommandResult { exit_code: 1, stdout: printed }
 }
 
 test "a donated chair with a part missing is still a mistake" with scenarios {
   came_in =
     `{"frame": "standard", "seat width": 400, "hip width": 380, "tyres": "sand", "brakes": "push"}`
-  events: List<Text> = [bundle("09:00", "mechanic", "long levers", `{"brakes": "extended"}`)]
-  with_tool(() => {
-    expect run_donated(came_in, events)
-      == refusal(`workshop.json: chair "Mafraq 9": "colour" is missing`)
-  })
+  events: List<Text> = [
+    bundle("09:00", "mechanic", "long levers", mafraq, `{"brakes": "extended"}`),
+  ]
+  expect run_calm(sample_with([(mafraq, choices(came_in))]), events)
+    == refusal(`workshop.json: chair "Mafraq 9": "colour" is missing`)
 }
 
 test "a chair that nobody has repaired has no build, and the day isn't settled" with scenarios {
-  events: List<Text> = [
-    bundle("09:10", "front desk", "green", `{"colour": "green"}`).replace("Irbid 17", "Zarqa 4"),
-  ]
+  events: List<Text> = [bundle("09:10", "front desk", "green", zarqa, `{"colour": "green"}`)]
 
   printed = """
     == fitter, mechanic, front desk: 1 edit, 0 bundles held
@@ -1031,16 +975,15 @@ test "a chair that nobody has repaired has no build, and the day isn't settled" 
 
     """
 
-  with_tool(() => {
-    ended = run_donated(donated(sand_tyres), events, each("", "--ways"))
-    expect without_tally(ended.stdout) == printed and ended.exit_code == 1 and ended.stderr == ""
-  })
+  workshop = sample_with([donated(sand_tyres), sample_chair(zarqa)])
+  ended = run_calm(workshop, events, each("", "--ways"))
+  expect without_tally(ended.stdout) == printed and ended.exit_code == 1 and ended.stderr == ""
 }
 
 test "once its only repair is withdrawn, a chair's other bundles are held" with scenarios {
   events: List<Text> = [
-    bundle("09:00", "mechanic", "long levers", `{"brakes": "extended"}`),
-    bundle("09:05", "front desk", "red", `{"colour": "red"}`),
+    bundle("09:00", "mechanic", "long levers", mafraq, `{"brakes": "extended"}`),
+    bundle("09:05", "front desk", "red", mafraq, `{"colour": "red"}`),
     withdrawal("10:00", "mechanic", "long levers"),
   ]
 
@@ -1062,11 +1005,9 @@ test "once its only repair is withdrawn, a chair's other bundles are held" with 
 
     """
 
-  with_tool(() => {
-    expect run_donated(donated(sand_tyres), events, "--until 09:50").exit_code == 0
-    ended = run_donated(donated(sand_tyres), events, "--ways")
-    expect without_tally(ended.stdout) == printed and ended.exit_code == 1
-  })
+  expect run_calm(sample_with([donated(sand_tyres)]), events, "--until 09:50").exit_code == 0
+  ended = run_calm(sample_with([donated(sand_tyres)]), events, "--ways")
+  expect without_tally(ended.stdout) == printed and ended.exit_code == 1
 }
 
 const overweight = """
@@ -1076,20 +1017,10 @@ const overweight = """
      "Karak 5": \{"frame": 12000, "cushion": 600}}}
   """
 
-fn by_mechanic(chair: Str, name: Str, choices: Str) -> Text {
-  bundle("09:00", "mechanic", name, choices).replace("Irbid 17", chair)
-}
-
-fn run_in(workshop: Str, events: [Text]) -> CommandResult {
-  write_file("workshop.json", workshop)
-  write_file("day.json", "[{events.join(", ")}]")
-  run_day("--drop 0 --crash 0 --ways")
-}
-
 test "no way in goes below zero, though one may be zero itself" with scenarios {
   events: List<Text> = [
-    by_mechanic("Ajloun 2", "light cushion", `{"cushion": 400}`),
-    by_mechanic("Karak 5", "foam cushion", `{"cushion": 400}`),
+    bundle("09:00", "mechanic", "light cushion", "Ajloun 2", `{"cushion": 400}`),
+    bundle("09:00", "mechanic", "foam cushion", "Karak 5", `{"cushion": 400}`),
   ]
 
   printed = """
@@ -1121,24 +1052,27 @@ test "no way in goes below zero, though one may be zero itself" with scenarios {
 
     """
 
-  with_tool(() => {
-    expect run_in(overweight, events) == CommandResult { exit_code: 1, stdout: printed }
-  })
+  expect run_calm(overweight, events, "--ways") == CommandResult { exit_code: 1, stdout: printed }
 }
 
 test "a measurement below zero is a mistake in a bundle, a revision or a chair" with scenarios {
-  with_tool(() => {
-    expect run_in(overweight, [by_mechanic("Ajloun 2", "light cushion", `{"cushion": -1000}`)])
-      == refusal(`day.json: 09:00, mechanic: "cushion" can't be below zero`)
+  expect run_calm(
+    overweight,
+    [bundle("09:00", "mechanic", "light cushion", "Ajloun 2", `{"cushion": -1000}`)],
+    "--ways",
+  ) == refusal(`day.json: 09:00, mechanic: "cushion" can't be below zero`)
 
-    expect run_in(overweight, [
-      by_mechanic("Ajloun 2", "light cushion", `{"cushion": 0}`),
+  expect run_calm(
+    overweight,
+    [
+      bundle("09:00", "mechanic", "light cushion", "Ajloun 2", `{"cushion": 0}`),
       revision("09:10", "mechanic", "light cushion", `{"cushion": -1}`),
-    ]) == refusal(`day.json: 09:10, mechanic: "cushion" can't be below zero`)
+    ],
+    "--ways",
+  ) == refusal(`day.json: 09:10, mechanic: "cushion" can't be below zero`)
 
-    expect run_in(overweight.replace(`"frame": 12000`, `"frame": -1`), [])
-      == refusal(`workshop.json: chair "Karak 5": "frame" can't be below zero`)
-  })
+  expect run_calm(overweight.replace(`"frame": 12000`, `"frame": -1`), [], "--ways")
+    == refusal(`workshop.json: chair "Karak 5": "frame" can't be below zero`)
 }
 
 test "a signed part may go below zero, and the others' runs begin there" with scenarios {
@@ -1152,8 +1086,8 @@ test "a signed part may go below zero, and the others' runs begin there" with sc
     """
 
   events: List<Text> = [
-    by_mechanic("Salt 3", "long spacer", `{"spacer": 45}`),
-    by_mechanic("Madaba 8", "axle back", `{"axle offset": -25}`),
+    bundle("09:00", "mechanic", "long spacer", "Salt 3", `{"spacer": 45}`),
+    bundle("09:00", "mechanic", "axle back", "Madaba 8", `{"axle offset": -25}`),
   ]
 
   printed = """
@@ -1179,25 +1113,22 @@ test "a signed part may go below zero, and the others' runs begin there" with sc
 
     """
 
-  with_tool(() => {
-    expect run_in(workshop, events) == CommandResult { exit_code: 1, stdout: printed }
-  })
+  expect run_calm(workshop, events, "--ways") == CommandResult { exit_code: 1, stdout: printed }
 }
 
 // Runs the command on a drawn day, with and without its ways in, and checks all that it prints and
 // its exit code.
 fn check_day(world: World, faults: Faults, until: Time?) {
-  files = (worlds.workshop_json(world), worlds.day_json(world))
-  write_file("workshop.json", files.0)
-  write_file("day.json", files.1)
+  (workshop, day) = (worlds.workshop_json(world), worlds.day_json(world))
   stop = if until is some(end) { "--until {worlds.clock(end.minute)}" } else { "" }
   options =
     "--drop {faults.drop_percent} --crash {faults.crash_percent} --seed {faults.seed} {stop}"
-  (plain, with_ways) = (run_day(options), run_day("{options} --ways"))
+  plain = run_day(workshop, day, options)
+  with_ways = run_day(workshop, day, "{options} --ways")
   expect plain.stdout.cut_text("Simulated ").1 == with_ways.stdout.cut_text("Simulated ").1
 
   // The model has no network, so the same faults are played again to learn which edits arrived.
-  again = play(world.tablets.size, read_events(Workshop.read(files.0), files.1), faults, until)
+  again = play(world.tablets.size, read_events(Workshop.read(workshop), day), faults, until)
   counts = again.network.tablets.map(tablet => tablet.logs.map(log => log.size))
   last_minute = until?.minute else (24 * 60)
   for (ended, shows_ways) in [(plain, false), (with_ways, true)] {
@@ -1211,27 +1142,24 @@ test "for any day, faults and stop, the report and the exit code are the model's
     with scenarios {
   var rng = random.stream(seed, 1)
   percents: List<Percent> = [0, 0, 5, 20, 60, 100]
-  with_tool(
-    () => for world in worlds.drawn(seed, 5) {
-      faults = Faults {
-        seed,
-        drop_percent: percents[rng.below(6)],
-        crash_percent: percents[rng.below(6)],
-      }
-
-      until = Time { minute: worlds.first_minute - 2 + rng.below(50) }
-      check_day(world, faults, until)
-      check_day(world, faults, none)
+  for world in worlds.drawn(seed, 5) {
+    faults = Faults {
+      seed,
+      drop_percent: percents[rng.below(6)],
+      crash_percent: percents[rng.below(6)],
     }
-  )
+
+    until = Time { minute: worlds.first_minute - 2 + rng.below(50) }
+    check_day(world, faults, until)
+    check_day(world, faults, none)
+  }
 }
 
 // What's printed for each of the other chairs, in each group of tablets.
 fn other_chairs(world: World, chair: Int, options: Str) -> List<Text> {
-  write_file("workshop.json", worlds.workshop_json(world))
-  write_file("day.json", worlds.day_json(world))
+  ended = run_day(worlds.workshop_json(world), worlds.day_json(world), options)
   var sections = List<Text>(), is_other = false
-  for block in run_day(options).stdout.split_text("\n\n") {
+  for block in ended.stdout.split_text("\n\n") {
     if not block.starts_with("  HELD ") {
       is_other = block.starts_with("Chair ") and not block.starts_with("Chair chair {chair}\n")
     }
@@ -1244,13 +1172,11 @@ fn other_chairs(world: World, chair: Int, options: Str) -> List<Text> {
 
 test "however one chair comes in, the others are printed the same" (seed: Int) with scenarios {
   var rng = random.stream(seed, 1)
-  with_tool(
-    () => for world in worlds.drawn(seed, 5) {
-      chair = rng.below(world.chairs.size)
-      options = "--ways --until {worlds.clock(worlds.first_minute + rng.below(90))}"
-      others = other_chairs(world, chair, options)
-      expect others.size >= world.chairs.size - 1
-      expect other_chairs(worlds.with_donation(edit rng, world, chair), chair, options) == others
-    }
-  )
+  for world in worlds.drawn(seed, 5) {
+    chair = rng.below(world.chairs.size)
+    options = "--ways --until {worlds.clock(worlds.first_minute + rng.below(90))}"
+    others = other_chairs(world, chair, options)
+    expect others.size >= world.chairs.size - 1
+    expect other_chairs(worlds.with_donation(edit rng, world, chair), chair, options) == others
+  }
 }
