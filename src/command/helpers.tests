@@ -37,9 +37,16 @@ pub fn sample_with(chairs: [(Name, Choices)]) -> Text {
 
 pub fn irbid_alone() -> Text { sample_with([sample_chair(irbid)]) }
 
-// Each tablet gives the priority that suits its user.
-pub fn bundle(at: Str, tablet: Str, name: Str, chair: Str, choices: Str) -> Text {
-  priority = match tablet {
+// Unless it's given a priority, a bundle has the one that suits its tablet's user.
+pub fn bundle(
+  at: Str,
+  tablet: Str,
+  name: Str,
+  chair: Str,
+  choices: Str,
+  priority: Str? = none,
+) -> Text {
+  usual = match tablet {
     "fitter" => "posture"
     "mechanic" => "mechanics"
     else => "preference"
@@ -47,7 +54,7 @@ pub fn bundle(at: Str, tablet: Str, name: Str, chair: Str, choices: Str) -> Text
 
   """
     \{"at": "{at}", "tablet": "{tablet}", "do": "bundle", "name": "{name}",
-      "chair": "{chair}", "priority": "{priority}", "choices": {choices}}
+      "chair": "{chair}", "priority": "{priority else usual}", "choices": {choices}}
     """
 }
 

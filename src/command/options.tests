@@ -1,8 +1,10 @@
-// The sample day under the command's options, and the exit codes.
-import server/scenarios
+// The command's options, its simulated faults and its exit codes.
+import server/scenarios { CommandResult }
 import ../main { run_tool }
 import ../samples { day_file, workshop_file }
-import ./helpers { refusal, run_day, withdrawal, without_tally }
+import ./helpers {
+  bundle, irbid, irbid_alone, refusal, run_calm, run_day, withdrawal, without_tally,
+}
 
 const end_of_day = """
   == fitter, mechanic, front desk: 5 edits, 1 bundle held
@@ -74,4 +76,46 @@ test "a mistake in a file or an option is named, and nothing is printed" with sc
     == refusal("--drop must be 0 to 100 (see --help)")
   expect run_day(workshop_file, day_file.replace("red", "blue"))
     == refusal(`day.json: 09:10, mechanic: "colour" has no option "blue"`)
+}
+
+test "a tablet that stays offline leaves the day unsettled, though nothing is held" with scenarios {
+  events: List<Text> = [
+    `{"at": "09:00", "tablet": "mechanic", "do": "go_offline"}`,
+    bundle("09:10", "mechanic", "narrow frame", irbid, `{"frame": "narrow"}`),
+    bundle("09:20", "fitter", "wider seat", irbid, `{"seat width": 440}`),
+  ]
+
+  printed = """
+    == fitter, front desk: 1 edit, 0 bundles held
+
+    Chair Irbid 17
+      frame       standard  as it came in
+      seat width  440 mm    "wider seat" (fitter)
+      hip width   380 mm    as it came in
+      tyres       road      as it came in
+      brakes      push      as it came in
+      colour      black     as it came in
+
+    == mechanic (offline): 1 edit, 0 bundles held
+
+    Chair Irbid 17
+      frame       narrow  "narrow frame" (mechanic)
+      seat width  400 mm  as it came in
+      hip width   380 mm  as it came in
+      tyres       road    as it came in
+      brakes      push    as it came in
+      colour      black   as it came in
+
+    The tablets have different edits, so these builds may still change.
+    Simulated 53 messages, 25 dropped, and 0 crashes.
+
+    """
+
+  expect run_calm(irbid_alone(), events) == CommandResult { exit_code: 1, stdout: printed }
+}
+
+test "the faults are counted" with scenarios {
+  tally = "Simulated 554 messages, 452 dropped, and 59 crashes.\n"
+  expect run_day(workshop_file, day_file, "--drop 70 --crash 10 --seed 2")
+    == CommandResult { exit_code: 1, stdout: end_of_day + tally }
 }

@@ -109,3 +109,33 @@ test "a low bundle displaces a middle one only as a high one's last way in" with
     stdout: report("4 edits, 1 bundle", red, `red     "red paint" (mechanic)`, green_is_held, 117),
   }
 }
+
+test "work just after midnight is the oldest of the day" with scenarios {
+  events: List<Text> = [
+    bundle("23:50", "fitter", "red", irbid, `{"colour": "red"}`, priority: "preference"),
+    bundle("00:10", "fitter", "green", irbid, `{"colour": "green"}`, priority: "preference"),
+  ]
+
+  printed = """
+    == fitter, mechanic, front desk: 2 edits, 1 bundle held
+
+    Chair Irbid 17
+      frame       standard  as it came in
+      seat width  400 mm    as it came in
+      hip width   380 mm    as it came in
+      tyres       road      as it came in
+      brakes      push      as it came in
+      colour      green     "green" (fitter)
+
+      HELD "red" (fitter): colour = red
+        breaks the rule that a part has one value
+          colour  red    this bundle
+          colour  green  "green" (fitter)
+
+    All tablets have the same edits.
+    Simulated 4,496 messages, 0 dropped, and 0 crashes.
+
+    """
+
+  expect run_calm(irbid_alone(), events) == CommandResult { exit_code: 1, stdout: printed }
+}

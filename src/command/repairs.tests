@@ -9,9 +9,9 @@ import ./helpers {
 
 const mafraq = "Mafraq 9"
 
-// Mafraq 9 comes in like Irbid 17, but for these differences.
-fn donated(differences: Str) -> (Name, Choices) {
-  (mafraq, overlay(sample_workshop().chairs[irbid], choices(differences)))
+// A chair that comes in like the sample's Irbid 17, but for these differences.
+fn donated(differences: Str, name: Name = mafraq) -> (Name, Choices) {
+  (name, overlay(sample_workshop().chairs[irbid], choices(differences)))
 }
 
 const sand_tyres = `{"tyres": "sand"}`
@@ -245,4 +245,33 @@ test "once its only repair is withdrawn, a chair's other bundles are held" with 
   expect run_calm(sample_with([donated(sand_tyres)]), events, "--until 09:50").exit_code == 0
   ended = run_calm(sample_with([donated(sand_tyres)]), events, "--ways")
   expect without_tally(ended.stdout) == printed and ended.exit_code == 1
+}
+
+test "a chair with no build names each rule that it came in breaking" with scenarios {
+  came_in = donated(`{"hip width": 400, "tyres": "sand"}`, name: irbid)
+  workshop = sample_with([came_in, sample_chair(zarqa)])
+  events: List<Text> = [bundle("09:00", "front desk", "green", zarqa, `{"colour": "green"}`)]
+
+  printed = """
+    == fitter, mechanic, front desk: 1 edit, 0 bundles held
+
+    Chair Irbid 17
+      came in breaking "the brakes reach the tyres"
+      came in breaking "room at the hips"
+      no build yet: no set of bundles repairs it
+
+    Chair Zarqa 4
+      frame       narrow    as it came in
+      seat width  360 mm    as it came in
+      hip width   330 mm    as it came in
+      tyres       road      as it came in
+      brakes      extended  as it came in
+      colour      green     "green" (front desk)
+
+    All tablets have the same edits.
+    Simulated 13 messages, 0 dropped, and 0 crashes.
+
+    """
+
+  expect run_calm(workshop, events, "--ways") == CommandResult { exit_code: 1, stdout: printed }
 }

@@ -1,6 +1,8 @@
 // Measurements at and below zero.
+import json
 import server/scenarios { CommandResult }
-import ./helpers { bundle, refusal, revision, run_calm }
+import ../samples { sample_workshop }
+import ./helpers { bundle, irbid, irbid_alone, refusal, revision, run_calm, withdrawal }
 
 const overweight = """
   \{"tablets": ["mechanic"], "priorities": ["mechanics"], "parts": \{"frame": "g", "cushion": "g"},
@@ -106,4 +108,22 @@ test "a signed part may go below zero, and the others' runs begin there" with sc
     """
 
   expect run_calm(workshop, events, "--ways") == CommandResult { exit_code: 1, stdout: printed }
+}
+
+test "only a measurement can be signed" with scenarios {
+  var workshop = sample_workshop()
+  workshop.signed = ["frame"]
+  expect run_calm(json.encode(workshop), [])
+    == refusal(`workshop.json: signed: "frame" isn't a measurement`)
+}
+
+test "a measurement below zero is a mistake even if its bundle is withdrawn" with scenarios {
+  events: List<Text> = [
+    bundle("09:00", "fitter", "wider seat", irbid, `{"seat width": 440}`),
+    revision("09:10", "fitter", "wider seat", `{"seat width": -440}`),
+    withdrawal("09:20", "fitter", "wider seat"),
+  ]
+
+  expect run_calm(irbid_alone(), events)
+    == refusal(`day.json: 09:10, fitter: "seat width" can't be below zero`)
 }

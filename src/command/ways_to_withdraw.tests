@@ -1,6 +1,7 @@
 // The withdrawals that `--ways` proposes, and what it says they would cost.
 import json
 import server/scenarios { CommandResult }
+import ../compatibility { Table }
 import ../samples { sample_workshop, workshop_file }
 import ./helpers { bundle, irbid, irbid_alone, run_calm, wide_frame, zarqa }
 
@@ -225,5 +226,98 @@ test "a rider measurement isn't shown if it stays, or the withdrawn bundle didn'
     """
 
   expect run_calm(workshop_file, events, "--ways")
+    == CommandResult { exit_code: 1, stdout: printed }
+}
+
+test "no withdrawal is proposed if two higher bundles made the choice" with scenarios {
+  events: List<Text> = [
+    bundle("09:00", "fitter", "red", irbid, `{"colour": "red"}`, priority: "preference"),
+    bundle("09:05", "mechanic", "red", irbid, `{"colour": "red"}`, priority: "preference"),
+    bundle("09:10", "front desk", "green", irbid, `{"colour": "green"}`),
+  ]
+
+  printed = """
+    == fitter, mechanic, front desk: 3 edits, 1 bundle held
+
+    Chair Irbid 17
+      frame       standard  as it came in
+      seat width  400 mm    as it came in
+      hip width   380 mm    as it came in
+      tyres       road      as it came in
+      brakes      push      as it came in
+      colour      red       "red" (fitter), "red" (mechanic)
+
+      HELD "green" (front desk): colour = green
+        breaks the rule that a part has one value
+          colour  green  this bundle
+          colour  red    "red" (fitter) and 1 more
+        gets in if revised to colour = red
+
+    All tablets have the same edits.
+    Simulated 70 messages, 0 dropped, and 0 crashes.
+
+    """
+
+  expect run_calm(irbid_alone(), events, "--ways")
+    == CommandResult { exit_code: 1, stdout: printed }
+}
+
+test "a withdrawal shows a rider's option that would change, as it does a measurement"
+    with scenarios {
+  var workshop = sample_workshop()
+  workshop.chairs.swap_remove(zarqa)
+  for part in ["strong hand", "lever side"] {
+    workshop.parts[part] = :options(["left", "right"])
+    workshop.chairs[irbid][part] = :option("right")
+  }
+
+  workshop.rider.push("strong hand")
+  workshop.rules.push(:table(Table {
+    name: "the lever is by the strong hand",
+    parts: ["strong hand", "lever side"],
+    rows: [[:only("left"), :only("left")], [:only("right"), :only("right")]],
+  }))
+
+  events: List<Text> = [
+    bundle(
+      "09:00",
+      "fitter",
+      "left-handed",
+      irbid,
+      `{"strong hand": "left", "lever side": "left"}`,
+    ),
+    bundle("09:10", "mechanic", "stock lever", irbid, `{"lever side": "right"}`),
+  ]
+
+  printed = """
+    == fitter, mechanic, front desk: 2 edits, 1 bundle held
+
+    Chair Irbid 17
+      frame        standard  as it came in
+      seat width   400 mm    as it came in
+      hip width    380 mm    as it came in
+      tyres        road      as it came in
+      brakes       push      as it came in
+      colour       black     as it came in
+      strong hand  left      "left-handed" (fitter)
+      lever side   left      "left-handed" (fitter)
+
+      HELD "stock lever" (mechanic): lever side = right
+        breaks the rule that a part has one value
+          lever side  right  this bundle
+          lever side  left   "left-handed" (fitter)
+        breaks "the lever is by the strong hand"
+          lever side   right  this bundle
+          strong hand  left   "left-handed" (fitter)
+        gets in if revised to lever side = left
+        gets in if "left-handed" (fitter) is withdrawn
+          but the rider's strong hand would go from left to right
+
+    All tablets have the same edits.
+    Simulated 48 messages, 0 dropped, and 0 crashes.
+
+    """
+
+  expect run_calm(json.encode(workshop), events, "--ways")
     == CommandResult { exit_code: 1, stdout: printed }
 }
