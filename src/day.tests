@@ -1,13 +1,6 @@
 import random
-import ./samples { choices, day_file, sample_workshop }
+import ./samples { choices, day_file, mistake_after, sample_workshop }
 import ./workshop { Mistake }
-
-// What is said of the sample file once some of its text has been replaced.
-fn mistake_after(before: Str, after: Str) -> Text {
-  expect day_file.contains(before)
-  _ = read_events(sample_workshop(), day_file.replace(before, after)) catch e { return e.message }
-  "nothing"
-}
 
 test "the sample day is read" {
   events = read_events(sample_workshop(), day_file)
@@ -28,40 +21,43 @@ test "events are put in order of time" {
 }
 
 test "a time is HH:MM within one day" {
-  expect mistake_after("11:00", each("24:00", "9:00", "11:00:30", "11:60")).contains("as HH:MM")
-  expect mistake_after("11:00", each("00:00", "23:59")) == "nothing"
+  expect mistake_after(:day, "11:00", each("24:00", "9:00", "11:00:30", "11:60"))
+    .contains("as HH:MM")
+  expect mistake_after(:day, "11:00", each("00:00", "23:59")) == "nothing"
 }
 
 test "a bundle can only name what the workshop has" {
-  expect mistake_after(`"fitter"`, `"welder"`) == "09:20, welder: there's no such tablet"
-  expect mistake_after("Irbid 17", "Irbid 71") == `09:10, mechanic: there's no chair "Irbid 71"`
-  expect mistake_after("posture", "urgent") == `09:20, fitter: there's no priority "urgent"`
-  expect mistake_after(`"red"`, `"blue"`) == `09:10, mechanic: "colour" has no option "blue"`
+  expect mistake_after(:day, `"fitter"`, `"welder"`) == "09:20, welder: there's no such tablet"
+  expect mistake_after(:day, "Irbid 17", "Irbid 71")
+    == `09:10, mechanic: there's no chair "Irbid 71"`
+  expect mistake_after(:day, "posture", "urgent") == `09:20, fitter: there's no priority "urgent"`
+  expect mistake_after(:day, `"red"`, `"blue"`) == `09:10, mechanic: "colour" has no option "blue"`
 }
 
 test "a bundle has a new name on its tablet, and chooses each of its parts once" {
-  expect mistake_after("desert tyres", "wider seat") == "nothing"
-  expect mistake_after("desert tyres", "narrow frame")
+  expect mistake_after(:day, "desert tyres", "wider seat") == "nothing"
+  expect mistake_after(:day, "desert tyres", "narrow frame")
     == `09:40, mechanic: there's already a bundle "narrow frame"`
-  expect mistake_after(`{"tyres": "sand"}`, `{}`)
+  expect mistake_after(:day, `{"tyres": "sand"}`, `{}`)
     == "09:40, mechanic: a bundle needs at least one choice"
-  expect mistake_after(`{"tyres": "sand"}`, `{"tyres": "sand", "tyres": "road"}`) != "nothing"
+  expect mistake_after(:day, `{"tyres": "sand"}`, `{"tyres": "sand", "tyres": "road"}`) != "nothing"
 }
 
 test "a measurement that breaks a limit is left for the merge to hold back" {
-  expect mistake_after("440", "4400") == "nothing"
+  expect mistake_after(:day, "440", "4400") == "nothing"
 }
 
 test "only its author can withdraw a bundle, and only once it's made" {
-  expect mistake_after(`"front desk", "do": "withdraw"`, `"fitter", "do": "withdraw"`)
+  expect mistake_after(:day, `"front desk", "do": "withdraw"`, `"fitter", "do": "withdraw"`)
     == `13:00, fitter: this tablet has no bundle "lighter brakes" to withdraw`
-  expect mistake_after("13:00", "09:00")
+  expect mistake_after(:day, "13:00", "09:00")
     == `09:00, front desk: this tablet has no bundle "lighter brakes" to withdraw`
 }
 
 // What is said of the sample day with one more event, a revision.
 fn mistake_in_revision(at: Str, tablet: Str, wanted: Str) -> Text {
   mistake_after(
+    :day,
     "[",
     """
       [\{"at": "{at}", "tablet": "{tablet}", "do": "revise", "name": "lighter brakes",

@@ -1,8 +1,8 @@
 import json
 import random { Rng }
 import ./day { read_events }
-import ./samples { day_file, sample_workshop, workshop_file }
-import ./workshop { Mistake, Workshop }
+import ./samples { mistake_after, workshop_file }
+import ./workshop { Workshop }
 import ./worlds
 
 const mark_codes = "061c 200e 200f 202a 202b 202c 202d 202e 2066 2067 2068 2069"
@@ -50,19 +50,6 @@ test "any workshop and day are read the same, whatever marks their names hold" (
   }
 }
 
-// What is said of the sample files once some of their text has been replaced.
-fn mistake_after(before: Str, after: Str) -> Text {
-  expect (workshop_file + day_file).contains(before)
-  {
-    workshop = Workshop.read(workshop_file.replace(before, after))
-    _ = read_events(workshop, day_file.replace(before, after))
-  } catch e {
-    return e.message
-  }
-
-  "nothing"
-}
-
 // Each pair is some text of the sample files, and a mistake with a place for a mark at the `*`.
 const mistakes: List<(Text, Text)> = [
   (`"front desk"]`, `"fit*ter"]`),
@@ -88,19 +75,19 @@ const mistakes: List<(Text, Text)> = [
 
 test "a mistake is refused in the same words, with or without marks" {
   (before, after) = each(mistakes)
-  unmarked = mistake_after(before, after.replace("*", ""))
+  unmarked = mistake_after(:both, before, after.replace("*", ""))
   expect unmarked != "nothing"
-  expect mistake_after(before, after.replace("*", each(`\u200f`, "\u{2067}"))) == unmarked
+  expect mistake_after(:both, before, after.replace("*", each(`\u200f`, "\u{2067}"))) == unmarked
 }
 
 test "a mark that isn't in a name is still a mistake" {
   word = each(`"09:00`, `"crash`, `"limit`, `"at`, `"min`, `"choices`, `"rows": `, `440`)
-  expect mistake_after(word, word + each(`\u200f`, "\u{200f}")) != "nothing"
+  expect mistake_after(:both, word, word + each(`\u200f`, "\u{200f}")) != "nothing"
 }
 
 test "a name may be a word that the files use for something else" {
   name = each("at", "do", "type", "parts", "chairs", "choices")
-  expect mistake_after("tyres\"", "{name}\\u200f\"") == "nothing"
+  expect mistake_after(:both, "tyres\"", "{name}\\u200f\"") == "nothing"
   workshop =
     Workshop.read(workshop_file.replace(`"colour"`, "\"{name}\"").replace("black", `black\u200f`))
 

@@ -1,15 +1,9 @@
-import ./samples { choices, hip_room, seat_fits_frame }
+import ./samples { choices, hip_room, numbered_bundles, seat_fits_frame }
 
 fn start() -> Choices { choices(`{"frame": "standard", "seat": 400, "hips": 380}`) }
 
-// Each bundle is named by its position.
 fn merged(wishes: [Choices], came_in: Choices = start()) -> Outcome {
-  var bundles = List<Bundle>()
-  for at, wanted in wishes {
-    bundles.push(Bundle { name: "{at}", author: "fitter", chair: "A", rank: 0, choices: wanted })
-  }
-
-  merge([seat_fits_frame(), hip_room()], came_in, bundles)
+  merge([seat_fits_frame(), hip_room()], came_in, numbered_bundles(wishes))
 }
 
 fn Outcome.held_names(self) -> List<Text> { @held.map(held => held.bundle.name) }

@@ -1,18 +1,8 @@
-import ./samples { choices, workshop_file }
+import ./samples { choices, numbered_bundles, workshop_file }
 
-// The fitter's bundles are named by their positions.
 fn described(wishes: [Str], file: Str = workshop_file) -> Text {
   workshop = Workshop.read(file)
-  bundles = List.filled_by(wishes.size, at => {
-    Bundle {
-      name: "{at}",
-      author: "fitter",
-      chair: "Irbid 17",
-      rank: 0,
-      choices: choices(wishes[at]),
-    }
-  })
-
+  bundles = numbered_bundles(wishes.map(choices), "Irbid 17")
   outcome = merge.merge(workshop.rules, workshop.chairs["Irbid 17"], bundles)
   describe_chair(workshop, "Irbid 17", outcome)
 }

@@ -1,13 +1,10 @@
 import json
 import random { Rng }
 import ./compatibility { Limit, broken_rules }
-import ./samples { choices }
+import ./samples { choices, numbered_bundles }
 
 fn standing(rules_json: Str, start: Str, wishes: [Str]) -> Standing {
-  bundles = wishes.map(wish => {
-    Bundle { name: wish, author: "fitter", chair: "A", rank: 0, choices: choices(wish) }
-  })
-
+  bundles = numbered_bundles(wishes.map(choices))
   rules = json.decode_strict<List<Rule>>(rules_json)
   settle(rules, choices(start), broken_rules(rules, choices(start)), bundles)
 }
@@ -120,12 +117,12 @@ test "under several long limits, the build is the one that trying every set give
   unit = [1, 500_000_000][rng.below(2)]
   start: Choices = Map.of(measurements, part => (part, Value.amount(0)))
   rules = List.filled_by(1 + rng.below(4), _ => draw_long_limit(edit rng, unit))
-  bundles = List.filled_by(11, at => {
+  wishes = List.filled_by(11, _ => {
     names = rng.sample(measurements, 1 + rng.below(3))
-    wanted = Map.of_pairs(names.map(part => (part, Value.amount(i32((rng.below(9) - 4) * unit)))))
-    Bundle { name: "{at}", author: "fitter", chair: "A", rank: 0, choices: wanted }
+    Map.of_pairs(names.map(part => (part, Value.amount(i32((rng.below(9) - 4) * unit)))))
   })
 
+  bundles = numbered_bundles(wishes)
   result = settle(rules, start, broken_rules(rules, start), bundles)
   expect best_build(rules, start, Map(), bundles)
     == if result.broken.is_empty() { result.build } else { none }

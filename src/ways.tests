@@ -2,17 +2,14 @@ import ./compatibility { Cell }
 import ./edits { Edit, outcomes }
 import ./parts { Value }
 import ./report { describe_chair }
-import ./samples { choices, workshop_file }
+import ./samples { choices, numbered_bundles, workshop_file }
 import ./worlds
 
-// The lines for the last held bundle. The fitter's bundles are named by their positions.
+// The lines for the last held bundle.
 fn last_ways(wishes: [Str], file: Str = workshop_file) -> List<Text> {
   workshop = Workshop.read(file)
   (chair, start) = (workshop.chairs.key_at(0), workshop.chairs.value_at(0))
-  queue = List.filled_by(wishes.size, at => {
-    Bundle { name: "{at}", author: "fitter", chair, rank: 0, choices: choices(wishes[at]) }
-  })
-
+  queue = numbered_bundles(wishes.map(choices), chair)
   outcome = merge.merge(workshop.rules, start, queue)
   ways = ways_in(workshop, start, outcome.came_in_breaking, queue)
   sections = describe_chair(workshop, chair, outcome, ways).split_text("  HELD ").list()
