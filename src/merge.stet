@@ -2,7 +2,8 @@
 import ./clashes { Clash, Standing, is_complete, is_fair, is_real, would_fit }
 import ./compatibility { Rule, are_broken, broken_rules, excludes, satisfies }
 import ./parts { Choices, includes, overlay }
-import ./search { is_possible, is_settled, is_whole_bundles, settle }
+import ./possible { is_possible, is_settled, is_whole_bundles }
+import ./search { settle }
 import ./verdicts { accepts }
 
 // Related choices that stand or fall together. A lower `rank` has priority.

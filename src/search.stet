@@ -1,83 +1,22 @@
 // Finds the best workable set of a chair's bundles.
 //
-// It searches builds, since far fewer of those than of sets need trying. A build stands for the set
-// of all the bundles whose choices it has, and is *possible* if that set is workable and makes it.
+// It searches builds, since far fewer of those than of sets need trying. possible.stet says which
+// one it has to find.
 import ./clashes { Standing }
 import ./compatibility { Rule, are_broken, excludes, no_build_has, reads, satisfies }
 import ./domains { Domains, is_within, only_build }
 import ./groups { Offers }
 import ./merge { Bundle }
 import ./parts { Choices, Value, has_all, includes, overlay }
+import ./possible {
+  has_no_way_in, is_made_of, is_possible, is_settled, is_whole_bundles, same_verdict,
+}
 import ./totals { may_keep_both, tightest_bounds }
 
 data Search { rules: [Rule], start: read Choices, bundles: [Bundle] }
 
 // How often a value that was tried for each part has led nowhere.
 type DeadEnds = Map<Text, Int>
-
-// The build satisfies every rule, and each change in it came with all of a bundle.
-pub spec fn is_possible(build: Choices, rules: [Rule], start: Choices, bundles: [Bundle]) -> Bool {
-  (every rule in rules { satisfies(build, rule) }) and is_made_of(build, start, bundles)
-}
-
-spec fn is_made_of(build: Choices, start: Choices, bundles: [Bundle]) -> Bool {
-  every part: Text {
-    build.get(part) == start.get(part)
-      or any bundle in bundles { bundle.choices.has(part) and includes(build, bundle.choices) }
-  }
-}
-
-// Each of the chosen values came with all of a bundle.
-pub spec fn is_whole_bundles(chosen: Choices, bundles: [Bundle]) -> Bool {
-  every part, _ in chosen {
-    any bundle in bundles {
-      bundle.choices.has(part) and includes(chosen, bundle.choices)
-    }
-  }
-}
-
-// No possible build has the bundle at this position, and all the chosen bundles above it.
-pub spec fn has_no_way_in(
-  at: Int,
-  chosen: Choices,
-  rules: [Rule],
-  start: Choices,
-  bundles: [Bundle],
-) -> Bool {
-  0 <= at < bundles.size and every build: Choices {
-    if is_possible(build, rules, start, bundles) and includes(build, bundles[at].choices) {
-      any above in bundles[..at] {
-        includes(chosen, above.choices) and not includes(build, above.choices)
-      }
-    }
-  }
-}
-
-pub spec fn has_no_build(rules: [Rule], start: Choices, bundles: [Bundle]) -> Bool {
-  every build: Choices { not is_possible(build, rules, start, bundles) }
-}
-
-pub spec fn is_settled(
-  standing: Standing,
-  rules: [Rule],
-  start: Choices,
-  bundles: [Bundle],
-) -> Bool {
-  if not are_broken(standing.broken, rules, standing.build) { return false }
-  if not standing.broken.is_empty() {
-    return has_no_build(rules, start, bundles)
-      and identical(standing.build, start)
-      and standing.chosen.is_empty()
-  }
-
-  is_possible(standing.build, rules, start, bundles)
-    and includes(standing.build, standing.chosen)
-    and is_whole_bundles(standing.chosen, bundles)
-    and every at, bundle in bundles {
-      includes(standing.chosen, bundle.choices)
-        or has_no_way_in(at, standing.chosen, rules, start, bundles)
-    }
-}
 
 spec fn Search.allows(self, build: Choices) -> Bool { is_possible(build, @rules, @start, @bundles) }
 
@@ -316,13 +255,6 @@ fn Search.find(
 
     dead_ends.increment(part)
     if not domains.keep(part, each => each != value) { return none }
-  }
-}
-
-proof fn same_verdict(a: Choices, b: Choices, rules: [Rule], start: Choices, bundles: [Bundle]) {
-  claim if is_possible(a, rules, start, bundles)
-      and every part: Text { a.get(part) == b.get(part) } {
-    is_possible(b, rules, start, bundles)
   }
 }
 

@@ -3,7 +3,7 @@ import ./clashes { Standing }
 import ./compatibility { Rule }
 import ./merge { Bundle }
 import ./parts { Choices, includes }
-import ./search { has_no_way_in, is_possible, is_settled, is_whole_bundles }
+import ./possible { has_no_way_in, is_possible, is_settled, is_whole_bundles }
 
 pub spec fn accepts(standing: Standing, bundle: Bundle) -> Bool {
   standing.broken.is_empty() and includes(standing.chosen, bundle.choices)

@@ -4,8 +4,9 @@ import ./compatibility { are_broken, broken_rules }
 import ./edits { Log, queues }
 import ./merge { Bundle }
 import ./parts { Choices, overlay }
+import ./possible { is_settled }
 import ./revisions { Revision, are_revisions, revisions }
-import ./search { is_settled, settle }
+import ./search { settle }
 import ./verdicts { accepts, is_chosen_by }
 import ./withdrawals { Withdrawal, are_withdrawals, letting_in, lists_all, withdrawals }
 import ./workshop { Workshop }

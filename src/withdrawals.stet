@@ -3,7 +3,8 @@ import ./clashes { Standing }
 import ./compatibility { Rule, are_broken }
 import ./merge { Bundle }
 import ./parts { Choices, has_all, overlay }
-import ./search { is_settled, settle }
+import ./possible { is_settled }
+import ./search { settle }
 import ./verdicts { accepts, is_chosen_by, only_one_verdict, repeat_is_spare }
 
 pub data Withdrawal {
