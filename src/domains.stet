@@ -159,8 +159,7 @@ fn Domains.narrow_to_limit(edit self, limit: Limit) -> Bool {
 
   names = limit.add + limit.subtract
   ranges = @ranges(names) else return false
-  (added, subtracted) = (bounds(ranges, limit.add), bounds(ranges, limit.subtract))
-  (lowest, highest) = (added.0 - subtracted.1, added.1 - subtracted.0)
+  (lowest, highest) = limit_span(ranges, limit)
   for part in names {
     invariant narrows(old self, self, true, :limit(limit))
 
@@ -181,8 +180,8 @@ fn Domains.narrow_to_limit(edit self, limit: Limit) -> Bool {
         build.get(part) is some(:amount(amount)) and low <= amount <= high
       }
     } by {
-      total_is_in_bounds(build, ranges, limit.add)
-      total_is_in_bounds(build, ranges, limit.subtract)
+      total_is_in_span(build, ranges, limit.add)
+      total_is_in_span(build, ranges, limit.subtract)
     }
 
     if not @keep(part, value => value is some(:amount(amount)) and low <= amount <= high) {
@@ -195,8 +194,11 @@ fn Domains.narrow_to_limit(edit self, limit: Limit) -> Bool {
 
 // The least and the greatest that the limit's total could be.
 pub fn Domains.span(self, limit: Limit) -> (Int, Int)? {
-  ranges = try @ranges(limit.add + limit.subtract)
-  (added, subtracted) = (bounds(ranges, limit.add), bounds(ranges, limit.subtract))
+  limit_span(try @ranges(limit.add + limit.subtract), limit)
+}
+
+fn limit_span(ranges: Map<Text, Range>, limit: Limit) -> (Int, Int) {
+  (added, subtracted) = (sum_span(ranges, limit.add), sum_span(ranges, limit.subtract))
   (added.0 - subtracted.1, added.1 - subtracted.0)
 }
 
@@ -222,7 +224,7 @@ spec fn is_in_ranges(build: Choices, ranges: Map<Text, Range>, names: [Text]) ->
 }
 
 // The least and the greatest that the parts could add up to.
-fn bounds(ranges: Map<Text, Range>, names: [Text]) -> (Int, Int) {
+fn sum_span(ranges: Map<Text, Range>, names: [Text]) -> (Int, Int) {
   claim result.0 == least_total(ranges, names) and result.1 == greatest_total(ranges, names)
 
   (names.sum(part => Int(ranges[part].min)), names.sum(part => Int(ranges[part].max)))
@@ -236,8 +238,8 @@ spec fn greatest_total(ranges: Map<Text, Range>, names: [Text]) -> Int {
   names.sum(part => if ranges.get(part) is some(range) { Int(range.max) } else { 0 })
 }
 
-// A total is at least as far from each of its bounds as any one of its parts is.
-proof fn total_is_in_bounds(build: Choices, ranges: Map<Text, Range>, names: [Text]) {
+// A total is at least as far from each end of its span as any one of its parts is.
+proof fn total_is_in_span(build: Choices, ranges: Map<Text, Range>, names: [Text]) {
   require is_in_ranges(build, ranges, names)
 
   spec over = exact_total(build, names) - least_total(ranges, names)
@@ -249,7 +251,7 @@ proof fn total_is_in_bounds(build: Choices, ranges: Map<Text, Range>, names: [Te
     }
   }
 
-  if names.size > 0 { total_is_in_bounds(build, ranges, names[..names.size - 1]) }
+  if names.size > 0 { total_is_in_span(build, ranges, names[..names.size - 1]) }
 }
 
 fn Domains.range(self, part: Text) -> Range? {

@@ -27,9 +27,9 @@ pub spec fn are_apart(groups: [Group]) -> Bool {
 }
 
 // `choosers` has the parts to group, and for each, the choices of the bundles that could set it.
-pub data Offers { start: read Choices, domains: read Domains, choosers: Map<Text, List<Choices>> }
+pub data Grouper { start: read Choices, domains: read Domains, choosers: Map<Text, List<Choices>> }
 
-pub spec fn Offers.allows(self, build: Choices) -> Bool {
+pub spec fn Grouper.allows(self, build: Choices) -> Bool {
   is_within(build, @domains) and every part, all in @choosers {
     build.get(part) == @start.get(part)
       or any choices in all { choices.has(part) and includes(build, choices) }
@@ -39,7 +39,7 @@ pub spec fn Offers.allows(self, build: Choices) -> Bool {
 // A part is left for another group if adding it would mean trying more options than this.
 const most_options = 1000
 
-pub fn Offers.groups(self) -> List<Group> {
+pub fn Grouper.groups(self) -> List<Group> {
   claim are_apart(result)
   claim every part, _ in @choosers { is_grouped(part, result) }
   claim every build: Choices {
@@ -67,7 +67,7 @@ pub fn Offers.groups(self) -> List<Group> {
 }
 
 // The parts that are mostly chosen by bundles that choose this one.
-fn Offers.companions(self, lead: Text) -> List<Text> {
+fn Grouper.companions(self, lead: Text) -> List<Text> {
   var counts = Map<Text, Int>()
   for choices in @choosers[lead] {
     for part, _ in choices { counts.increment(part) }
@@ -76,7 +76,7 @@ fn Offers.companions(self, lead: Text) -> List<Text> {
   counts.keys().filter(part => @choosers.get(part) is some(all) and 2 * counts[part] > all.size)
 }
 
-fn Offers.group(self, lead: Text, companions: [Text]) -> Group {
+fn Grouper.group(self, lead: Text, companions: [Text]) -> Group {
   claim result.parts.has(lead)
   claim every part in result.parts { part == lead or companions.has(part) }
   claim every build: Choices {
@@ -89,14 +89,14 @@ fn Offers.group(self, lead: Text, companions: [Text]) -> Group {
     if part == lead or group.options.size * @domains.values[part].size > most_options { continue }
 
     group = @widened(group, part)
-    group.options.retain(option => @is_on_offer(option))
+    group.options.retain(option => @has_choosers_for(option))
   }
 
   group
 }
 
 // The group with one more part, which may have any of its values beside any option.
-fn Offers.widened(self, take group: Group, part: Text) -> Group {
+fn Grouper.widened(self, take group: Group, part: Text) -> Group {
   claim result.parts == group.parts + [part]
   claim every build: Choices {
     if is_within(build, @domains) and group.has_share_of(build) { result.has_share_of(build) }
@@ -133,7 +133,7 @@ spec fn has_widened(options: [Choices], option: Choices, part: Text, value: Valu
 }
 
 // Each of the option's changes is chosen by a bundle that agrees with the rest of it.
-fn Offers.is_on_offer(self, option: Choices) -> Bool {
+fn Grouper.has_choosers_for(self, option: Choices) -> Bool {
   claim every build: Choices {
     if @allows(build) and includes(build, option) { result }
   }

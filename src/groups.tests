@@ -14,7 +14,7 @@ fn grouped(wishes: [Text]) -> List<List<Text>> {
   }
 
   domains = Domains { values, changed: Set() }
-  groups = Offers { start, domains, choosers }.groups()
+  groups = Grouper { start, domains, choosers }.groups()
   groups.map(group => group.options.map(option => json.encode(option)))
 }
 

@@ -9,7 +9,7 @@ part search/backtracking, search/candidates, search/pruning
 import ./clashes { Standing }
 import ./compatibility { Rule, are_broken, excludes, no_build_has, reads, satisfies }
 import ./domains { Domains, is_within, only_build }
-import ./groups { Offers }
+import ./groups { Grouper }
 import ./merge { Bundle }
 import ./parts { Choices, Value, has_all, includes, overlay }
 import ./possible {

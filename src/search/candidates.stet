@@ -8,7 +8,7 @@ fn Search.all_values(self) -> Domains {
     if is_made_of(build, @start, @bundles) { is_within(build, result) }
   }
 
-  offered = offers(@bundles, _ => true)
+  offered = offered_values(@bundles, _ => true)
   names = @start.keys() + offered.keys()
   var values = Map<Text, Set<Value?>>()
   for at, part in names {
@@ -40,7 +40,7 @@ fn Search.all_values(self) -> Domains {
 }
 
 // The values that some of the bundles choose for each part.
-fn offers(bundles: [Bundle], is_counted: fn(Choices) -> Bool) -> Map<Text, Set<Value?>> {
+fn offered_values(bundles: [Bundle], is_counted: fn(Choices) -> Bool) -> Map<Text, Set<Value?>> {
   claim every bundle in bundles {
     if is_counted(bundle.choices) {
       every part, value in bundle.choices { is_offered(part, value, result) }

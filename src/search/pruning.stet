@@ -67,7 +67,7 @@ fn Search.narrow_to_rules(self, edit domains: Domains) -> Bool {
 fn Search.narrow_to_bundles(self, edit domains: Domains) -> Bool {
   claim @narrows(old domains, domains, result)
 
-  offered = offers(@bundles, choices => domains.can_have(choices))
+  offered = offered_values(@bundles, choices => domains.can_have(choices))
   prove every build: Choices {
     if is_within(build, domains) and @allows(build) {
       every part: Text {
@@ -127,7 +127,7 @@ fn Search.may_keep_limits(self, domains: Domains) -> Bool {
   bounds = tightest_bounds(@rules, domains)
   names = bounds.flat_map(bound => bound.add + bound.subtract)
   choosers = Map.of(names, part => (part, @choosers(part, domains)))
-  groups = Offers { start: @start, domains, choosers }.groups()
+  groups = Grouper { start: @start, domains, choosers }.groups()
 
   // A lone bound is still worth weighing, since a bundle may both add to its total and take away.
   if bounds is [only] { return may_keep_both(only, only, groups) }
