@@ -29,15 +29,19 @@ spec fn Search.has_none_with(self, choices: Choices, domains: Domains) -> Bool {
 
 // Goes down the order, and accepts each bundle if a possible build has both it and those accepted
 // so far. `build` is always such a build, and may lean on lower bundles that are dropped later.
-// `broken` has the positions of the rules that the chair broke as it came in.
-pub fn settle(rules: [Rule], start: Choices, broken: [Size], bundles: [Bundle]) -> Standing {
-  proved require are_broken(broken, rules, start)
+pub fn settle(
+  rules: [Rule],
+  start: Choices,
+  came_in_breaking: [Size],
+  bundles: [Bundle],
+) -> Standing {
+  proved require are_broken(came_in_breaking, rules, start)
   claim is_settled(result, rules, start, bundles)
 
   search = Search { rules, start, bundles: usable(bundles, rules, start) }
   var chosen: Choices = Map(), refused = List<Choices>(), domains = search.all_values()
-  var build = search.first_build(edit domains, broken)
-    else return Standing { build: start, chosen, broken }
+  var build = search.first_build(edit domains, came_in_breaking)
+    else return Standing { build: start, chosen, broken: came_in_breaking }
 
   for at, bundle in bundles {
     invariant search.allows(build) and includes(build, chosen)
@@ -118,8 +122,8 @@ fn Search.admit(
 }
 
 // The chair as it came in if that's sound, or else any repair of it.
-fn Search.first_build(self, edit domains: Domains, broken: [Size]) -> Choices? {
-  proved require are_broken(broken, @rules, @start)
+fn Search.first_build(self, edit domains: Domains, came_in_breaking: [Size]) -> Choices? {
+  proved require are_broken(came_in_breaking, @rules, @start)
   proved require every build: Choices {
     if @allows(build) { is_within(build, domains) }
   }
@@ -129,10 +133,10 @@ fn Search.first_build(self, edit domains: Domains, broken: [Size]) -> Choices? {
 
   // A broken rule has to narrow the domains even if no bundle sets its parts. Otherwise every
   // combination of the other parts would be tried, to no end.
-  for at in broken { domains.changed.extend(@rules[at].parts()) }
+  for at in came_in_breaking { domains.changed.extend(@rules[at].parts()) }
   if not @narrow(edit domains) { return none }
-  if broken.is_empty() { return @start }
+  if came_in_breaking.is_empty() { return @start }
 
   var dead_ends: DeadEnds = Map()
-  @find(domains, @start, broken, edit dead_ends)
+  @find(domains, @start, came_in_breaking, edit dead_ends)
 }

@@ -20,8 +20,8 @@ pub fn all_ways(workshop: Workshop, logs: [Log]) -> Map<Text, List<Ways>> {
   by_chair = queues(logs)
   var found = Map<Text, List<Ways>>()
   for chair, start in workshop.chairs {
-    broken = broken_rules(workshop.rules, start)
-    found[chair] = ways_in(workshop, start, broken, by_chair.get(chair) else [])
+    came_in_breaking = broken_rules(workshop.rules, start)
+    found[chair] = ways_in(workshop, start, came_in_breaking, by_chair.get(chair) else [])
   }
 
   found
@@ -43,11 +43,15 @@ pub spec fn are_ways(
     and are_withdrawals(ways.withdrawals, held, standing, workshop.rules, start, queue)
 }
 
-// `broken` is as for `settle`.
-fn ways_in(workshop: Workshop, start: Choices, broken: [Size], queue: [Bundle]) -> List<Ways> {
-  proved require are_broken(broken, workshop.rules, start)
+fn ways_in(
+  workshop: Workshop,
+  start: Choices,
+  came_in_breaking: [Size],
+  queue: [Bundle],
+) -> List<Ways> {
+  proved require are_broken(came_in_breaking, workshop.rules, start)
 
-  spec expected = settle(workshop.rules, start, broken, queue)
+  spec expected = settle(workshop.rules, start, came_in_breaking, queue)
   claim is_settled(expected, workshop.rules, start, queue)
   claim every ways in result { are_ways(ways, expected, workshop, start, queue) }
 
@@ -57,10 +61,10 @@ fn ways_in(workshop: Workshop, start: Choices, broken: [Size], queue: [Bundle]) 
     queue.filter(bundle => not accepts(expected, bundle)),
   )
 
-  standing = settle(workshop.rules, start, broken, queue)
+  standing = settle(workshop.rules, start, came_in_breaking, queue)
   if queue.all(bundle => standing.accepts(bundle.choices)) { return [] }
 
-  candidates = withdrawals(workshop.rules, start, broken, queue, standing)
+  candidates = withdrawals(workshop.rules, start, came_in_breaking, queue, standing)
   var found = List<Ways>(), above: Choices = Map()
   for at, bundle in queue {
     invariant is_chosen_by(above, queue[..at], standing)

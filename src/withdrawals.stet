@@ -52,15 +52,15 @@ pub spec fn misses_none(
 
 // The withdrawals that could change anything, in the agreed order. A bundle that only repeats the
 // choices of accepted ones above it makes no difference, so there's at most one search for each
-// part, however many bundles there are. `broken` is as for `settle`.
+// part, however many bundles there are.
 pub fn withdrawals(
   rules: [Rule],
   start: Choices,
-  broken: [Size],
+  came_in_breaking: [Size],
   queue: [Bundle],
   standing: Standing,
 ) -> List<Frozen<Withdrawal>> {
-  proved require are_broken(broken, rules, start)
+  proved require are_broken(came_in_breaking, rules, start)
   proved require is_settled(standing, rules, start, queue)
   claim every withdrawal in result { is_true(withdrawal, standing, rules, start, queue) }
   claim misses_none(result, queue.size, standing, rules, start, queue)
@@ -82,7 +82,7 @@ pub fn withdrawals(
     above = overlay(above, bundle.choices)
     var rest = copy queue
     rest.remove(at)
-    after = settle(rules, start, broken, rest)
+    after = settle(rules, start, came_in_breaking, rest)
     would_hold =
       rest.filter(each => standing.accepts(each.choices) and not after.accepts(each.choices))
 

@@ -6,16 +6,16 @@ part of search
 type DeadEnds = Map<Text, Int>
 
 // Returns a possible build within the domains, if there is one. It starts from a known build, which
-// breaks the rules at the positions in `broken`. It only mends what's wrong, so that the parts
-// which have nothing to do with it aren't searched.
+// breaks the rules at the positions in `known_breaks`. It only mends what's wrong, so that the
+// parts which have nothing to do with it aren't searched.
 fn Search.find(
   self,
   take domains: Domains,
   known: Choices,
-  broken: [Size],
+  known_breaks: [Size],
   edit dead_ends: DeadEnds,
 ) -> Choices? {
-  proved require are_broken(broken, @rules, known)
+  proved require are_broken(known_breaks, @rules, known)
   claim if result is some(build) { @allows(build) and is_within(build, old domains) }
   claim if result is none {
     every build: Choices { not (@allows(build) and is_within(build, old domains)) }
@@ -27,7 +27,7 @@ fn Search.find(
     if not @narrow(edit domains) { return none }
 
     guess = domains.nearest(known)
-    flawed = @flawed_parts(guess, known, broken) else return guess
+    flawed = @flawed_parts(guess, known, known_breaks) else return guess
     part = @part_to_try(domains, flawed, dead_ends) else {
       // The guess was the only build left.
       prove every build: Choices { not (@allows(build) and is_within(build, domains)) } by {
@@ -49,7 +49,7 @@ fn Search.find(
     value = guess.get(part)
     var trial = copy domains
     if trial.keep(part, each => each == value)
-        and @find(trial, known, broken, edit dead_ends) is some(found) {
+        and @find(trial, known, known_breaks, edit dead_ends) is some(found) {
       return found
     }
 
@@ -60,8 +60,8 @@ fn Search.find(
 
 // The parts of the rules that a guess breaks, or if there are none, its unchosen changes. It's none
 // if nothing is wrong.
-fn Search.flawed_parts(self, guess: Choices, known: Choices, broken: [Size]) -> Set<Text>? {
-  proved require are_broken(broken, @rules, known)
+fn Search.flawed_parts(self, guess: Choices, known: Choices, known_breaks: [Size]) -> Set<Text>? {
+  proved require are_broken(known_breaks, @rules, known)
   claim (result is none) == @allows(guess)
 
   // A table can be long, so it's only searched if the guess has changed one of its parts.
@@ -73,7 +73,7 @@ fn Search.flawed_parts(self, guess: Choices, known: Choices, broken: [Size]) -> 
   for at, rule in @rules {
     invariant is_sound == every done in @rules[..at] { satisfies(guess, done) }
 
-    if not rule.now_allows(known, not broken.has(at), guess) {
+    if not rule.now_allows(known, not known_breaks.has(at), guess) {
       is_sound = false
       flawed.extend(rule.parts())
     }
