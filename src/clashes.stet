@@ -11,25 +11,22 @@ pub type Clash =
   // An accepted bundle chose another value for this part.
   | already_chosen(part: Text)
 
-// A build, those of its choices that accepted bundles made, and the positions of the rules that it
-// breaks. It only breaks any if it's a chair as it came in, which its bundles can't repair.
-pub data Standing { build: Choices, chosen: Choices, broken: List<Size> = [] }
-
-pub fn Standing.accepts(self, wanted: Choices) -> Bool {
-  claim result == (@broken.is_empty() and includes(@chosen, wanted))
-
-  @broken.is_empty() and has_all(@chosen, wanted)
+// What a held bundle is tried against.
+pub data Baseline {
+  chair: read Choices,              // The build, or if there's none, the chair as it came in.
+  chosen: read Choices,             // Those of its choices that accepted bundles made.
+  still_breaking: List<Size> = [],  // The positions of the rules that it breaks.
 }
 
 // What a clash says about the wanted choices and the build is so.
-pub spec fn is_real(clash: Clash, rules: [Rule], standing: Standing, wanted: Choices) -> Bool {
+pub spec fn is_real(clash: Clash, rules: [Rule], baseline: Baseline, wanted: Choices) -> Bool {
   match clash {
     :breaks(at, choices) => at < rules.size
       and excludes(choices, rules[at])
-      and every part, value in choices { (wanted.get(part) else standing.build.get(part)) == value }
+      and every part, value in choices { (wanted.get(part) else baseline.chair.get(part)) == value }
     :already_chosen(part) => wanted.has(part)
-      and standing.chosen.has(part)
-      and wanted.get(part) != standing.chosen.get(part)
+      and baseline.chosen.has(part)
+      and wanted.get(part) != baseline.chosen.get(part)
   }
 }
 
@@ -37,24 +34,24 @@ pub spec fn is_real(clash: Clash, rules: [Rule], standing: Standing, wanted: Cho
 pub spec fn is_complete(
   found: [Clash],
   rules: [Rule],
-  standing: Standing,
+  baseline: Baseline,
   wanted: Choices,
 ) -> Bool {
   (every at, rule in rules {
-    satisfies(overlay(standing.build, wanted), rule)
+    satisfies(overlay(baseline.chair, wanted), rule)
       or any clash in found { clash is :breaks(named, _) and named == at }
   })
     and every part, value in wanted {
-      (standing.chosen.get(part) else value) == value or found.has(:already_chosen(part))
+      (baseline.chosen.get(part) else value) == value or found.has(:already_chosen(part))
     }
 }
 
 // An accepted bundle's choice is named only if it makes the difference. Without it, the wanted
 // choices, the parts that nobody chose and the other named choices wouldn't break the rule.
-pub spec fn is_fair(clash: Clash, rules: [Rule], standing: Standing, wanted: Choices) -> Bool {
+pub spec fn is_fair(clash: Clash, rules: [Rule], baseline: Baseline, wanted: Choices) -> Bool {
   :breaks(at, blamed) = clash else return true
   at < rules.size
-    and blames_fairly(blamed, rules[at], overlay(standing.build, wanted), wanted, standing.chosen)
+    and blames_fairly(blamed, rules[at], overlay(baseline.chair, wanted), wanted, baseline.chosen)
 }
 
 spec fn blames_fairly(
@@ -80,15 +77,15 @@ pub spec fn agree(chosen: Choices, wanted: Choices) -> Bool {
 }
 
 // What it means to fit. An overlay returns unless its Map fills up, at 2^32 parts.
-pub spec fn would_fit(wanted: Choices, rules: [Rule], standing: Standing) -> Bool {
-  agree(standing.chosen, wanted)
-    and (overlay(standing.build, wanted) returns _)
-    and every rule in rules { satisfies(overlay(standing.build, wanted), rule) }
+pub spec fn would_fit(wanted: Choices, rules: [Rule], baseline: Baseline) -> Bool {
+  agree(baseline.chosen, wanted)
+    and (overlay(baseline.chair, wanted) returns _)
+    and every rule in rules { satisfies(overlay(baseline.chair, wanted), rule) }
 }
 
 // Lists every reason why the wanted choices don't fit.
-pub fn Standing.clashes(self, rules: [Rule], wanted: Choices) -> List<Clash> {
-  proved require are_broken(@broken, rules, @build)
+pub fn Baseline.clashes(self, rules: [Rule], wanted: Choices) -> List<Clash> {
+  proved require are_broken(@still_breaking, rules, @chair)
   claim result.is_empty() == would_fit(wanted, rules, self)
   claim every clash in result { is_real(clash, rules, self, wanted) }
   claim is_complete(result, rules, self, wanted)
@@ -100,17 +97,19 @@ pub fn Standing.clashes(self, rules: [Rule], wanted: Choices) -> List<Clash> {
   }
 
   // Choices that are already made can't clash, if the build has them and satisfies every rule.
-  claim if @broken.is_empty() and includes(@build, wanted) and includes(@build, @chosen) {
+  claim if (every rule in rules { satisfies(@chair, rule) })
+      and includes(@chair, wanted)
+      and includes(@chair, @chosen) {
     result.is_empty()
   } by {
     // A clash would name choices that no valid build has.
     prove every clash in result {
-      if includes(@build, wanted) and clash is :breaks(at, choices) {
-        not satisfies(@build, rules[at])
+      if includes(@chair, wanted) and clash is :breaks(at, choices) {
+        not satisfies(@chair, rules[at])
       }
     } by {
       // They're excluded by the rule, and the build includes them.
-      if clash is :breaks(at, choices) { no_build_has(choices, rules[at], @build) }
+      if clash is :breaks(at, choices) { no_build_has(choices, rules[at], @chair) }
     }
   }
 
@@ -123,12 +122,12 @@ pub fn Standing.clashes(self, rules: [Rule], wanted: Choices) -> List<Clash> {
     if @chosen.get(part) is some(other) and other != value { found.push(:already_chosen(part)) }
   }
 
-  trial = overlay(@build, wanted)
+  trial = overlay(@chair, wanted)
   for at, rule in rules {
     invariant found.is_empty()
       == (agree(@chosen, wanted) and every i in 0..at { satisfies(trial, rules[i]) })
 
-    if not rule.now_allows(@build, not @broken.has(at), trial) {
+    if not rule.now_allows(@chair, not @still_breaking.has(at), trial) {
       found.push(:breaks(at, responsible(rule, trial, wanted, @chosen)))
     }
   }

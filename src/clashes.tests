@@ -1,13 +1,14 @@
 import json
 import ./samples { choices, hip_room, seat_fits_frame }
 
-fn standing(chosen: Str) -> Standing {
+fn clashes_under(rules: [Rule], chosen: Str, wanted: Str) -> List<Clash> {
   start = choices(`{"frame": "standard", "seat": 400, "hips": 380, "wheels": "road"}`)
-  Standing { build: overlay(start, choices(chosen)), chosen: choices(chosen) }
+  chair = overlay(start, choices(chosen))
+  Baseline { chair, chosen: choices(chosen) }.clashes(rules, choices(wanted))
 }
 
 fn clashes_with(chosen: Str, wanted: Str) -> List<Clash> {
-  standing(chosen).clashes([seat_fits_frame(), hip_room()], choices(wanted))
+  clashes_under([seat_fits_frame(), hip_room()], chosen, wanted)
 }
 
 test "a narrow frame fits until the seat is widened" {
@@ -33,7 +34,7 @@ test "a column that makes no difference isn't blamed" {
       ["wide", \{"min": 380, "max": 520}, "sand"]]}
     """)
 
-  expect standing(`{"seat": 440}`).clashes([rule], choices(`{"wheels": "sand"}`))
+  expect clashes_under([rule], `{"seat": 440}`, `{"wheels": "sand"}`)
     == [:breaks(0, choices(`{"frame": "standard", "wheels": "sand"}`))]
 }
 
@@ -44,22 +45,22 @@ test "an accepted bundle isn't blamed for one that wouldn't fit the chair as it 
       ["wide", \{"min": 340, "max": 420}, "sand"]]}
     """)
 
-  build = choices(
+  chair = choices(
     each(
       `{"frame": "standard", "seat": 440, "wheels": "road"}`,
       `{"seat": 440, "frame": "standard", "wheels": "road"}`,
     )
   )
 
-  widened = Standing { build, chosen: choices(`{"seat": 440}`) }
+  widened = Baseline { chair, chosen: choices(`{"seat": 440}`) }
   expect widened.clashes([rule], choices(`{"wheels": "sand"}`))
     == [:breaks(0, choices(`{"frame": "standard", "wheels": "sand"}`))]
 }
 
 test "a rule that's already broken is named, unless the wanted choices mend it" {
-  build = choices(`{"frame": "narrow", "seat": 440, "hips": 440}`)
+  chair = choices(`{"frame": "narrow", "seat": 440, "hips": 440}`)
   (rules, unrepaired) =
-    ([seat_fits_frame(), hip_room()], Standing { build, chosen: Map(), broken: [0, 1] })
+    ([seat_fits_frame(), hip_room()], Baseline { chair, chosen: Map(), still_breaking: [0, 1] })
   expect unrepaired.clashes(rules, choices(`{"frame": "wide"}`))
     == [:breaks(1, choices(`{"seat": 440, "hips": 440}`))]
   expect unrepaired.clashes(rules, choices(`{"frame": "wide", "hips": 400}`)).is_empty()

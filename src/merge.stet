@@ -1,9 +1,10 @@
 // Merges the bundles for one chair into a build.
-import ./clashes { Clash, Standing, is_complete, is_fair, is_real, would_fit }
+import ./clashes { Baseline, Clash, is_complete, is_fair, is_real, would_fit }
 import ./compatibility { Rule, are_broken, broken_rules, excludes, satisfies }
 import ./parts { Choices, includes, overlay }
 import ./possible { is_possible, is_settled, is_whole_bundles }
 import ./search { settle }
+import ./standing { Standing }
 import ./verdicts { accepts }
 
 // Related choices that stand or fall together. A lower `rank` has priority.
@@ -116,9 +117,8 @@ pub fn merge(rules: [Rule], start: Choices, bundles: [Bundle]) -> Outcome {
   // What counts as chosen, here and below, is just what the accepted bundles chose. They're the
   // bundles whose choices were all made, and both lists keep the priority order.
   spec expected = settle(rules, start, recorded, bundles)
-  claim identical(result.build else start, expected.build)
-  claim (result.build is not none) == expected.broken.is_empty()
-  claim includes(expected.build, expected.chosen)
+  claim identical(result.build, expected.build)
+  claim includes(result.build else start, expected.chosen)
   claim is_whole_bundles(expected.chosen, result.accepted)
   claim identical(result.accepted, bundles.filter(bundle => accepts(expected, bundle)))
   claim identical(
@@ -127,13 +127,14 @@ pub fn merge(rules: [Rule], start: Choices, bundles: [Bundle]) -> Outcome {
   )
 
   // No reason for holding a bundle is left out.
+  spec against = Baseline { chair: result.build else start, chosen: expected.chosen }
   claim every held in result.held {
-    is_complete(held.clashes, rules, expected, held.bundle.choices)
+    is_complete(held.clashes, rules, against, held.bundle.choices)
   }
 
   // No accepted bundle is blamed for a clash that would be there without its choice.
   claim every held in result.held {
-    every clash in held.clashes { is_fair(clash, rules, expected, held.bundle.choices) }
+    every clash in held.clashes { is_fair(clash, rules, against, held.bundle.choices) }
   }
 
   // The first bundle never gives way to another.
@@ -147,6 +148,7 @@ pub fn merge(rules: [Rule], start: Choices, bundles: [Bundle]) -> Outcome {
   standing = settle(rules, start, came_in_breaking, bundles)
   proof only_chosen_changes(standing, rules, start, bundles)
   proof first_gets_in(standing, rules, start, bundles)
+  baseline = standing.baseline(start, came_in_breaking)
   var accepted = List<Bundle>(), held = List<Held>()
   for at, bundle in bundles {
     invariant identical(accepted, bundles[..at].filter(each => accepts(standing, each)))
@@ -157,10 +159,10 @@ pub fn merge(rules: [Rule], start: Choices, bundles: [Bundle]) -> Outcome {
 
     invariant every each in held {
       not each.clashes.is_empty()
-        and every clash in each.clashes { is_real(clash, rules, standing, each.bundle.choices) }
+        and every clash in each.clashes { is_real(clash, rules, baseline, each.bundle.choices) }
     }
 
-    clashes = standing.clashes(rules, bundle.choices)
+    clashes = baseline.clashes(rules, bundle.choices)
     proof fits_if_chosen(at, standing, rules, start, bundles)
     prove clashes.is_empty() == accepts(standing, bundle)
     if clashes.is_empty() { accepted.push(bundle) } else { held.push(Held { bundle, clashes }) }
@@ -173,12 +175,11 @@ pub fn merge(rules: [Rule], start: Choices, bundles: [Bundle]) -> Outcome {
 
   prove every each in held {
     every clash in each.clashes {
-      explains(clash, each.bundle, rules, standing.build, accepted)
+      explains(clash, each.bundle, rules, baseline.chair, accepted)
     }
   }
 
-  build: Choices? = if standing.broken.is_empty() { standing.build } else { none }
-  Outcome { came_in_breaking, build, accepted, held }
+  Outcome { came_in_breaking, build: standing.build, accepted, held }
 }
 
 // Lower bundles only take from what the first `count` would get by themselves to let in a bundle
@@ -211,12 +212,12 @@ pub proof fn lower_only_displaces_for_higher(
 proof fn only_chosen_changes(standing: Standing, rules: [Rule], start: Choices, bundles: [Bundle]) {
   require is_settled(standing, rules, start, bundles)
   claim every part: Text {
-    standing.build.get(part) == (standing.chosen.get(part) else start.get(part))
+    (standing.build else start).get(part) == (standing.chosen.get(part) else start.get(part))
   }
 
-  if standing.broken.is_empty() {
+  if standing.build is some(build) {
     prove every bundle in bundles {
-      if includes(standing.build, bundle.choices) { includes(standing.chosen, bundle.choices) }
+      if includes(build, bundle.choices) { includes(standing.chosen, bundle.choices) }
     }
   }
 }
@@ -246,11 +247,12 @@ proof fn fits_if_chosen(
   require is_settled(standing, rules, start, bundles), 0 <= at < bundles.size
 
   spec wanted = bundles[at].choices
-  claim if would_fit(wanted, rules, standing) { accepts(standing, bundles[at]) }
+  spec baseline = Baseline { chair: standing.build else start, chosen: standing.chosen }
+  claim if would_fit(wanted, rules, baseline) { accepts(standing, bundles[at]) }
 
   only_chosen_changes(standing, rules, start, bundles)
-  if would_fit(wanted, rules, standing) {
-    spec build = overlay(standing.build, wanted)
+  if would_fit(wanted, rules, baseline) {
+    spec build = overlay(baseline.chair, wanted)
     prove includes(build, wanted) and includes(build, standing.chosen)
     prove every bundle in bundles {
       if includes(standing.chosen, bundle.choices) { includes(build, bundle.choices) }
@@ -271,7 +273,7 @@ proof fn chosen_are_best(
   require identical(accepted, bundles.filter(bundle => accepts(standing, bundle)))
   claim is_best(accepted, rules, start, bundles)
   claim is_whole_bundles(standing.chosen, accepted)
-  claim standing.broken.is_empty() or has_no_workable_set(rules, start, bundles)
+  claim standing.build is not none or has_no_workable_set(rules, start, bundles)
 
   prove every bundle in bundles {
     if accepts(standing, bundle) { accepted.has(bundle) }

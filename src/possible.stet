@@ -3,10 +3,10 @@
 //
 // A build stands for the set of all the bundles whose choices it has, and is *possible* if that set
 // is workable and makes it.
-import ./clashes { Standing }
-import ./compatibility { Rule, are_broken, satisfies }
+import ./compatibility { Rule, satisfies }
 import ./merge { Bundle }
 import ./parts { Choices, includes }
+import ./standing { Standing }
 
 // The build satisfies every rule, and each change in it came with all of a bundle.
 pub spec fn is_possible(build: Choices, rules: [Rule], start: Choices, bundles: [Bundle]) -> Bool {
@@ -57,15 +57,11 @@ pub spec fn is_settled(
   start: Choices,
   bundles: [Bundle],
 ) -> Bool {
-  if not are_broken(standing.broken, rules, standing.build) { return false }
-  if not standing.broken.is_empty() {
-    return has_no_build(rules, start, bundles)
-      and identical(standing.build, start)
-      and standing.chosen.is_empty()
-  }
+  build =
+    standing.build else return has_no_build(rules, start, bundles) and standing.chosen.is_empty()
 
-  is_possible(standing.build, rules, start, bundles)
-    and includes(standing.build, standing.chosen)
+  is_possible(build, rules, start, bundles)
+    and includes(build, standing.chosen)
     and is_whole_bundles(standing.chosen, bundles)
     and every at, bundle in bundles {
       includes(standing.chosen, bundle.choices)

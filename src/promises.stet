@@ -1,11 +1,11 @@
 // What the lines about revising promise. `ways_in` claims `are_ways` of a standing that
 // `is_settled`, and `merge` claims to accept just the bundles that the same standing does.
-import ./clashes { Standing }
 import ./leeway { differs_only_in }
 import ./merge { Bundle, is_workable }
 import ./parts { Choices, Value, includes }
 import ./possible { is_possible, is_settled }
 import ./revisions { gives_ahead, gives_with_all, is_revised_build, may_propose, works }
+import ./standing { Standing }
 import ./verdicts { accepts, changed_gets_in, has_accepted, is_chosen_by }
 import ./ways { Ways, are_ways }
 import ./workshop { Workshop }

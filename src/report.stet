@@ -112,8 +112,9 @@ fn Sheet.describe_withdrawal(self, withdrawal: Withdrawal) -> Text {
   others = withdrawal.would_hold.map(bundle => label(bundle))
   ending = if others.is_empty() { "" } else { ", which would hold {others.join(", ")}" }
   var text = "    gets in if {label(withdrawal.bundle)} is withdrawn{ending}\n"
+  build_after = withdrawal.after.build else panic("a chair that lets a bundle in has a build")
   for (part, now) in @in_order(withdrawal.bundle.choices) {
-    after = withdrawal.after.build[part]
+    after = build_after[part]
     if @workshop.rider.has(part) and after != now {
       change = "from {@value_text(part, now)} to {@value_text(part, after)}"
       text += "      but the rider's {part} would go {change}\n"

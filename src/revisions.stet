@@ -1,5 +1,5 @@
 // The revisions of one part that would get a held bundle accepted.
-import ./clashes { Standing }
+import ./clashes { Baseline }
 import ./compatibility { Cell, Rule, are_broken, is_in, reads, satisfies }
 import ./leeway { differs_only_in, leeway }
 import ./parts { Choices, Range, Value, includes, overlay }
@@ -103,20 +103,20 @@ spec fn gives_all_for(
 pub fn revisions(
   workshop: Workshop,
   start: Choices,
-  standing: Standing,
+  baseline: Baseline,
   above: Choices,
   wanted: Choices,
 ) -> List<Revision> {
-  proved require are_broken(standing.broken, workshop.rules, standing.build)
-  claim are_revisions(result, wanted, standing.chosen, above, workshop, start)
+  proved require are_broken(baseline.still_breaking, workshop.rules, baseline.chair)
+  claim are_revisions(result, wanted, baseline.chosen, above, workshop, start)
 
-  beside_all = Trial(workshop.rules, standing, start, standing.chosen, wanted)
-  beside_above = Trial(workshop.rules, standing, start, above, wanted)
+  beside_all = Trial(workshop.rules, baseline, start, baseline.chosen, wanted)
+  beside_above = Trial(workshop.rules, baseline, start, above, wanted)
   var found = List<Revision>()
   for part, kind in workshop.parts {
     invariant every revision in found { not _rest.has(revision.part) }
     invariant every done: Text {
-      _rest.has(done) or gives_all_for(done, found, wanted, standing.chosen, above, workshop, start)
+      _rest.has(done) or gives_all_for(done, found, wanted, baseline.chosen, above, workshop, start)
     }
 
     if workshop.rider.has(part) { continue }
@@ -125,7 +125,7 @@ pub fn revisions(
     with_all = beside_all.values_for(part, kind, except: too_low)
     ahead_of_lower = beside_above.values_for(part, kind, except: too_low + with_all)
     prove every value: Value {
-      is_among(value, with_all) == works(part, value, wanted, standing.chosen, workshop, start)
+      is_among(value, with_all) == works(part, value, wanted, baseline.chosen, workshop, start)
     }
 
     prove every value: Value {
@@ -167,15 +167,15 @@ spec fn only_breaks(part: Text, build: Choices, rules: [Rule]) -> Bool {
   every rule in rules { reads(rule, part) or satisfies(build, rule) }
 }
 
-// Only the tables in which it differs from the `known` build are searched.
+// Only the tables in which it differs from the baseline are searched.
 fn Trial.new(
   rules: [Rule],
-  known: Standing,
+  baseline: Baseline,
   start: Choices,
   chosen: Choices,
   wanted: Choices,
 ) -> Trial {
-  proved require are_broken(known.broken, rules, known.build)
+  proved require are_broken(baseline.still_breaking, rules, baseline.chair)
   claim identical(result.rules, rules) and identical(result.chosen, chosen) and result.knows_flaws()
   claim every part: Text {
     result.build.get(part) == layered(part, wanted, chosen, start)
@@ -199,7 +199,7 @@ fn Trial.new(
         == (only_overwrites(name, build, chosen) and only_breaks(name, build, rules[..at]))
     }
 
-    if not rule.now_allows(known.build, not known.broken.has(at), build) {
+    if not rule.now_allows(baseline.chair, not baseline.still_breaking.has(at), build) {
       flaws.push(rule.parts())
     }
   }

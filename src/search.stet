@@ -6,7 +6,6 @@
 // `candidates`, and `pruning` only makes it quicker.
 part search/backtracking, search/candidates, search/pruning
 
-import ./clashes { Standing }
 import ./compatibility { Rule, are_broken, excludes, no_build_has, reads, satisfies }
 import ./domains { Domains, is_within, only_build }
 import ./groups { Grouper }
@@ -15,6 +14,7 @@ import ./parts { Choices, Value, has_all, includes, overlay }
 import ./possible {
   has_no_way_in, is_made_of, is_possible, is_settled, is_whole_bundles, same_verdict,
 }
+import ./standing { Standing }
 import ./totals { may_keep_both, tightest_bounds }
 
 data Search { rules: [Rule], start: read Choices, bundles: [Bundle] }
@@ -41,7 +41,7 @@ pub fn settle(
   search = Search { rules, start, bundles: usable(bundles, rules, start) }
   var chosen: Choices = Map(), refused = List<Choices>(), domains = search.all_values()
   var build = search.first_build(edit domains, came_in_breaking)
-    else return Standing { build: start, chosen, broken: came_in_breaking }
+    else return Standing { build: none, chosen }
 
   for at, bundle in bundles {
     invariant search.allows(build) and includes(build, chosen)

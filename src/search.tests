@@ -9,10 +9,8 @@ fn standing(rules_json: Str, start: Str, wishes: [Str]) -> Standing {
   settle(rules, choices(start), broken_rules(rules, choices(start)), bundles)
 }
 
-fn settled(rules: Str, start: Str, wishes: [Str]) -> Choices {
-  result = standing(rules, start, wishes)
-  expect result.broken.is_empty()
-  result.build
+fn settled(rules: Str, start: Str, wishes: [Str]) -> Choices? {
+  standing(rules, start, wishes).build
 }
 
 test "a total with no slack is met if some combination makes it" {
@@ -73,13 +71,19 @@ test "a repair gives way to a higher bundle if there's another repair" {
 test "with no whole repair, nothing is chosen and the rule stays broken" {
   wishes: List<Str> = each([], [`{"c": 5}`], [`{"a": 0}`], [`{"a": 0, "c": 1}`, `{"b": 0, "c": 2}`])
 
-  expect standing(not_over_zero, over_by_two, wishes)
-    == Standing { build: choices(over_by_two), chosen: Map(), broken: [0] }
+  unrepaired = standing(not_over_zero, over_by_two, wishes)
+  expect unrepaired == Standing { build: none, chosen: Map() }
+
+  (rules, start) = (json.decode_strict<List<Rule>>(not_over_zero), choices(over_by_two))
+  came_in_breaking = broken_rules(rules, start)
+  baseline = unrepaired.baseline(start, came_in_breaking)
+  expect baseline.chair == start and baseline.still_breaking == [0]
 }
 
 test "a rule that nothing can satisfy leaves no build, even if it reads no part" {
   rules = `[{"type": "table", "name": "r", "parts": [], "rows": []}]`
-  expect standing(rules, `{"a": 0}`, [`{"a": 1}`]).broken == [0]
+  expect broken_rules(json.decode_strict<List<Rule>>(rules), choices(`{"a": 0}`)) == [0]
+  expect settled(rules, `{"a": 0}`, [`{"a": 1}`]) is none
 }
 
 // The build of the best workable set that adds some of `rest` to what's chosen, by trying every
@@ -124,6 +128,5 @@ test "under several long limits, the build is the one that trying every set give
 
   bundles = numbered_bundles(wishes)
   result = settle(rules, start, broken_rules(rules, start), bundles)
-  expect best_build(rules, start, Map(), bundles)
-    == if result.broken.is_empty() { result.build } else { none }
+  expect best_build(rules, start, Map(), bundles) == result.build
 }

@@ -1,12 +1,12 @@
 // Lemmas on what becomes of a chair's accepted bundles when one bundle is revised or withdrawn.
-import ./clashes { Standing }
 import ./compatibility { Rule }
 import ./merge { Bundle }
 import ./parts { Choices, includes }
 import ./possible { has_no_way_in, is_possible, is_settled, is_whole_bundles }
+import ./standing { Standing }
 
 pub spec fn accepts(standing: Standing, bundle: Bundle) -> Bool {
-  standing.broken.is_empty() and includes(standing.chosen, bundle.choices)
+  standing.build is not none and includes(standing.chosen, bundle.choices)
 }
 
 // The build has each of these bundles that is accepted.
@@ -25,9 +25,9 @@ pub spec fn is_chosen_by(chosen: Choices, bundles: [Bundle], standing: Standing)
 
 // A bundle whose choices are all in the build is accepted.
 proof fn accepts_what_it_has(standing: Standing, rules: [Rule], start: Choices, queue: [Bundle]) {
-  require is_settled(standing, rules, start, queue), standing.broken.is_empty()
+  require is_settled(standing, rules, start, queue)
   claim every bundle in queue {
-    includes(standing.build, bundle.choices) == accepts(standing, bundle)
+    (standing.build is some(build) and includes(build, bundle.choices)) == accepts(standing, bundle)
   }
 }
 
@@ -45,14 +45,14 @@ proof fn verdicts_match(
   require 0 <= count <= queue.size, count <= changed.size
   require every at in 0..count { identical(queue[at], changed[at]) }
   require is_settled(before, rules, start, queue), is_settled(after, rules, start, changed)
-  require is_possible(after.build, rules, start, queue)
+  require after.build is some(new_build) and is_possible(new_build, rules, start, queue)
   require is_possible(build, rules, start, changed), has_accepted(build, queue[..count], before)
   claim every at in 0..count { accepts(before, queue[at]) == accepts(after, queue[at]) }
 
   if count > 0 {
     spec last = count - 1
     verdicts_match(last, before, queue, after, changed, build, rules, start)
-    prove has_accepted(after.build, queue[..last], before)
+    prove after.build is some(made) and has_accepted(made, queue[..last], before)
     prove has_accepted(build, changed[..last], after)
     prove if accepts(after, queue[last]) {
       not has_no_way_in(last, before.chosen, rules, start, queue)
@@ -70,8 +70,8 @@ pub proof fn only_one_verdict(
   require is_settled(a, rules, start, queue), is_settled(b, rules, start, queue)
   claim every bundle in queue { accepts(a, bundle) == accepts(b, bundle) }
 
-  if a.broken.is_empty() and b.broken.is_empty() {
-    verdicts_match(queue.size, a, queue, b, queue, a.build, rules, start)
+  if a.build is some(build) and b.build is not none {
+    verdicts_match(queue.size, a, queue, b, queue, build, rules, start)
   }
 }
 
@@ -114,7 +114,7 @@ pub proof fn repeat_is_spare(
   queue: [Bundle],
 ) {
   require 0 <= gone < queue.size, is_settled(standing, rules, start, queue)
-  require standing.broken.is_empty()
+  require standing.build is not none
   require is_chosen_by(above, queue[..gone], standing), includes(above, queue[gone].choices)
   claim is_settled(standing, rules, start, queue.without(gone))
 

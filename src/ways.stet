@@ -1,5 +1,4 @@
 // Finds the simple ways in for each held bundle.
-import ./clashes { Standing }
 import ./compatibility { are_broken, broken_rules }
 import ./edits { Log, queues }
 import ./merge { Bundle }
@@ -7,6 +6,7 @@ import ./parts { Choices, overlay }
 import ./possible { is_settled }
 import ./revisions { Revision, are_revisions, revisions }
 import ./search { settle }
+import ./standing { Standing }
 import ./verdicts { accepts, is_chosen_by }
 import ./withdrawals { Withdrawal, are_withdrawals, letting_in, lists_all, withdrawals }
 import ./workshop { Workshop }
@@ -64,6 +64,7 @@ fn ways_in(
   standing = settle(workshop.rules, start, came_in_breaking, queue)
   if queue.all(bundle => standing.accepts(bundle.choices)) { return [] }
 
+  baseline = standing.baseline(start, came_in_breaking)
   candidates = withdrawals(workshop.rules, start, came_in_breaking, queue, standing)
   var found = List<Ways>(), above: Choices = Map()
   for at, bundle in queue {
@@ -78,7 +79,7 @@ fn ways_in(
     } else {
       ways = Ways {
         at,
-        revisions: revisions(workshop, start, standing, above, bundle.choices),
+        revisions: revisions(workshop, start, baseline, above, bundle.choices),
         withdrawals: letting_in(bundle, candidates),
       }
 

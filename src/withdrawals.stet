@@ -1,10 +1,10 @@
 // What would come of withdrawing one accepted bundle.
-import ./clashes { Standing }
 import ./compatibility { Rule, are_broken }
 import ./merge { Bundle }
 import ./parts { Choices, has_all, overlay }
 import ./possible { is_settled }
 import ./search { settle }
+import ./standing { Standing }
 import ./verdicts { accepts, is_chosen_by, only_one_verdict, repeat_is_spare }
 
 pub data Withdrawal {
