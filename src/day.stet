@@ -33,16 +33,16 @@ pub type Action = make(Edit) | go_offline | go_online | crash
 data Line is Json { at: Time, tablet: Text, step: format.Flat<Step> }
 
 type Step =
-  | bundle(NewBundle)
-  | revise(Revision)
-  | withdraw(Withdrawal)
+  | bundle(BundleStep)
+  | revise(ReviseStep)
+  | withdraw(WithdrawStep)
   | go_offline
   | go_online
   | crash
 
-data NewBundle { name: Name, chair: Text, priority: Text, choices: Choices }
-data Revision { name: Text, choices: Choices }
-data Withdrawal { name: Text }
+data BundleStep { name: Name, chair: Text, priority: Text, choices: Choices }
+data ReviseStep { name: Text, choices: Choices }
+data WithdrawStep { name: Text }
 
 Step is Json { tag = :member("do") }
 
@@ -106,15 +106,15 @@ fn event_of(workshop: Workshop, line: Line, edit names: BundleNames) -> Event {
       names.open.add((line.tablet, new.name))
       :make(:bundle(bundle_of(workshop, line.tablet, new)))
     }
-    :revise(Revision { name, choices }) => {
+    :revise(ReviseStep { name, choices }) => {
       if not names.open.has((line.tablet, name)) {
         refuse("this tablet has no bundle \"{name}\" to revise")
       }
 
-      check_bundle_choices(workshop, choices)
+      check_edit_choices(workshop, choices)
       :make(:revision(name, choices))
     }
-    :withdraw(Withdrawal { name }) => {
+    :withdraw(WithdrawStep { name }) => {
       if not names.open.swap_remove((line.tablet, name)) {
         refuse("this tablet has no bundle \"{name}\" to withdraw")
       }
@@ -129,16 +129,16 @@ fn event_of(workshop: Workshop, line: Line, edit names: BundleNames) -> Event {
   Event { at: line.at, tablet, action }
 }
 
-fn bundle_of(workshop: Workshop, author: Str, new: NewBundle) -> Bundle {
+fn bundle_of(workshop: Workshop, author: Str, new: BundleStep) -> Bundle {
   if not workshop.chairs.has(new.chair) { refuse("there's no chair \"{new.chair}\"") }
-  check_bundle_choices(workshop, new.choices)
+  check_edit_choices(workshop, new.choices)
   rank = workshop.priorities.find_where(name => name == new.priority)
     else refuse("there's no priority \"{new.priority}\"")
 
   Bundle { name: new.name, author, chair: new.chair, rank, choices: new.choices }
 }
 
-fn check_bundle_choices(workshop: Workshop, choices: Choices) {
+fn check_edit_choices(workshop: Workshop, choices: Choices) {
   if choices.is_empty() { refuse("a bundle needs at least one choice") }
   workshop.check_choices(choices)
 }

@@ -1,4 +1,4 @@
-// Puts a chair's build, and the clashes to resolve, into words.
+// Puts a chair's build, the clashes to resolve and each held bundle's ways in into words.
 import unicode
 import ./clashes { Clash }
 import ./compatibility { Cell, Limit }

@@ -14,8 +14,8 @@ pub data Withdrawal {
   would_hold: List<Bundle>,  // These are accepted now, and wouldn't be.
 }
 
-// It's of an accepted bundle, and says what the others would come to.
-pub spec fn is_true(
+// The withdrawal is of an accepted bundle, and says rightly what would become of the others.
+pub spec fn foretells_outcome(
   withdrawal: Withdrawal,
   standing: Standing,
   rules: [Rule],
@@ -62,13 +62,15 @@ pub fn withdrawals(
 ) -> List<Frozen<Withdrawal>> {
   proved require are_broken(came_in_breaking, rules, start)
   proved require is_settled(standing, rules, start, queue)
-  claim every withdrawal in result { is_true(withdrawal, standing, rules, start, queue) }
+  claim every withdrawal in result { foretells_outcome(withdrawal, standing, rules, start, queue) }
   claim misses_none(result, queue.size, standing, rules, start, queue)
 
   var found = List<Frozen<Withdrawal>>(), above: Choices = Map()
   for at, bundle in queue {
     invariant is_chosen_by(above, queue[..at], standing)
-    invariant every withdrawal in found { is_true(withdrawal, standing, rules, start, queue) }
+    invariant every withdrawal in found {
+      foretells_outcome(withdrawal, standing, rules, start, queue)
+    }
 
     // Each bundle that's skipped is held already, or is shown below to make no difference.
     invariant misses_none(found, at, standing, rules, start, queue)
@@ -108,7 +110,7 @@ pub spec fn are_withdrawals(
   queue: [Bundle],
 ) -> Bool {
   (every withdrawal in listed {
-    is_true(withdrawal, standing, rules, start, queue) and accepts(withdrawal.after, held)
+    foretells_outcome(withdrawal, standing, rules, start, queue) and accepts(withdrawal.after, held)
   })
     and every gone, bundle in queue {
       every after: Standing {
@@ -131,7 +133,10 @@ pub proof fn lists_all(
   queue: [Bundle],
 ) {
   require (any bundle in queue { identical(bundle, held) }), not accepts(standing, held)
-  require every withdrawal in candidates { is_true(withdrawal, standing, rules, start, queue) }
+  require every withdrawal in candidates {
+    foretells_outcome(withdrawal, standing, rules, start, queue)
+  }
+
   require misses_none(candidates, queue.size, standing, rules, start, queue)
   require identical(listed, candidates.filter(withdrawal => accepts(withdrawal.after, held)))
   claim are_withdrawals(listed, held, standing, rules, start, queue)
