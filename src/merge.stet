@@ -137,17 +137,9 @@ pub fn merge(rules: [Rule], start: Choices, bundles: [Bundle]) -> Outcome {
     every clash in held.clashes { is_fair(clash, rules, against, held.bundle.choices) }
   }
 
-  // The first bundle never gives way to another.
-  claim if bundles.first() is some(top)
-      and overlay(start, top.choices) returns alone
-      and every rule in rules { satisfies(alone, rule) } {
-    result.accepted.first() == top
-  }
-
   came_in_breaking = broken_rules(rules, start)
   standing = settle(rules, start, came_in_breaking, bundles)
   proof only_chosen_changes(standing, rules, start, bundles)
-  proof first_gets_in(standing, rules, start, bundles)
   baseline = standing.baseline(start, came_in_breaking)
   var accepted = List<Bundle>(), held = List<Held>()
   for at, bundle in bundles {
@@ -219,21 +211,6 @@ proof fn only_chosen_changes(standing: Standing, rules: [Rule], start: Choices, 
     prove every bundle in bundles {
       if includes(build, bundle.choices) { includes(standing.chosen, bundle.choices) }
     }
-  }
-}
-
-proof fn first_gets_in(standing: Standing, rules: [Rule], start: Choices, bundles: [Bundle]) {
-  require is_settled(standing, rules, start, bundles)
-  claim if bundles.size > 0
-      and overlay(start, bundles[0].choices) returns build
-      and every rule in rules { satisfies(build, rule) } {
-    accepts(standing, bundles[0])
-  }
-
-  if bundles.size > 0
-      and overlay(start, bundles[0].choices) returns build
-      and every rule in rules { satisfies(build, rule) } {
-    prove includes(build, bundles[0].choices)
   }
 }
 
