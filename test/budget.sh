@@ -2,53 +2,40 @@
 # Runs the built program on a chair that has to get lighter on a budget. Each of its 20 components
 # weighs 800 g, and there are lighter swaps for them that cost money. A second chair is sound.
 set -eu
+. "$(dirname "$0")/helpers.sh"
 
 # The budget is $1 JOD, and the donated chair comes in $2 g over the weight limit.
-workshop() {
-  awk -v budget="$1" -v over="$2" '
-    function each(format,  i, text) {
-      for (i = 0; i < 20; i++) text = text (i > 0 ? ", " : "") sprintf(format, i)
-      return text
-    }
-    BEGIN {
-      print "{\"tablets\": [\"mechanic\"], \"priorities\": [\"repair\"], \"parts\": {\"frame\": \"g\","
-      print each("\"weight %d\": \"g\"") ", " each("\"cost %d\": \"JOD\"") "}, \"rules\": ["
-      print "{\"type\": \"limit\", \"name\": \"weight\", \"max\": 19000,"
-      print "\"add\": [\"frame\", " each("\"weight %d\"") "]},"
-      print "{\"type\": \"limit\", \"name\": \"budget\", \"max\": " budget ","
-      print "\"add\": [" each("\"cost %d\"") "]}],"
-      rest = each("\"weight %d\": 800") ", " each("\"cost %d\": 0")
-      print "\"chairs\": {\"sound\": {\"frame\": 3000, " rest "},"
-      print "\"donated\": {\"frame\": " 3000 + over ", " rest "}}}"
-    }' > workshop.json
+write_workshop() {
+  components="$(numbered 20 '"weight %g": 800'), $(numbered 20 '"cost %g": 0')"
+  cat > workshop.json <<END
+{"tablets": ["mechanic"], "priorities": ["repair"],
+ "parts": {"frame": "g", $(numbered 20 '"weight %g": "g"'), $(numbered 20 '"cost %g": "JOD"')},
+ "rules": [
+   {"type": "limit", "name": "weight", "max": 19000, "add": ["frame", $(numbered 20 '"weight %g"')]},
+   {"type": "limit", "name": "budget", "max": $1, "add": [$(numbered 20 '"cost %g"')]}],
+ "chairs": {"sound": {"frame": 3000, $components}, "donated": {"frame": $((3000 + $2)), $components}}}
+END
 }
 
 # The file `swaps` has a name, a component, the grams saved and the cost on each line, in the agreed
 # order. If $1 isn't 0, a bundle above them all makes the frame that much heavier.
-day() {
+write_swaps() {
   awk -v heavier="$1" '
-    function bundle(name, choices) {
-      printf "%s{\"at\": \"09:00\", \"tablet\": \"mechanic\", \"do\": \"bundle\", ", (count++ ? "," : "[")
-      printf "\"name\": \"%s\", \"chair\": \"donated\", \"priority\": \"repair\", ", name
-      printf "\"choices\": {%s}}\n", choices
-    }
+    function bundle(name, choices) { print "donated|" choices "|" name "|mechanic|repair" }
     BEGIN { if (heavier) bundle("heavy", "\"frame\": " 3000 + heavier) }
     { bundle($1, sprintf("\"weight %d\": %d, \"cost %d\": %d", $2, 800 - $3, $2, $4)) }
-    END { print "]" }' swaps > day.json
+  ' swaps | write_bundles
 }
 
 # $2 lists the bundles that must be accepted, or is "none" if the chair must have no build. Every day
-# needs about a second or less. The limit is on processor time, which a busy machine doesn't use up.
+# needs about a second or less.
 expect_accepted() {
   for option in "" --ways; do
-    code=0
-    (ulimit -t 8 && exec "$PROGRAM" workshop.json day.json $option > out) || code=$?
-    [ "$code" = 1 ] || { echo "$1: expected exit code 1 within 8 seconds, but got $code"; exit 1; }
-
+    expect_unsettled_within 8 "$1" $option
     [ "$(sed '/^Chair donated/q' out | grep -c 'as it came in$')" = 41 ]
     found=$(awk -F '"' '/^  no build yet/ { print "none" } /^  (frame|weight) .*"/ { print $2 }' out)
     [ "$(echo "$found" | sort)" = "$(printf '%s\n' $2 | sort)" ] ||
-      { echo "$1: expected" $2 "but got" $found; exit 1; }
+      fail "$1: expected" $2 "but got" $found
   done
 }
 
@@ -59,13 +46,13 @@ awk 'BEGIN {
   }
 }' > swaps
 
-workshop 300 3700 && day 0
+write_workshop 300 3700 && write_swaps 0
 expect_accepted "3,700 g over" none
 
-workshop 300 3500
+write_workshop 300 3500
 expect_accepted "3,500 g over" "0.1 1.1 2.1 4.2 5.2 6.1 8.2 9.1 10.2 11.1 12.2 13.2 15.2 16.2"
 
-workshop 300 0 && day 3700
+write_workshop 300 0 && write_swaps 3700
 expect_accepted "a frame that's 3,700 g heavier" \
   "0.1 1.1 2.1 3.1 4.1 5.1 6.1 7.1 8.1 9.1 10.1 11.1 12.1 13.1 14.1 15.1 16.1 17.1 18.1 19.1"
 
@@ -124,10 +111,10 @@ for kind in unrelated:random:301 unrelated:worst:301 proportional:random:2801; d
     draw "$prices" "${order%:*}" "$seed"
     over=$(($(model "$budget") - spare))
     repair=$(model "$budget" "$over")
-    workshop "$budget" "$over" && day 0
+    write_workshop "$budget" "$over" && write_swaps 0
     expect_accepted "$kind, seed $seed" "$repair"
 
-    workshop "$budget" 0 && day "$over"
+    write_workshop "$budget" 0 && write_swaps "$over"
     if [ "$repair" = none ]; then best=$(model "$budget" 0); else best="heavy $repair"; fi
     expect_accepted "$kind, seed $seed, sound" "$best"
   done

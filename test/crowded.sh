@@ -2,36 +2,21 @@
 # Runs the built program on days of 500 bundles for one sample chair, which were made to waste the
 # search's time. Most of the bundles look as if they could help each other in, and none can.
 set -eu
+. "$(dirname "$0")/helpers.sh"
 
 # Irbid 17 comes in as this sed script changes it.
-comes_in() { sed "$1" "$(dirname "$0")/../examples/workshop.json" > workshop.json; }
+comes_in() { sed "$1" "$sample" > workshop.json; }
 
 # Each line of input has the choices of one bundle, in the agreed order. Two tablets then go offline
-# with an edit each, so the chair is worked out three times. Every day needs under a second. The limit
-# is on processor time, which a busy machine doesn't use up.
-play() {
-  awk 'BEGIN {
-    split("mechanic,front desk", tablets, ",")
-    for (t = 1; t <= 2; t++) {
-      printf "%s{\"at\": \"12:00\", \"tablet\": \"%s\", ", (t > 1 ? "," : "["), tablets[t]
-      printf "\"do\": \"go_offline\"}, {\"at\": \"12:05\", \"tablet\": \"%s\", ", tablets[t]
-      printf "\"do\": \"bundle\", \"name\": \"paint\", \"chair\": \"Zarqa 4\", "
-      print "\"priority\": \"preference\", \"choices\": {\"colour\": \"green\"}}"
-    }
-  } {
-    printf ",{\"at\": \"09:00\", \"tablet\": \"fitter\", \"do\": \"bundle\", \"name\": \"b%d\", ", NR
-    printf "\"chair\": \"Irbid 17\", \"priority\": \"posture\", \"choices\": {%s}}\n", $0
-  } END { print "]" }' > day.json
-
-  code=0
-  (ulimit -t 4 && exec "$PROGRAM" workshop.json day.json --ways > out) || code=$?
-  [ "$code" = 1 ] || { echo "$1: expected exit code 1 within 4 seconds, but got $code"; exit 1; }
-}
-
-# Each of the three tablets prints this line.
-expect_line() {
-  count=$(grep -c "$1" out || true)
-  [ "$count" = 3 ] || { echo "expected 3 lines like $1, but got $count"; exit 1; }
+# with an edit each, so the chair is worked out and printed three times. Every day needs under a second.
+write_day_apart() {
+  {
+    for tablet in mechanic "front desk"; do
+      echo "{\"at\": \"12:00\", \"tablet\": \"$tablet\", \"do\": \"go_offline\"}"
+      echo "Zarqa 4|\"colour\": \"green\"|paint|$tablet|preference|12:05" | bundle_events
+    done
+    for_chair "Irbid 17" | bundle_events
+  } | write_day
 }
 
 # 313 requests for one choice, 181 pairs of a seat and hips that don't fit, and then six that can.
@@ -48,15 +33,17 @@ requests_then_misfits() {
 }
 
 comes_in 's/"hip width": 380/"hip width": 400/'
-requests_then_misfits '"colour": "red"' | play "only the last bundle repairs it"
-expect_line '^== .* 496 bundles held$'
-expect_line '^  seat width  420 mm  *"b500"'
-expect_line '^  colour      black  *"b500"'
+requests_then_misfits '"colour": "red"' | write_day_apart
+expect_unsettled_within 4 "only the last bundle repairs it" --ways
+expect_lines 3 '^== .* 496 bundles held$'
+expect_lines 3 '^  seat width  420 mm  *"b500"'
+expect_lines 3 '^  colour      black  *"b500"'
 
 comes_in ''
-requests_then_misfits '"frame": "wide"' | play "a sound chair"
-expect_line '^== .* 496 bundles held$'
-expect_line '^  frame       standard  *"b497"'
+requests_then_misfits '"frame": "wide"' | write_day_apart
+expect_unsettled_within 4 "a sound chair" --ways
+expect_lines 3 '^== .* 496 bundles held$'
+expect_lines 3 '^  frame       standard  *"b497"'
 
 # Draws a day for a chair on sand tyres and push brakes, whose seat and hips are both wrong. Only the
 # last bundle repairs it, in black. Above that are requests for other colours, which may name a seat or
@@ -92,8 +79,9 @@ draw() {
 comes_in '/"hip width": 380/ { s/400/600/; s/380/600/; n; s/road/sand/; }'
 for seed in 1 2 3; do
   for kind in misfit:none hips:none hips:seat seat:none seat:hips both:none both:seat both:hips; do
-    draw "${kind%:*}" "${kind#*:}" "$seed" | play "$kind, seed $seed"
-    expect_line '^== .* 499 bundles held$'
-    expect_line '^  colour      black  *"b500"'
+    draw "${kind%:*}" "${kind#*:}" "$seed" | write_day_apart
+    expect_unsettled_within 4 "$kind, seed $seed" --ways
+    expect_lines 3 '^== .* 499 bundles held$'
+    expect_lines 3 '^  colour      black  *"b500"'
   done
 done

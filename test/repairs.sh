@@ -1,40 +1,11 @@
 #!/bin/sh
 # Runs the built program on chairs that come in breaking rules. Finding a repair, or that there's
-# none, mustn't keep the other chairs from being printed.
+# none, mustn't keep the other chairs from being printed. Every day needs about a second or less.
 set -eu
+. "$(dirname "$0")/helpers.sh"
 
-# Each line of input has a chair, and then the choices of one bundle, in the agreed order. Every day
-# needs about a second or less. The limit is on processor time, which a busy machine doesn't use up.
-play() {
-  day=$1
-  shift
-  awk -F '|' '{
-    printf "%s{\"at\": \"09:00\", \"tablet\": \"fitter\", \"do\": \"bundle\", ", (NR > 1 ? "," : "[")
-    printf "\"name\": \"b%d\", \"chair\": \"%s\", \"priority\": \"posture\", ", NR, $1
-    printf "\"choices\": {%s}}\n", $2
-  } END { print "]" }' > day.json
-
-  code=0
-  (ulimit -t 8 && exec "$PROGRAM" workshop.json day.json "$@" > out) || code=$?
-  [ "$code" = 1 ] || { echo "$day: expected exit code 1 within 8 seconds, but got $code"; exit 1; }
-}
-
-expect_lines() {
-  count=$(grep -c "$2" out || true)
-  [ "$count" = "$1" ] || { echo "expected $1 lines like $2, but got $count"; exit 1; }
-}
-
-# The sample's chairs give way to 2,000 on sand tyres and push brakes, with too narrow a seat.
-{
-  sed '/"chairs"/q' "$(dirname "$0")/../examples/workshop.json"
-  awk 'BEGIN {
-    for (c = 0; c < 2000; c++) {
-      printf "%s\"c%d\": {\"frame\": \"standard\", \"seat width\": 400, ", (c > 0 ? "," : ""), c
-      print "\"hip width\": 470, \"tyres\": \"sand\", \"brakes\": \"push\", \"colour\": \"black\"}"
-    }
-    print "}}"
-  }'
-} > workshop.json
+# The chairs are on sand tyres and push brakes, with too narrow a seat.
+write_2000_chairs 470 sand
 
 # The last bundle completes the repair, but every other chair gets a colour in its place.
 awk 'BEGIN {
@@ -47,7 +18,8 @@ awk 'BEGIN {
       else printf "c%d|\"%s\": %s\n", c, choice[1], choice[2]
     }
   }
-}' | play "20,000 bundles for 2,000 donated chairs" --ways
+}' | write_bundles
+expect_unsettled_within 8 "20,000 bundles for 2,000 donated chairs" --ways
 expect_lines 4000 '^  came in breaking '
 expect_lines 1000 '^  no build yet'
 expect_lines 15000 '^  HELD '
@@ -62,22 +34,10 @@ awk 'BEGIN {
     printf "c0|\"frame\": \"wide\", "
     printf "\"colour\": \"%s\", \"brakes\": \"%s\"\n", colour[1 + b % 2], brakes[2 - b % 2]
   }
-}' | play "500 bundles that nearly repair a chair" --ways
+}' | write_bundles
+expect_unsettled_within 8 "500 bundles that nearly repair a chair" --ways
 expect_lines 2000 '^  no build yet'
 expect_lines 500 '^  HELD '
-
-# Each line of input is a rule about the measurements m0 to m299, which all come in at 0.
-workshop() {
-  awk 'BEGIN {
-    printf "{\"priorities\": [\"posture\"], \"tablets\": [\"fitter\"], \"parts\": {\"m0\": \"mm\""
-    for (p = 1; p < 300; p++) printf ", \"m%d\": \"mm\"", p
-    printf "}, \"chairs\": {\"c0\": {\"m0\": 0"
-    for (p = 1; p < 300; p++) printf ", \"m%d\": 0", p
-    printf "}}, \"rules\": ["
-  }
-  { printf "%s{\"name\": \"r%d\", %s}\n", (NR > 1 ? "," : ""), NR, $0 }
-  END { print "]}" }' > workshop.json
-}
 
 # A rule for each measurement from $1 to $2, that it's at least 1.
 at_least_one() { seq -f '"type": "limit", "add": ["m%g"], "min": 1' "$1" "$2"; }
@@ -85,13 +45,15 @@ at_least_one() { seq -f '"type": "limit", "add": ["m%g"], "min": 1' "$1" "$2"; }
 # Two bundles for each measurement from $1 to $2, which set it to 1 and to 2.
 two_ways() { seq "$1" "$2" | awk '{ printf "c0|\"m%d\": 1\nc0|\"m%d\": 2\n", $1, $1 }'; }
 
-at_least_one 0 299 | workshop
-two_ways 0 299 | play "300 repairs"
+at_least_one 0 299 | write_300_measurements c0
+two_ways 0 299 | write_bundles
+expect_unsettled_within 8 "300 repairs"
 expect_lines 300 '^  came in breaking '
 expect_lines 300 '^  HELD '
 
-at_least_one 0 99 | workshop
-two_ways 0 98 | play "100 repairs, with the last one missing"
+at_least_one 0 99 | write_300_measurements c0
+two_ways 0 98 | write_bundles
+expect_unsettled_within 8 "100 repairs, with the last one missing"
 expect_lines 1 '^  no build yet'
 expect_lines 198 '^  HELD '
 
@@ -103,7 +65,8 @@ one='{"min": 1, "max": 1}' two='{"min": 2, "max": 2}'
   for pair in '"m30", "m31"' '"m31", "m32"' '"m32", "m30"'; do
     echo "\"type\": \"table\", \"parts\": [$pair], \"rows\": [[$one,$two],[$two,$one]]"
   done
-} | workshop
-two_ways 0 32 | play "a dead end behind many repairs" --ways
+} | write_300_measurements c0
+two_ways 0 32 | write_bundles
+expect_unsettled_within 8 "a dead end behind many repairs" --ways
 expect_lines 1 '^  no build yet'
 expect_lines 66 '^    no simple way in$'

@@ -1,24 +1,17 @@
 #!/bin/sh
 # Runs the built program on days where bundles need each other, and trying every set would never end.
 set -eu
+. "$(dirname "$0")/helpers.sh"
 
-# Each line of input has the choices of one bundle for Irbid 17, in the agreed order. Every day
-# needs well under a second. The limit is on processor time, which a busy machine doesn't use up.
+# Each line of input has the choices of one bundle for Irbid 17, in the agreed order. $2 of them
+# must be held. Every day needs well under a second.
 expect_held() {
-  awk '{
-    printf "%s{\"at\": \"09:00\", \"tablet\": \"fitter\", \"do\": \"bundle\", ", (NR > 1 ? "," : "[")
-    printf "\"name\": \"b%d\", \"chair\": \"Irbid 17\", \"priority\": \"posture\", ", NR
-    printf "\"choices\": {%s}}\n", $0
-  } END { print "]" }' > day.json
-
-  code=0
-  (ulimit -t 5 && exec "$PROGRAM" workshop.json day.json > out) || code=$?
-  [ "$code" = 1 ] || { echo "$1: expected exit code 1 within 5 seconds, but got $code"; exit 1; }
-  held=$(grep -c '^  HELD ' out)
-  [ "$held" = "$2" ] || { echo "$1: expected $2 held, but got $held"; exit 1; }
+  for_chair "Irbid 17" | write_bundles
+  expect_unsettled_within 5 "$1"
+  expect_lines "$2" '^  HELD '
 }
 
-cp "$(dirname "$0")/../examples/workshop.json" .
+cp "$sample" workshop.json
 
 # The first hips need a seat of 510 mm or more, and that needs the very last bundle.
 awk 'BEGIN {
@@ -43,20 +36,7 @@ awk 'BEGIN {
   }
 }' | expect_held "500 bundles that nearly fit a sample chair" 498
 
-# Each line of input is a rule about the signed measurements m0 to m299, which all come in at 0.
-workshop() {
-  awk 'BEGIN {
-    printf "{\"priorities\": [\"posture\"], \"tablets\": [\"fitter\"], \"parts\": {\"m0\": \"mm\""
-    for (p = 1; p < 300; p++) printf ", \"m%d\": \"mm\"", p
-    printf "}, \"signed\": [\"m0\""
-    for (p = 1; p < 300; p++) printf ", \"m%d\"", p
-    printf "], \"chairs\": {\"Irbid 17\": {\"m0\": 0"
-    for (p = 1; p < 300; p++) printf ", \"m%d\": 0", p
-    printf "}}, \"rules\": ["
-  }
-  { printf "%s{\"name\": \"r%d\", %s}\n", (NR > 1 ? "," : ""), NR, $0 }
-  END { print "]}" }' > workshop.json
-}
+write_signed_measurements() { write_300_measurements "Irbid 17" "$(numbered 300 '"m%g"')"; }
 
 # Rules that keep each of the first $1 measurements close to the one that's $2 further on.
 close_to() {
@@ -75,12 +55,12 @@ three_ways() {
   }'
 }
 
-close_to 299 1 | workshop
+close_to 299 1 | write_signed_measurements
 three_ways 0 299 50 | expect_held "300 bundles that only fit all together" 600
 three_ways 0 298 50 | expect_held "the same, with the last one missing" 897
 
 # Forty parts can each be made up to 3 lighter, to make up for a heavier one.
-echo "\"type\": \"limit\", \"max\": 0, \"add\": [$(seq -s , -f '"m%g"' 0 40)]" | workshop
+echo "\"type\": \"limit\", \"max\": 0, \"add\": [$(seq -s , -f '"m%g"' 0 40)]" | write_signed_measurements
 (echo '"m0": 120'; three_ways 1 40 -3) | expect_held "a total that can just be met" 80
 (echo '"m0": 121'; three_ways 1 40 -3) | expect_held "a total that just can't" 81
 
@@ -93,7 +73,7 @@ zero='{"min": 0, "max": 0}' one='{"min": 1, "max": 1}' two='{"min": 2, "max": 2}
     echo "\"type\": \"table\", \"parts\": [$pair], \"rows\": [[$zero,$zero],[$one,$two],[$two,$one]]"
   done
   echo '"type": "limit", "add": ["m60"], "subtract": ["m63"], "min": 0'
-} | workshop
+} | write_signed_measurements
 {
   echo "$(seq -s , -f '"m%g": 50' 0 29), \"m63\": 1"
   three_ways 30 59 50 | grep -v ': 52'

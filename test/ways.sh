@@ -1,32 +1,16 @@
 #!/bin/sh
 # Runs the built program with --ways on the largest days that it has to be quick for.
 set -eu
+. "$(dirname "$0")/helpers.sh"
 
-sample=$(dirname "$0")/../examples/workshop.json
-
-# Each line of input has a chair, and then the choices of one bundle, in the agreed order. Every day
-# needs about a second or less. The limit is on processor time, which a busy machine doesn't use up.
-play() {
-  awk -F '|' '{
-    printf "%s{\"at\": \"09:00\", \"tablet\": \"fitter\", \"do\": \"bundle\", ", (NR > 1 ? "," : "[")
-    printf "\"name\": \"b%d\", \"chair\": \"%s\", \"priority\": \"posture\", ", NR, $1
-    printf "\"choices\": {%s}}\n", $2
-  } END { print "]" }' > day.json
-
-  for option in "" --ways; do
-    code=0
-    (ulimit -t 8 && exec "$PROGRAM" workshop.json day.json $option > "out$option") || code=$?
-    [ "$code" = 1 ] || { echo "$1: expected exit code 1 within 8 seconds, but got $code"; exit 1; }
-  done
-
-  # The option changes no other line.
-  grep -v -e '^    gets in' -e '^      but the rider' -e '^    no simple way in$' out--ways |
-    cmp - out
-}
-
-expect_lines() {
-  count=$(grep -c "$2" out--ways || true)
-  [ "$count" = "$1" ] || { echo "expected $1 lines like $2, but got $count"; exit 1; }
+# Runs a day without --ways and then with it, which must change no other line. The input is as for
+# write_bundles. Every day needs about a second or less.
+expect_only_ways_added() {
+  write_bundles
+  expect_unsettled_within 8 "$1"
+  mv out plain
+  expect_unsettled_within 8 "$1" --ways
+  grep -v -e '^    gets in' -e '^      but the rider' -e '^    no simple way in$' out | cmp - plain
 }
 
 cp "$sample" workshop.json
@@ -37,7 +21,7 @@ awk 'BEGIN {
   for (b = 0; b < 250; b++) printf "Irbid 17|\"seat width\": %d\n", 390 + b % 50
   for (b = 0; b < 248; b++) print "Irbid 17|\"seat width\": 480"
   print "Irbid 17|\"frame\": \"wide\""
-}' | play "500 bundles, with long lists of those that would be held"
+}' | expect_only_ways_added "500 bundles, with long lists of those that would be held"
 expect_lines 250 '^    gets in if revised to seat width = 480 mm$'
 expect_lines 5 '^    gets in if "b1" (fitter) is withdrawn, which would hold "b252" .*"b500" (fitter)$'
 expect_lines 5 "^      but the rider's hip width would go from 450 mm to 380 mm$"
@@ -56,20 +40,11 @@ awk 'BEGIN {
     printf "\"colour\": \"%s\", \"brakes\": \"%s\"\n", colour[1 + b % 2], brakes[2 - b % 2]
   }
   for (b = 0; b < 200; b++) print "Irbid 17|\"tyres\": \"road\""
-}' | play "500 bundles that nearly fit, and 200 of them accepted"
+}' | expect_only_ways_added "500 bundles that nearly fit, and 200 of them accepted"
 expect_lines 299 '^  HELD '
 
-# The sample's chairs give way to 2,000 copies of its first.
-{
-  sed '/"chairs"/q' "$sample"
-  awk 'BEGIN {
-    for (c = 0; c < 2000; c++) {
-      printf "%s\"c%d\": {\"frame\": \"standard\", \"seat width\": 400, ", (c > 0 ? "," : ""), c
-      print "\"hip width\": 380, \"tyres\": \"road\", \"brakes\": \"push\", \"colour\": \"black\"}"
-    }
-    print "}}"
-  }'
-} > workshop.json
+# The chairs are all copies of Irbid 17.
+write_2000_chairs 380 road
 
 # Each chair has an accepted bundle for each of its six parts, and four that are held.
 awk 'BEGIN {
@@ -79,7 +54,7 @@ awk 'BEGIN {
     split(all[b], choice, ":")
     for (c = 0; c < 2000; c++) printf "c%d|\"%s\": %s\n", c, choice[1], choice[2]
   }
-}' | play "20,000 bundles for 2,000 chairs"
+}' | expect_only_ways_added "20,000 bundles for 2,000 chairs"
 expect_lines 8000 '^  HELD '
 expect_lines 2000 '^    gets in if revised to colour = red$'
 expect_lines 0 '^    no simple way in$'
