@@ -3,8 +3,8 @@ import server/scenarios { CommandResult }
 import ../parts { Choices, Name, overlay }
 import ../samples { choices, sample_workshop }
 import ./helpers {
-  bundle, irbid, refusal, revision, run_calm, sample_chair, sample_with, withdrawal, without_tally,
-  zarqa,
+  bundle, irbid, refusal, revision, run_calm, run_day, sample_chair, sample_with, withdrawal,
+  without_tally, zarqa,
 }
 
 const mafraq = "Mafraq 9"
@@ -274,4 +274,29 @@ test "a chair with no build names each rule that it came in breaking" with scena
     """
 
   expect run_calm(workshop, events, "--ways") == CommandResult { exit_code: 1, stdout: printed }
+}
+
+const repair_workshop_file: Str = embed "../../examples/repair-workshop.json"
+const repair_day_file: Str = embed "../../examples/repair-day.json"
+
+test "the README's day repairs one chair, and leaves the other with no build" with scenarios {
+  printed = """
+    == mechanic: 1 edit, 0 bundles held
+
+    Chair Mafraq 9
+      came in breaking "the brakes reach the tyres"
+      tyres   sand      as it came in
+      brakes  extended  "long levers" (mechanic)
+
+    Chair Karak 5
+      came in breaking "the brakes reach the tyres"
+      no build yet: no set of bundles repairs it
+
+    All tablets have the same edits.
+    Simulated 0 messages, 0 dropped, and 0 crashes.
+
+    """
+
+  expect run_day(repair_workshop_file, repair_day_file)
+    == CommandResult { exit_code: 1, stdout: printed }
 }
