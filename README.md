@@ -1,55 +1,81 @@
 # Wheelchair Builds That Still Fit
 
-Workshop tablets merge changes to a wheelchair's specification. When two edits are each valid alone
-but don't go together, every tablet holds back the same one, and says which rule and choices it
-clashes with. This command plays a working day on simulated tablets, while messages drop and devices
-crash, and prints each build and the clashes to resolve.
+In a workshop that refurbishes wheelchairs, several people change a chair's specification on their own
+tablets, which are sometimes offline. Two changes can each be valid alone and still not go together.
+This command plays such a working day on simulated tablets, while messages drop and devices crash. It
+prints each chair's *build*, which is a value for every part, and the clashes that are left to resolve.
+
+Each change is a *bundle* of related choices, which are applied together or not at all. The tablets
+take the bundles in an agreed order, and *hold* back those that don't fit the workshop's rules.
 
 ## Run it
 
     stet build
     tmp/main examples/workshop.json examples/day.json
 
-In that day a fitter widens a seat while a mechanic, offline, picks a narrower frame. Under the
-chair's build you'll see:
+The first file has the workshop's rules and chairs, and the second has the day's events. On this day a
+fitter widens a seat while a mechanic, offline, picks a narrower frame. The report begins:
+
+    == fitter, mechanic, front desk: 5 edits, 1 bundle held
+
+    Chair Irbid 17
+      frame       standard  as it came in
+      seat width  440 mm    "wider seat" (fitter)
+      hip width   415 mm    "wider seat" (fitter)
+      tyres       road      as it came in
+      brakes      push      as it came in
+      colour      black     as it came in
 
       HELD "narrow frame" (mechanic): frame = narrow, colour = red
         breaks "the seat fits the frame"
           frame       narrow  this bundle
           seat width  440 mm  "wider seat" (fitter)
 
-Stop while the mechanic is still offline, to see both sides fit. Or make the faults worse, and get
-the same builds:
+| Option | What it does |
+|-|-|
+| `--ways` | It shows what would get each held bundle accepted. |
+| `--until HH:MM` | It stops the day after that minute. |
+| `--drop PERCENT` | It sets the chance, from 0 to 100, that each message is lost. The default is 20. |
+| `--crash PERCENT` | It sets the chance, from 0 to 100, that each tablet crashes in each minute. The default is 1. |
+| `--seed N` | It picks the random faults, and the same whole number gives the same ones. The default is 1. |
+
+The first command below stops while the mechanic is still offline, when both sides' bundles fit. The
+second loses 70% of the messages, gives each tablet a 10% chance of crashing each minute, and still
+ends with the same builds as above.
 
     tmp/main examples/workshop.json examples/day.json --until 10:30
     tmp/main examples/workshop.json examples/day.json --drop 70 --crash 10 --seed 2
 
-It exits with 0 if all is settled, 1 if a bundle is held, a chair has no build or some tablet lacks an
-edit, 2 for a mistake in a file or an option, and 3 if the output was lost.
+The command exits with 0 if all is settled, and with 1 if a bundle is held, a chair has no build or some
+tablet lacks an edit. It exits with 2 for a mistake in a file or an option, and 3 if the output was lost.
 
 ## Chairs that arrive needing work
 
-A chair may break rules as it comes in, and ordinary bundles repair it. A line under its name records
-each rule that it broke, in the workshop's order, and stays after the repair:
+A chair may break rules as it comes in, and ordinary bundles repair it. In this example two chairs
+arrive with brakes that don't reach their tyres, and the mechanic repairs one of them.
+
+    tmp/main examples/repair-workshop.json examples/repair-day.json
+
+A line under each chair's name records each rule that it broke, in the workshop's order:
 
     Chair Mafraq 9
       came in breaking "the brakes reach the tyres"
-      frame       standard  as it came in
-      ...
-      brakes      extended  "long levers" (mechanic)
+      tyres   sand      as it came in
+      brakes  extended  "long levers" (mechanic)
 
-A build that breaks a rule is never shown. So until some set of its bundles repairs the chair
-completely, this line takes the place of its build:
-
+    Chair Karak 5
+      came in breaking "the brakes reach the tyres"
       no build yet: no set of bundles repairs it
 
-All its bundles are then held, for their clashes with the chair as it came in, and the exit code is 1.
-The other chairs are printed as usual.
+A chair has no build until some set of its bundles repairs it completely. Until then all its bundles
+are held, even one that only picks a colour, and their clashes are with the chair as it came in.
 
 ## Ways in
 
-With `--ways`, each held bundle's clashes are followed by the single edits that would get it accepted,
-worked out from the edits that those tablets have. For the sample day:
+    tmp/main examples/workshop.json examples/day.json --ways
+
+Each held bundle's clashes are now followed by the single edits that would get it accepted, worked out
+from the edits that those tablets have. These are the lines for "narrow frame":
 
         gets in if revised to frame = standard or wide
         gets in if "wider seat" (fitter) is withdrawn
@@ -66,9 +92,13 @@ worked out from the edits that those tablets have. For the sample day:
 Measurements are given as `460 mm`, `390 to 460 mm`, `at most 460 mm` or `at least 390 mm`. Unless
 a part is signed, zero is its low end, so `at most 30 mm` means 0 to 30.
 
+A value that also needs another held bundle isn't given. So a bundle that shares a repair may show
+`no simple way in`, though revising one part would get it accepted.
+
 Like any edit, a revision may also let in a higher held bundle that displaces others. **The lines
-don't show that.** The revised bundle is accepted all the same. Nor do they show a rider's measurement
-that would change because some other bundle is held or gets in, so look at those under `which would hold`.
+don't show that.** The revised bundle is accepted all the same. A withdrawal warns only of the rider's
+parts that the withdrawn bundle chose. Others may change because another bundle is held or gets in, so
+look at the bundles under `which would hold`.
 
 ## The two files
 
@@ -112,9 +142,9 @@ bundle is held. So a wide seat and the wide frame that it needs get in together,
 displace a middle one, but only if a high one has no other way in, or the chair no other repair.
 NOTES.md has the finer points.
 
-Finding that set takes a search (src/search.stet), which never settles for a worse one. If it meets a
-dead end, it weighs long limits against each other two at a time (src/totals.stet). So lightening 20
-components on a budget, with two swaps for each, takes a second or two at most, even with `--ways`.
+Finding that set takes a search, which never settles for a worse one. src/possible.stet says what the
+answer has to be, and src/search.stet finds it. src/search/pruning.stet only saves time. With it,
+lightening 20 components on a budget, with two swaps for each, takes a second or two, even with `--ways`.
 The slowest day that we've found of 500 bundles for a sample chair takes under a second.
 
 But the problem is NP-hard, and **some days can still take minutes, hours or longer**. Nothing is printed
@@ -134,89 +164,39 @@ revise to come straight from the rules (src/revisions.stet).
 
 ## What's proved and what's tested
 
-The proofs are about the answers that are worked out, in runs that finish. Reading the files, printing
-the answers and never panicking are only tested. Nothing is proved about how long a run takes, and one
-slow chair holds up the report for all of them.
+The proofs are about the answers that are worked out, in runs that finish. Nothing is proved about how
+long a run takes. These things are proved:
 
-Proved of the merge, for any rules and bundles:
-- The build satisfies every supplied rule. This assumes that the chair has every part that the rules
-  name, which is checked when the file is read, and again on every merge.
-- A chair has a build if any set of its bundles is workable, even the empty set. Otherwise it has
-  none, and every bundle is held.
-- Every rule that a chair broke as it came in is recorded once, in the workshop's order. No other is.
-- Each bundle is either accepted or held. All of an accepted bundle's choices are in the build, and
-  a part that no accepted bundle chose is as it came in. So a build has no unsigned measurement below
-  zero, unless the chair or a bundle had one.
-- Each held bundle has at least one clash. Its clashes name every rule that it would break if it were
-  added to the build, and every part for which an accepted bundle chose another value. If there's no
-  build, the chair as it came in is used.
-- Each clash is real. No build that has the choices named under a rule can satisfy that rule.
-- A clash with a table names an accepted bundle's choice only if it's needed. Without it, the held
-  bundle, the parts that nobody chose and the other named choices wouldn't break the table.
-  Withdrawing that bundle may still not be enough: see NOTES.md.
-- The accepted bundles are the best workable set. A bundle is held only if no workable set has both
-  it and all the accepted bundles above it.
-- So if adding bundles at the bottom of the order displaces one, a higher bundle that was held has
-  got in.
+- **Builds.** A build satisfies every rule, and has all of each accepted bundle's choices. Its other
+  parts are as they came in. The accepted bundles are the best workable set, and a chair only lacks a
+  build if no set is workable. The rules that it broke on arrival are recorded exactly. All this assumes
+  that the chair has every part that the rules name, which is checked on every merge.
+- **Clashes.** Each held bundle has a clash for every rule that it would break and every accepted choice
+  that it would overwrite, and it has at least one. Each clash is real, and one with a table names an
+  accepted bundle's choice only if that choice is needed to break the table.
+- **Edits.** Each bundle is merged once, for its own chair, by its priority, tablet and age. Only its own
+  tablet's revisions and withdrawals count. No chair's outcome depends on another chair.
+- **Ways in.** Revising a held bundle to any value that's given gets it accepted. No such value is for a
+  rider's part, or below zero for an unsigned one. Every other value that works beside all the accepted
+  bundles, or just those above it, is given. The withdrawals that are given are exactly those of accepted
+  bundles that would let it in, each with exactly the bundles that it would get held.
+- **Tablets.** Whatever is dropped, repeated or lost in a crash, an edit that its author has saved is never
+  lost or changed, assuming that a save happens whole or not at all. A tablet saves its user's edits in
+  order, and skips or repeats none. Tablets with the same edits work out the same builds and held bundles.
+- **The command.** Nothing that's read as a chair, bundle or revision has an unsigned measurement below
+  zero, and a merge adds none. Tablets are only reported together if they have the same edits. A played
+  day exits with 0 just when all is settled and the report was written.
 
-Proved of what goes into the merge, for any logs:
-- Each bundle for one of the workshop's chairs is merged once, for that chair alone, unless the
-  tablet that made it has withdrawn it. A withdrawn bundle is neither accepted nor held.
-- It's merged as one bundle, with the revisions in its own tablet's log and no others. The latest
-  revision of a part wins, and its other choices, name, chair and priority stay as they were.
-- A chair's bundles go by priority, then by tablet, then oldest first, revised or not.
-- Every chair gets an outcome, which comes from the rules, its own bundles and how it came in alone.
+These things are only tested:
 
-Proved of the ways in that are found, for any rules and any order of a chair's bundles:
-- Revising the held bundle to any value that's given gets it accepted. The value is one that the part
-  can have, so it isn't below zero unless the part is signed, and the part isn't the rider's.
-- Outside the rider's parts, `gets in` has every such value that makes the bundle workable with all the
-  accepted bundles. `gets in, ahead of lower bundles` has every other value that does so with just
-  those above it. A value that also needs another held bundle isn't given. So a bundle that shares a
-  repair may show `no simple way in`, though revising one part would get it accepted.
-- Every accepted bundle whose withdrawal alone gets the held one accepted is given, and no other. With
-  it come exactly the other accepted bundles that would then be held, in the agreed order.
+- The files and options mean what this page says, mistakes in them are refused, and nothing panics.
+- Each step's result is handed to the next, and the report says what was worked out. src/main.tests draws
+  workshops, days and faults, and checks every line but the count of faults against a separate model.
+- A withdrawal warns of the right rider's parts, and a clash with a table names no needless choice of the
+  held bundle, nor a needless part as it came in.
+- Adding a way in to its author's log gets the bundle accepted. The proofs start from the chair's list of
+  bundles, with one of them changed or gone.
+- Every edit is saved in the end, and reaches every tablet once messages get through.
+- Large days are quick. The scripts in test/ play days of up to 20,000 bundles, most under a time limit.
 
-Proved of the tablets, for any order of deliveries, repeats, drops and crashes, taking it that a
-save happens whole or not at all:
-- An edit that its author has saved is never lost or changed.
-- Tablets that have as many edits from each author have the very same edits, and so work out the
-  same builds and hold back the same bundles.
-- A tablet's answer has every edit in its logs that the peer said it lacks.
-
-Proved of the command's steps, starting from the events as they were read:
-- The events are in order of time, and each bundle is for one of the workshop's chairs.
-- No chair, bundle or revision that's read has a measurement below zero, unless its part is signed.
-- A tablet saves its user's edits up to `--until` in order, and skips or repeats none, even when a
-  crash has them entered again. The latest ones may still be unsaved when the run ends.
-- Every tablet is put in a group for the report, and a group's tablets have the very same edits.
-  Its builds and held bundles are the ones that those edits give.
-- A played day exits with 0 just when every tablet has every edit up to `--until`, none holds a
-  bundle back or lacks a chair's build, and the report was written. Otherwise it exits with 1, or 3
-  if the write failed.
-
-Only tested, against a separate model on drawn workshops, days and faults (src/model.tests):
-- That the files and options mean what this page says, including which priority a bundle has, and
-  that the command hands each step's result to the next.
-- The report's words: the tablets in each heading, the `came in breaking` lines, each build and who
-  chose its parts, and each held bundle's rules, sums, values and choosers. Every line is checked but
-  the count of faults.
-- That what's printed for the other chairs stays the same when one comes in differently (src/main.tests).
-- The words and the order of the lines of `--ways`, that they're under the right bundle, and that the
-  option changes no other line. Also that adding a line's edit to its author's log gets the bundle
-  accepted (src/ways.tests): the proofs start from the chair's bundles with that one changed or gone.
-- That a withdrawal shows each of its bundle's rider measurements that would change, and no others.
-- That a clash with a table names none of the held bundle's choices, and no part as it came in, that
-  isn't needed to break it. One with a limit names all of the limit's measurements.
-- That direction marks in names make no difference (src/marks.tests), and that a bundle's name is
-  refused only for what its own tablet has done with it (src/day.tests).
-- That every edit gets saved in the end, and reaches every tablet once messages get through.
-
-Only tested by examples: refusing mistakes in the files, the report's layout, and the simulation's
-faults and their count. test/run.sh plays 20,000 bundles on 20 tablets, and test/tables.sh plays
-2,000 against 60 tables of 4,000 rows. test/search.sh plays days whose bundles need each other, such
-as 500 for one sample chair, or 300 that only fit all together. test/ways.sh plays 500 bundles
-for one sample chair, and 20,000 for 2,000 such chairs, with `--ways`. test/repairs.sh plays 20,000
-for 2,000 chairs that come in breaking rules, and chairs with up to 300 rules to mend. test/crowded.sh
-draws days of 500 bundles that waste the search's time, and test/budget.sh draws chairs to lighten on a
-budget and checks them against a plain model. Each day takes about a second or less.
+To check all of this, run `stet prove --thorough` and then `stet test --thorough --scripts`.
