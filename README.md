@@ -174,12 +174,12 @@ long a run takes. These things are proved:
 - **Clashes.** Each held bundle has a clash for every rule that it would break and every accepted choice
   that it would overwrite, and it has at least one. Each clash is real, and one with a table names an
   accepted bundle's choice only if that choice is needed to break the table.
-- **Edits.** Each bundle is merged once, for its own chair, by its priority, tablet and age. Only its own
-  tablet's revisions and withdrawals count. No chair's outcome depends on another chair.
-- **Ways in.** Revising a held bundle to any value that's given gets it accepted. No such value is for a
-  rider's part, or below zero for an unsigned one. Every other value that works beside all the accepted
-  bundles, or just those above it, is given. The withdrawals that are given are exactly those of accepted
-  bundles that would let it in, each with exactly the bundles that it would get held.
+- **Edits.** Each bundle that isn't withdrawn is merged once, for its own chair, in the agreed order. Only
+  its own tablet's revisions and withdrawals count. No chair's outcome depends on another chair.
+- **Ways in.** Revising a held bundle to any value that's given gets it accepted. None is for a rider's
+  part, or below zero for an unsigned one. Apart from those, every value of one part that makes the bundle
+  workable with all the accepted bundles, or just those above it, is given. So is each accepted bundle
+  whose withdrawal alone lets it in, and no other, with exactly the accepted ones that would then be held.
 - **Tablets.** Whatever is dropped, repeated or lost in a crash, an edit that its author has saved is never
   lost or changed, assuming that a save happens whole or not at all. A tablet saves its user's edits in
   order, and skips or repeats none. Tablets with the same edits work out the same builds and held bundles.

@@ -1,4 +1,4 @@
-// Puts a chair's build, the clashes to resolve and each held bundle's ways in into words.
+// Describes a chair's build, the clashes to resolve and the ways in for each held bundle.
 import unicode
 import ./clashes { Clash }
 import ./compatibility { Cell, Limit }
